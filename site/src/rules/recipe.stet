@@ -1,0 +1,39 @@
+// A seed and the operations that are stacked on it.
+import ./evening { even_out }
+import ./operations { Operation }
+import ./seeds { Seed }
+import ./solid { Solid }
+
+// Past this, a ball is too much to weave by hand, and slow to draw.
+pub const max_crossings = 500
+
+// Each edge of the solid becomes a crossing.
+pub data Recipe { seed: Seed, steps: List<Operation> = [] } where fits(seed, steps)
+
+pub fn fits(seed: Seed, steps: [Operation]) -> Bool {
+  var edge_count = seed.edge_count
+  for step in steps {
+    edge_count *= step.growth
+    if edge_count > max_crossings { return false }
+  }
+
+  true
+}
+
+// Keeps as many of the steps as fit, from the first on.
+pub fn Recipe.fitting(seed: Seed, steps: [Operation]) -> Recipe {
+  claim result.seed == seed
+  claim if fits(seed, steps) { result.steps == steps }
+
+  if fits(seed, steps) { return Recipe { seed, steps } }
+  Recipe.fitting(seed, steps[..steps.size - 1])
+}
+
+pub fn Recipe.has_room_for(self, step: Operation) -> Bool { fits(@seed, @steps + [step]) }
+
+pub fn Recipe.solid(self) -> Solid {
+  var shape = @seed.solid()
+  for step in @steps { shape = even_out(step.apply(shape)) }
+
+  shape
+}
