@@ -46,7 +46,7 @@ fn split(shape: Solid) -> Solid {
     faces.push(inner)
   }
 
-  Solid { corners: shape.corners + edge_middles(shape), faces }
+  Solid { corners: copy shape.corners + edge_middles(shape), faces }
 }
 
 fn fan(shape: Solid) -> Solid {
@@ -55,7 +55,7 @@ fn fan(shape: Solid) -> Solid {
     for (a, b) in sides(face) { faces.push([a, b, shape.corners.size + index]) }
   }
 
-  Solid { corners: shape.corners + face_centers(shape), faces }
+  Solid { corners: copy shape.corners + face_centers(shape), faces }
 }
 
 fn quarter(shape: Solid) -> Solid {
@@ -70,7 +70,7 @@ fn quarter(shape: Solid) -> Solid {
     }
   }
 
-  Solid { corners: shape.corners + edge_middles(shape) + face_centers(shape), faces }
+  Solid { corners: copy shape.corners + edge_middles(shape) + face_centers(shape), faces }
 }
 
 fn swirl(shape: Solid) -> Solid {
@@ -88,7 +88,7 @@ fn swirl(shape: Solid) -> Solid {
     }
   }
 
-  Solid { corners: shape.corners + edge_thirds(shape) + face_centers(shape), faces }
+  Solid { corners: copy shape.corners + edge_thirds(shape) + face_centers(shape), faces }
 }
 
 fn face_centers(shape: Solid) -> List<Vector> { shape.faces.map(face => shape.center(face)) }
