@@ -5,7 +5,7 @@ import vectors { vec3 }
 import ./solid { Solid }
 import ./sphere { Vector }
 
-const rounds = 20
+const rounds = 40
 
 // Slides the corners over the sphere until the faces are nearly regular. In each round every face
 // proposes places for its corners, and each corner takes the average.

@@ -1,0 +1,39 @@
+// The cap on a strip's width. Lengths on paper are whole micrometers, so that they add up exactly.
+
+pub type Micrometers = Size
+
+pub const millimeter = 1000
+
+// Strips fill at most this much of an opening, which leaves room to thread the last ones through.
+pub const fill_percent = 85
+
+// The cap is rounded down to this.
+const tenth = millimeter / 10
+
+pub fn cap(openings: [Micrometers]) -> Micrometers {
+  claim every opening in openings { 100 * result <= fill_percent * opening }
+  claim any opening in openings { 100 * (result + tenth) > fill_percent * opening }
+
+  tightest = openings.min() else panic("a ball has openings")
+  exact = tightest * fill_percent / 100
+  exact - exact % tenth
+}
+
+pub fn capped(wanted: Micrometers, openings: [Micrometers]) -> Micrometers {
+  claim result == wanted or (result < wanted and result == cap(openings))
+
+  // The strips never shut an opening.
+  claim every opening in openings {
+    if opening > 0 { result < opening }
+  }
+
+  min(wanted, cap(openings))
+}
+
+pub fn in_millimeters(length: Int) -> F64 { F64(length) / F64(millimeter) }
+
+pub fn written(length: Int) -> Text { "{in_millimeters(length).to_fixed(1)} mm" }
+
+expect cap([30_000, 10_150, 20_000]) == 8600
+expect capped(5000, [10_000]) == 5000 and capped(9000, [10_000]) == 8500
+expect written(8600) == "8.6 mm"
