@@ -34,7 +34,8 @@ fn fill(marks: [Mark], limit: Int) -> List<List<Mark>> {
   }
 
   var runs = List<List<Mark>>(), last = List<Mark>(), used = 0
-  for mark in marks {
+  for at, mark in marks {
+    invariant runs.flat_map(run => run) + last == marks[..at]
     invariant used == paper_for(last) and used <= max(limit, 2 * max_reach)
     invariant every run in runs {
       not run.is_empty() and paper_for(run) <= max(limit, 2 * max_reach)

@@ -1,0 +1,34 @@
+// The sizes of paper, which is printed in landscape, and the room on each.
+import ./width { millimeter }
+
+pub table Paper | label: Str | across: Int | down: Int {
+  a4            | "A4"       | 297_000     | 210_000
+  letter        | "Letter"   | 279_400     | 215_900
+  a3            | "A3"       | 420_000     | 297_000
+}
+
+// Few printers can reach the edge of a sheet.
+pub const margin = 10 * millimeter
+
+// The title and the ruler go above the first row.
+pub const heading_height = 14 * millimeter
+pub const row_gap = 3 * millimeter
+
+// Each piece starts with a tab, onto which the end of the piece before it is glued.
+pub const tab_length = 10 * millimeter
+
+// The longest piece that fits across a sheet, without its tab.
+pub fn Paper.room(self) -> Int { @across - 2 * margin - tab_length }
+
+pub type StripWidth = Int where 0 <= it <= 40 * millimeter
+
+pub fn row_top(row: Int, strip_width: StripWidth) -> Int {
+  margin + heading_height + row * (strip_width + row_gap)
+}
+
+pub fn Paper.rows(self, strip_width: StripWidth) -> Size {
+  claim result >= 1
+  claim every row in 0..result { row_top(row, strip_width) + strip_width <= @down - margin }
+
+  (@down - 2 * margin - heading_height + row_gap) / (strip_width + row_gap)
+}

@@ -1,0 +1,119 @@
+// Cuts all of a ball's strips into pieces, and deals those onto sheets of paper.
+import ./ball { Ball }
+import ./marks { Diameter, Mark }
+import ./paper { Paper, StripWidth, margin, tab_length }
+import ./pieces { paper_for }
+import ./tracing { Pass, times_made }
+import ./weave
+import ./width { Micrometers }
+
+// `part` is the piece's place along its strip, from 0.
+pub data Piece { strip: Size, part: Size, marks: List<Mark> }
+
+// A sheet has one piece on each row.
+pub type Sheet = List<Piece>
+
+pub fn Piece.name(self) -> Text { "{weave.strip_name(@strip)}{@part + 1}" }
+pub fn Piece.length(self) -> Int { pieces.length(@marks) }
+
+// Returns how far each crossing is from the start of the piece, where its tab ends.
+pub fn Piece.positions(self) -> List<Int> {
+  List.filled_by(@marks.size, i => pieces.length(@marks[..i]) + @marks[i].before)
+}
+
+pub fn openings(ball: Ball, diameter: Diameter) -> List<Micrometers> {
+  ball.opening_widths().map(opening => marks.on_ball(opening, diameter))
+}
+
+pub spec fn times_marked(cut: [Piece], pass: Pass) -> Int {
+  cut.sum(piece => piece.marks.count(mark => mark.pass == pass))
+}
+
+pub spec fn Piece.fits(self, sheet: Paper) -> Bool {
+  margin + tab_length + paper_for(@marks) <= sheet.across - margin
+}
+
+fn cut_strip(ball: Ball, strip: Size, diameter: Diameter, sheet: Paper) -> List<Piece> {
+  require strip < ball.weave.strips.size
+
+  // Glued together in order, the pieces are the whole strip.
+  claim result.flat_map(piece => piece.marks).map(mark => mark.pass) == ball.weave.strips[strip]
+  claim every part, piece in result { piece.strip == strip and piece.part == part }
+  claim every piece in result { piece.fits(sheet) }
+  claim every pass: Pass {
+    times_marked(result, pass) == ball.weave.strips[strip].count(other => other == pass)
+  }
+
+  unrolled = marks.unroll(ball, ball.weave.strips[strip], diameter)
+  runs = pieces.split(unrolled, sheet.room())
+  var cut = List<Piece>()
+  for part, run in runs {
+    invariant every pass: Pass {
+      times_marked(cut, pass)
+        == runs[..part].flat_map(done => done).count(mark => mark.pass == pass)
+    }
+
+    cut.push(Piece { strip, part, marks: run })
+  }
+
+  prove every pass: Pass {
+    unrolled.count(mark => mark.pass == pass)
+      == ball.weave.strips[strip].count(other => other == pass)
+  } by {
+    count_passes(unrolled, ball.weave.strips[strip], pass)
+  }
+
+  cut
+}
+
+proof fn count_passes(run: [Mark], passes: [Pass], pass: Pass) {
+  require run.size == passes.size and every i in 0..run.size { run[i].pass == passes[i] }
+  claim run.count(mark => mark.pass == pass) == passes.count(other => other == pass)
+
+  if run.size > 0 {
+    count_passes(run[..run.size - 1], passes[..run.size - 1], pass)
+  }
+}
+
+pub fn cut_ball(ball: Ball, diameter: Diameter, sheet: Paper) -> List<Piece> {
+  claim every pass: Pass {
+    times_marked(result, pass) == Int(1 <= pass.crossing <= ball.crossing_count())
+  }
+
+  claim every piece in result { piece.fits(sheet) }
+
+  var cut = List<Piece>()
+  for strip in 0..ball.weave.strips.size {
+    invariant every piece in cut { piece.fits(sheet) }
+    invariant every pass: Pass {
+      times_marked(cut, pass) == times_made(ball.weave.strips[..strip], pass)
+    }
+
+    cut.append(cut_strip(ball, strip, diameter, sheet))
+  }
+
+  cut
+}
+
+// `stocks` has a kind of paper for each strip, and each sheet is of one kind.
+pub fn deal(cut: [Piece], sheet: Paper, strip_width: StripWidth, stocks: [Int]) -> List<Sheet> {
+  claim is_permutation(result.flat_map(rows => rows), cut)
+  claim every rows in result { 1 <= rows.size <= sheet.rows(strip_width) }
+
+  row_count = sheet.rows(strip_width)
+  var sheets = List<Sheet>(), last = List<Piece>()
+  sorted = cut.sorted_by(piece => stocks[piece.strip])
+  for at, piece in sorted {
+    invariant identical(sheets.flat_map(rows => rows) + last, sorted[..at])
+    invariant last.size <= row_count and every rows in sheets { 1 <= rows.size <= row_count }
+
+    is_other_stock = last.any(other => stocks[other.strip] != stocks[piece.strip])
+    if is_other_stock or last.size == row_count { sheets.push(replace(edit last, [])) }
+
+    last.push(piece)
+  }
+
+  if not last.is_empty() { sheets.push(last) }
+  prove identical(sheets.flat_map(rows => rows), sorted)
+  sheets
+}

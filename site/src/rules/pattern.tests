@@ -1,0 +1,28 @@
+import ./ball { Ball }
+import ./recipe { every_recipe }
+import ./seeds { Seed }
+import ./width
+
+test "a 100 mm sepak ball is cut into twelve halves of a great circle" {
+  cut = cut_ball(Ball(Seed.dodecahedron.solid()), 100, :a4)
+  expect cut.map(piece => piece.name()).join(" ") == "A1 A2 B1 B2 C1 C2 D1 D2 E1 E2 F1 F2"
+  expect cut.all(piece => piece.length() == 157_080)
+  expect cut[0].positions() == [15_708, 47_124, 78_540, 109_956, 141_372]
+}
+
+test "a new sheet starts when one is full, or the kind of paper changes" {
+  cut = cut_ball(Ball(Seed.dodecahedron.solid()), 100, :a4)
+  expect deal(cut, :a4, 16_000, [0; 6]).map(rows => rows.size) == [9, 3]
+  by_stock = deal(cut, :a4, 16_000, [0, 1, 0, 1, 2, 0])
+  names = by_stock.map(rows => rows.map(piece => piece.name()).join(" "))
+  expect names == ["A1 A2 C1 C2 F1 F2", "B1 B2 D1 D2", "E1 E2"]
+}
+
+test "every ball can be cut at the smallest and the largest size, and its strips have a width" {
+  set_time_limit(300s)
+  for made in every_recipe(each(Seed.all)) {
+    ball = Ball(made.solid())
+    expect width.cap(openings(ball, 50)) > 0
+    expect cut_ball(ball, 50, :letter).size <= cut_ball(ball, 300, :letter).size
+  }
+}
