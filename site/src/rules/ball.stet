@@ -14,7 +14,8 @@ pub data Way { strip: Size, heading: Vector, bend: F64 }
 pub type Ball {
   pub readonly solid: Solid,
   pub readonly weave: Weave,
-  // The crossings round each opening, counterclockwise. Each face and corner of the solid has one.
+  // The crossings round each opening, counterclockwise. The solid has one opening in each face,
+  // and after those, one at each corner.
   pub readonly openings: List<List<Int>>,
   midpoints: List<Vector>,
   places: List<Vector>,

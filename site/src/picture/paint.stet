@@ -1,0 +1,122 @@
+// Paints a scene on a canvas.
+import browser
+import colors { Color }
+import ./camera { Point }
+import ./scene { Patch, Scene }
+
+pub type Pen = CanvasRenderingContext2D
+
+// Less light reaches the inside of the ball.
+const inside_light = 0.36
+
+// Wipes a square canvas, and returns a pen that measures in radii of the ball from its middle.
+// `radius` is a share of the canvas's side.
+pub fn start(canvas: HTMLCanvasElement, pixels: Int, radius: F64) -> Pen? {
+  if canvas.width != pixels or canvas.height != pixels {
+    canvas.width = pixels
+    canvas.height = pixels
+  }
+
+  pen = try canvas.get_context("2d")
+  side = F64(pixels)
+  pen.reset_transform()
+  pen.clear_rect(0, 0, side, side)
+  pen.set_transform(side * radius, 0, 0, side * radius, side / 2.0, side / 2.0)
+  pen.line_join = :round
+  pen
+}
+
+pub fn far_side(pen: Pen, seen: Scene, tints: [Color]) {
+  for patch in seen.far_over {
+    flat_patch(pen, patch, shade(tints[patch.strip], 0.93 * inside_light))
+  }
+
+  edges(pen, seen.far_over)
+  for patch in seen.far_under {
+    flat_patch(pen, patch, shade(tints[patch.strip], inside_light))
+  }
+
+  edges(pen, seen.far_under)
+}
+
+pub fn near_side(pen: Pen, seen: Scene, tints: [Color]) {
+  for patch in seen.near_under { lit_patch(pen, patch, tints[patch.strip]) }
+  edges(pen, seen.near_under)
+  shadows(pen, seen.near_over)
+  for patch in seen.near_over { lit_patch(pen, patch, tints[patch.strip]) }
+  edges(pen, seen.near_over)
+}
+
+fn flat_patch(pen: Pen, patch: Patch, color: Str) {
+  pen.fill_style = color
+  pen.begin_path()
+  follow(pen, patch.outline())
+  pen.fill()
+}
+
+fn lit_patch(pen: Pen, patch: Patch, tint: Color) {
+  (from, to) = (patch.slices[0].middle(), patch.slices[patch.slices.size - 1].middle())
+  span = max((to - from).length_squared(), 1e-12)
+  gradient = pen.create_linear_gradient(from.x, from.y, to.x, to.y)
+  for slice in patch.slices {
+    share = (slice.middle() - from).dot(to - from) / span
+    gradient.add_color_stop(share.clamp(0.0, 1.0), shade(tint, slice.light))
+  }
+
+  pen.fill_style = gradient
+  pen.begin_path()
+  follow(pen, patch.outline())
+  pen.fill()
+}
+
+// A line down each side tells apart two strips of one color.
+fn edges(pen: Pen, patches: [Patch]) {
+  pen.stroke_style = "rgb(30 16 8 / 0.4)"
+  pen.line_width = 0.003
+  for patch in patches {
+    pen.begin_path()
+    follow(pen, patch.slices.map(slice => slice.left))
+    follow(pen, patch.slices.map(slice => slice.right))
+    pen.stroke()
+  }
+}
+
+// A few faint fringes make a soft shadow, far more cheaply than a blur does.
+fn shadows(pen: Pen, patches: [Patch]) {
+  pen.global_composite_operation = :source_atop
+  pen.fill_style = "rgb(20 8 0 / 0.11)"
+  for patch in patches {
+    for reach in [0.06, 0.13, 0.22] {
+      pen.begin_path()
+      follow(pen, fringes(patch, reach))
+      pen.fill()
+    }
+  }
+
+  pen.global_composite_operation = :source_over
+}
+
+// Returns the outline of a patch that's widened by `reach` of its width where it's highest.
+fn fringes(patch: Patch, reach: F64) -> List<Point> {
+  var wider = copy patch
+  for edit slice in wider.slices {
+    across = slice.left - slice.right
+    spread = across * (reach * max(slice.height, 0.0).sqrt() / max(1.0, 4.0 * across.length()))
+    slice.left += spread
+    slice.right -= spread
+  }
+
+  wider.outline()
+}
+
+pub fn follow(pen: Pen, points: [Point]) {
+  for i, point in points {
+    if i == 0 { pen.move_to(point.x, point.y) } else { pen.line_to(point.x, point.y) }
+  }
+}
+
+fn shade(tint: Color, light: F64) -> Text {
+  "rgb({lit(tint.red(), light)},{lit(tint.green(), light)},{lit(tint.blue(), light)})"
+}
+
+fn lit(channel: u8, light: F64) -> Int { (F64(channel) * light).to_int_clamped(0, 255) }

@@ -1,0 +1,95 @@
+// Flattens the bands into patches of the picture, in the order that they're painted.
+import ./bands { Band }
+import ./camera { Point, Turn }
+
+// A rib as it's seen. `light` is 1 where the strip shows its own color.
+pub data Slice { left: Point, right: Point, light: F64, height: F64 }
+
+// A run of one band that all faces the same way.
+pub data Patch { strip: Size, slices: List<Slice> }
+
+// From back to front. The far side is seen from within, so there the lower bands are nearer.
+pub data Scene {
+  far_over: List<Patch> = [],
+  far_under: List<Patch> = [],
+  near_under: List<Patch> = [],
+  near_over: List<Patch> = [],
+}
+
+// `roundness` is 0 on the solid and 1 on the ball, and `grown` is how much of each strip there is.
+pub data Pose { turn: Turn, roundness: F64 = 1.0, grown: F64 = 1.0 }
+
+pub fn Slice.middle(self) -> Point { @left.mix(@right, 0.5) }
+
+pub fn Patch.outline(self) -> List<Point> {
+  @slices.map(slice => slice.right) + @slices.reversed().map(slice => slice.left)
+}
+
+pub fn Scene.new(shown: [Band], pose: Pose) -> Scene {
+  var scene = Scene {}
+  for band in shown {
+    slices = slices_of(band, pose)
+    var start = 0
+    for end in 1..slices.size {
+      is_near = shows_outside(slices[end - 1], slices[end])
+      if end + 1 < slices.size and shows_outside(slices[end], slices[end + 1]) == is_near {
+        continue
+      }
+
+      scene.add(band, is_near, slices[start..end + 1])
+      start = end
+    }
+  }
+
+  scene
+}
+
+fn Scene.add(edit self, band: Band, is_near: Bool, slices: [Slice]) {
+  patch = Patch { strip: band.strip, slices }
+  match (is_near, band.level) {
+    (false, :over) => @far_over.push(patch)
+    (false, :under) => @far_under.push(patch)
+    (true, :under) => @near_under.push(patch)
+    (true, :over) => @near_over.push(patch)
+  }
+}
+
+fn slices_of(band: Band, pose: Pose) -> List<Slice> {
+  var slices = List<Slice>()
+  for station in band.stations {
+    if station.along > pose.grown { break }
+    rib = station.flat.mix(station.round, pose.roundness)
+    relief = 0.09 * station.height * pose.roundness
+    slices.push(Slice {
+      left: camera.project(pose.turn.rotate(rib.left)),
+      right: camera.project(pose.turn.rotate(rib.right)),
+      light: (0.36 + 0.64 * camera.light_on(pose.turn.rotate(rib.normal))) * (0.97 + relief),
+      height: station.height,
+    })
+  }
+
+  slices
+}
+
+fn shows_outside(from: Slice, to: Slice) -> Bool {
+  camera.faces_eye([from.right, to.right, to.left, from.left])
+}
+
+// Returns the strip that shows at a point on the near side of the ball.
+pub fn Scene.strip_at(self, point: Point) -> Size? {
+  if @near_over.last_where(patch => patch.covers(point)) is some(patch) { return patch.strip }
+  @near_under.last_where(patch => patch.covers(point))?.strip
+}
+
+// A point is inside if a ray from it crosses the outline an odd number of times.
+fn Patch.covers(self, point: Point) -> Bool {
+  outline = @outline()
+  var is_inside = false
+  for i, from in outline {
+    to = outline[(i + 1) % outline.size]
+    if (from.y > point.y) == (to.y > point.y) { continue }
+    if from.mix(to, (point.y - from.y) / (to.y - from.y)).x > point.x { is_inside = not is_inside }
+  }
+
+  is_inside
+}

@@ -1,0 +1,30 @@
+import vectors { vec2, vec3 }
+import extra/space
+import ../rules/ball { Ball }
+import ../rules/operations { Operation }
+import ../rules/recipe { Recipe }
+import ../rules/tracing { Pass }
+import ./bands
+import ./camera
+
+test "the upper strip hides the lower one, right out to the corners of their crossing" {
+  ball = Ball(Recipe { seed: :cube, steps: [each(Operation.all)] }.solid())
+  width = 0.85 * (ball.opening_widths().min() else 0.0)
+  woven = bands.of_ball(ball, width)
+  for crossing in 1..=ball.crossing_count() {
+    place = ball.place(crossing)
+    turn = space.Quat.rotation_between(place, vec3(0.0, 0.0, 1.0)) else panic("no turn")
+    seen = Scene(woven, Pose { turn })
+    pass = Pass { crossing, level: :over }
+    (upper, lower) = (ball.way(pass), ball.crossed(pass))
+    reach = 0.35 * width / upper.heading.cross(lower.heading).length()
+    for along in [-reach, 0.0, reach] {
+      for across in [-reach, 0.0, reach] {
+        spot = place + upper.heading * along + lower.heading * across
+        expect seen.strip_at(camera.project(turn.rotate(spot))) == upper.strip
+      }
+    }
+
+    expect seen.strip_at(vec2(1.0, 1.0)) is none
+  }
+}
