@@ -37,3 +37,10 @@ pub fn Recipe.solid(self) -> Solid {
 
   shape
 }
+
+pub fn Recipe.title(self) -> Text {
+  var title: Text = @seed.label
+  for step in @steps { title += ", {step.name}" }
+
+  title
+}

@@ -1,0 +1,43 @@
+// The design that's being worked on, and everything that follows from it.
+import colors { Color }
+import widgets/toasts
+import ../rules/ball { Ball }
+import ../rules/design { Design }
+import ../rules/operations { Operation }
+import ../rules/recipe { Recipe, max_crossings }
+import ../rules/seeds { Seed }
+
+pub var chosen = Design {}
+
+// The recipe has a live value of its own, so that other changes don't weave the ball again.
+pub live shape = @chosen.recipe
+pub live woven = Ball(@shape.solid())
+
+pub live strip_width = design.strip_width(@woven, @chosen.diameter, @chosen.wanted_width)
+
+live color_choices = @chosen.coloring.choose(@woven)
+pub live tints: List<Color> = @color_choices.map(choice => @chosen.scheme.colors()[choice])
+
+pub fn change(next: Design) { @chosen = next }
+
+pub fn choose_seed(seed: Seed) {
+  next = Recipe.fitting(seed, @shape.steps)
+  dropped = @shape.steps.size - next.steps.size
+  if dropped > 0 {
+    toasts.show(
+      "Took off {dropped.with_noun("step", "steps")} to stay within {max_crossings} crossings."
+    )
+  }
+
+  change(Design { ..@chosen, recipe: next })
+}
+
+pub fn set_steps(steps: [Operation]) {
+  change(Design { ..@chosen, recipe: Recipe.fitting(@shape.seed, steps) })
+}
+
+pub fn add_step(step: Operation) { set_steps(@shape.steps + [step]) }
+
+pub fn remove_step(index: Size) {
+  if index < @shape.steps.size { set_steps(@shape.steps[..index] + @shape.steps[index + 1..]) }
+}
