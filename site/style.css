@@ -20,11 +20,12 @@
   border-bottom: 1px solid var(--border);
 }
 
+h2 { font-family: var(--font-heading); }
 h1 { margin: 0; font-size: 1.45rem; }
 
 .panel { display: grid; grid-template-columns: minmax(0, 1fr); align-content: start; gap: 1.25rem; padding: 1rem 1.25rem; }
 .panel > section { display: grid; grid-template-columns: minmax(0, 1fr); gap: 0.5rem; }
-.panel h2 { margin: 0; font-size: 1.05rem; }
+.panel h2 { margin: 0; font-size: 1.125rem; }
 .panel p { margin: 0; }
 .hint { color: var(--muted-foreground); font-size: 0.8125rem; }
 

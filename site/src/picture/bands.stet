@@ -38,7 +38,7 @@ pub fn of_ball(ball: Ball, width: F64) -> List<Band> {
   fineness = F64(ball.crossing_count()).sqrt()
   loom = Loom {
     half_width: width / 2.0,
-    lift: min(0.03, 0.12 / fineness),
+    lift: min(0.02, 0.08 / fineness),
     steps: (50.0 / fineness).to_int_clamped(3, 12),
     face_normals: face_normals(ball),
   }

@@ -83,12 +83,13 @@ fn edges(pen: Pen, patches: [Patch]) {
 
 // A few faint fringes make a soft shadow, far more cheaply than a blur does.
 fn shadows(pen: Pen, patches: [Patch]) {
+  layers = (360 / (patches.size + 1)).clamp(2, 10)
   pen.global_composite_operation = :source_atop
-  pen.fill_style = "rgb(20 8 0 / 0.11)"
+  pen.fill_style = "rgb(20 8 0 / {0.4 / F64(layers)})"
   for patch in patches {
-    for reach in [0.06, 0.13, 0.22] {
+    for layer in 1..=layers {
       pen.begin_path()
-      follow(pen, fringes(patch, reach))
+      follow(pen, fringes(patch, 0.26 * F64(layer) / F64(layers)))
       pen.fill()
     }
   }
@@ -96,12 +97,13 @@ fn shadows(pen: Pen, patches: [Patch]) {
   pen.global_composite_operation = :source_over
 }
 
-// Returns the outline of a patch that's widened by `reach` of its width where it's highest.
+// Returns the outline of a patch that's widened by `reach` of its width where it's highest. Its
+// ends are left off, or they'd darken the seams with the next bands.
 fn fringes(patch: Patch, reach: F64) -> List<Point> {
-  var wider = copy patch
+  var wider = Patch { ..patch, slices: patch.slices.filter(slice => slice.height > 0.1) }
   for edit slice in wider.slices {
     across = slice.left - slice.right
-    spread = across * (reach * max(slice.height, 0.0).sqrt() / max(1.0, 4.0 * across.length()))
+    spread = across * (reach * slice.height.sqrt() / max(1.0, 4.0 * across.length()))
     slice.left += spread
     slice.right -= spread
   }

@@ -63,7 +63,7 @@ fn slices_of(band: Band, pose: Pose) -> List<Slice> {
     slices.push(Slice {
       left: camera.project(pose.turn.rotate(rib.left)),
       right: camera.project(pose.turn.rotate(rib.right)),
-      light: (0.36 + 0.64 * camera.light_on(pose.turn.rotate(rib.normal))) * (0.97 + relief),
+      light: (0.42 + 0.6 * camera.light_on(pose.turn.rotate(rib.normal))) * (0.97 + relief),
       height: station.height,
     })
   }
