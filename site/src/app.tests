@@ -1,11 +1,25 @@
-import test_tabs { BrowserTab, css, open_tab }
+import test_tabs { BrowserTab, css, open_blank_tab, open_tab, wait }
 
 with test_tabs
+
+// With reduced motion, the ball is whole at once and doesn't spin.
+pub fn open_still(address: Str = "/") -> BrowserTab {
+  tab = open_blank_tab()
+  tab.set_reduced_motion(true)
+  tab.visit(address)
+  tab
+}
+
+// Returns the colors along a line across the picture.
+pub fn sample(tab: BrowserTab) -> List<test_tabs.TestColor> {
+  side = tab.bounding_box(css("#ball")).width
+  List.filled_by(7, i => tab.color_at(css("#ball"), side * (0.2 + 0.1 * F64(i)), side / 2.0))
+}
 
 pub fn caption(tab: BrowserTab) -> List<Text> { tab.texts(css(".stage hgroup > *")) }
 
 test "the page opens on a ball" {
-  tab = open_tab("/")
+  tab = open_still()
   expect caption(tab) == ["Icosahedron, trim", "10 strips · 90 crossings · 120 mm"]
   middle = tab.bounding_box(css("#ball")).width / 2.0
   expect tab.color_at(css("#ball"), middle, middle).a == 255
@@ -13,7 +27,7 @@ test "the page opens on a ball" {
 }
 
 test "steps are stacked, put in another order and taken off" {
-  tab = open_tab("/")
+  tab = open_still()
   tab.click("Cube")
   tab.click("Carve")
   expect caption(tab) == ["Cube, trim, carve", "14 strips · 72 crossings · 120 mm"]
@@ -30,10 +44,63 @@ test "steps are stacked, put in another order and taken off" {
 }
 
 test "a ball can't grow past 500 crossings, by a step or by a larger seed" {
-  tab = open_tab("/")
+  tab = open_still()
   for label in ["Tetrahedron", "Swirl", "Carve"] { tab.click(label) }
   expect tab.is_enabled("Carve") and tab.is_disabled("Trim")
   tab.click("Dodecahedron")
   expect caption(tab) == ["Dodecahedron, trim, swirl", "6 strips · 450 crossings · 120 mm"]
   expect tab.is_visible("Took off 1 step to stay within 500 crossings.")
+}
+
+test "the ball spins until it's dragged, and then stays where it's put" {
+  tab = open_tab("/")
+  tab.set_frame_rate(10)
+  wait(2s)
+  first = sample(tab)
+  wait(1s)
+  expect sample(tab) != first
+  tab.point_at(css("#ball"), 300.0, 300.0)
+  tab.pointer_down()
+  tab.point_at(css("#ball"), 380.0, 330.0)
+  tab.pointer_up()
+  dragged = sample(tab)
+  tab.point_at(css("#ball"), 200.0, 200.0)
+  wait(1s)
+  expect sample(tab) == dragged and tab.attribute("Spin", "aria-pressed") == "false"
+}
+
+test "a touch that's interrupted doesn't spoil the next, and the arrow keys turn the ball too" {
+  tab = open_still()
+  first = sample(tab)
+  tab.press_in(css("#ball"), "left")
+  expect sample(tab) != first
+  tab.press("right")
+  expect sample(tab) == first
+  tab.finger_down(css("#ball"), 300.0, 300.0)
+  tab.finger_move(css("#ball"), 396.0, 300.0)
+  tab.cancel_touch()
+  expect sample(tab) != first
+  tab.finger_down(css("#ball"), 396.0, 300.0)
+  tab.finger_move(css("#ball"), 300.0, 300.0)
+  tab.finger_up()
+  expect sample(tab) == first
+}
+
+test "a ball that's changed while it grows still ends up whole" {
+  still = open_still()
+  still.click("Dodecahedron")
+  tab = open_still()
+  tab.set_reduced_motion(false)
+  tab.set_frame_rate(10)
+  for label in ["Cube", "Solid", "Ball", "Dodecahedron"] {
+    tab.click(label)
+    wait(300ms)
+  }
+
+  expect sample(tab) != sample(still)
+  wait(2s)
+  expect sample(tab) == sample(still)
+  tab.click("Solid")
+  wait(1s)
+  expect sample(tab) != sample(still)
 }

@@ -1,14 +1,19 @@
+/* The caption and the tools sit in the corners that a round ball leaves free. */
 .stage {
   position: relative;
   display: grid;
-  grid-template: auto minmax(0, 1fr) auto / minmax(0, 1fr);
+  align-content: space-between;
   padding: 1rem 1.25rem;
   color: #f6ead2;
-  background: radial-gradient(circle at 50% 48%, #3a2f2a, #191413 75%);
+  background: radial-gradient(circle, #41352e, #191413 75%);
 }
 
-h2 { margin: 0; font-size: 1.25rem; font-weight: 400; }
+h2 { margin: 0; font-size: 1.35rem; font-weight: 400; }
 hgroup p { margin: 0; color: #c2b19b; }
 
-.frame { display: grid; place-items: center; container-type: size; }
-canvas { width: 100cqmin; height: 100cqmin; }
+.frame { position: absolute; inset: 3.25rem 0 2.5rem; display: grid; place-items: center; container-type: size; }
+
+canvas { width: 100cqmin; height: 100cqmin; touch-action: none; cursor: grab; outline-offset: -2px; }
+canvas:active { cursor: grabbing; }
+
+.tools { position: relative; }

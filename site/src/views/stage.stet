@@ -1,14 +1,20 @@
 // The canvas that shows the ball.
 import browser
+import icons { Icon }
+import extra/gestures
 import ../picture/bands
-import ../picture/camera
+import ../picture/faces
 import ../picture/paint
-import ../picture/scene { Pose, Scene }
+import ../picture/scene { Scene }
 import ../rules/width
 import ../state/studio
+import ../state/viewer
 
 // The ball's radius, as a share of the canvas's side.
 const radius = 0.45
+
+// How far an arrow key rolls the ball, in radians.
+const key_roll = 0.15
 
 var pixels = 0
 
@@ -21,14 +27,27 @@ fn measure(canvas: HTMLCanvasElement) {
 
 fn draw(canvas: HTMLCanvasElement) {
   pen = paint.start(canvas, @pixels, radius) else return
-  seen = Scene(@all_bands, Pose { turn: camera.first_turn() })
+  seen = Scene(@all_bands, viewer.pose)
   paint.far_side(pen, seen, studio.tints)
+  if viewer.pose.roundness < 1.0 {
+    pen.global_alpha = 1.0 - viewer.pose.roundness
+    faces.draw(pen, studio.woven.solid, viewer.pose.turn, 0.005)
+    pen.global_alpha = 1
+  }
+
   paint.near_side(pen, seen, studio.tints)
 }
 
 pub view Stage() {
+  var pointers = gestures.Pointers.new()
+
+  fn drag(event: PointerEvent) {
+    motion = @pointers.move(event) else return
+    viewer.roll(motion.dx / (radius * event.width), motion.dy / (radius * event.width))
+  }
+
   task redraw {
-    restart on @pixels, studio.chosen
+    restart on @pixels, studio.chosen, viewer.pose
 
     await next_draw()
     draw(document.element("canvas#ball"))
@@ -40,10 +59,20 @@ pub view Stage() {
       <canvas
         id="ball"
         role="img"
-        aria-label="A woven ball"
+        aria-label="The woven ball. Drag it or press the arrow keys to turn it."
+        tabindex="0"
+        on.pointerdown={if event.button == 0 { @pointers.press(event) }}
+        on.pointermove={drag(event)}
+        on.pointerup={@pointers.lift(event)}
+        on.pointercancel={@pointers.cancel(event)}
+        on.keydown.left.prevent={viewer.roll(-key_roll, 0.0)}
+        on.keydown.right.prevent={viewer.roll(key_roll, 0.0)}
+        on.keydown.up.prevent={viewer.roll(0.0, -key_roll)}
+        on.keydown.down.prevent={viewer.roll(0.0, key_roll)}
         on.mount={ResizeObserver(_ => measure(element)).observe(element)}
       ></canvas>
     </div>
+    <Toolbar/>
   </section>
 }
 
@@ -56,4 +85,22 @@ view Caption() {
       "{strips} · {studio.woven.crossing_count()} crossings · {studio.chosen.diameter} mm"
     </p>
   </hgroup>
+}
+
+view Toolbar() {
+  <div class="row tools">
+    <div class="segmented" role="group" aria-label="Show">
+      <button aria-pressed={viewer.shows_solid} on.click={viewer.show_solid(true)}>"Solid"</button>
+      <button aria-pressed={not viewer.shows_solid} on.click={viewer.show_solid(false)}>
+        "Ball"
+      </button>
+    </div>
+    <button
+      class="ghost end"
+      aria-pressed={viewer.is_spinning}
+      on.click={viewer.set_spinning(not viewer.is_spinning)}
+    >
+      <Icon name={icons.rotate_3d}/>"Spin"
+    </button>
+  </div>
 }
