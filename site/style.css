@@ -30,6 +30,7 @@ h1 { margin: 0; font-size: 1.45rem; }
 .hint { color: var(--muted-foreground); font-size: 0.8125rem; }
 
 .tiles { display: grid; grid-template-columns: repeat(3, 1fr); gap: 0.375rem; }
+.tiles.five { grid-template-columns: repeat(5, 1fr); }
 .tiles.six { grid-template-columns: repeat(6, 1fr); }
 
 .tile {
@@ -52,6 +53,17 @@ h1 { margin: 0; font-size: 1.45rem; }
 .steps { display: grid; align-items: center; min-height: 2.25rem; outline: none; }
 .steps ul { gap: 0.375rem; }
 .steps li { gap: 0; padding: 0; border: 1px solid var(--border); border-radius: 0.5rem; background: var(--background); }
+
+.sliders { display: grid; grid-template-columns: auto minmax(0, 1fr) 4rem; align-items: center; gap: 0.25rem 0.75rem; }
+.sliders output { text-align: end; font-variant-numeric: tabular-nums; }
+
+.stripes { display: flex; overflow: hidden; border-radius: 0.25rem; }
+.stripes > span { width: 0.5rem; height: 1.25rem; }
+
+.ease { padding-inline-start: 0.625rem; border-inline-start: 3px solid #3a9465; }
+.ease-stiff { border-color: #e0a422; }
+.ease-twisty { border-color: #d63c3c; }
+.ease strong { color: var(--foreground); }
 
 @media screen and (width >= 800px) {
   .app { display: grid; grid-template-rows: auto minmax(0, 1fr); height: 100dvh; }

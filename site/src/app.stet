@@ -1,6 +1,7 @@
 // The Woven Ball turns a solid into a ball of woven strips, and prints them to weave a real one.
 import widgets/toasts
 import widgets/tooltips
+import ./views/look_panel
 import ./views/shape_panel
 import ./views/stage { Stage }
 
@@ -12,6 +13,9 @@ view Page() {
       <div class="panel">
         <shape_panel.Seeds/>
         <shape_panel.Steps/>
+        <look_panel.Sizes/>
+        <look_panel.Colors/>
+        <look_panel.Ease/>
       </div>
     </main>
     <toasts.ToastList/>

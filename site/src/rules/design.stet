@@ -7,7 +7,8 @@ import ./recipe { Recipe }
 import ./schemes { Coloring, Scheme }
 import ./width { millimeter }
 
-pub const narrowest = 2 * millimeter
+// Only the cap can make a strip narrower than this.
+pub const narrowest = 3 * millimeter
 pub const widest = 40 * millimeter
 
 pub type WantedWidth = Int where narrowest <= it <= widest

@@ -6,7 +6,9 @@ import ./tracing { Pass }
 import ./width { Micrometers, millimeter }
 
 // In millimeters. On a larger ball, three rings would have crossings more than a sheet apart.
-pub type Diameter = Int where 50 <= it <= 300
+pub type Diameter = Int where smallest <= it <= largest
+pub const smallest = 50
+pub const largest = 300
 
 // Half of the distance between two crossings.
 pub type Reach = Int where 1 <= it <= max_reach

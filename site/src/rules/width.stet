@@ -8,7 +8,7 @@ pub const millimeter = 1000
 pub const fill_percent = 85
 
 // The cap is rounded down to this.
-const tenth = millimeter / 10
+pub const tenth = millimeter / 10
 
 pub fn cap(openings: [Micrometers]) -> Micrometers {
   claim every opening in openings { 100 * result <= fill_percent * opening }

@@ -4,8 +4,10 @@ import widgets/toasts
 import ../rules/ball { Ball }
 import ../rules/design { Design }
 import ../rules/operations { Operation }
+import ../rules/pattern
 import ../rules/recipe { Recipe, max_crossings }
 import ../rules/seeds { Seed }
+import ../rules/width
 
 pub var chosen = Design {}
 
@@ -13,6 +15,7 @@ pub var chosen = Design {}
 pub live shape = @chosen.recipe
 pub live woven = Ball(@shape.solid())
 
+pub live width_cap = width.cap(pattern.openings(@woven, @chosen.diameter))
 pub live strip_width = design.strip_width(@woven, @chosen.diameter, @chosen.wanted_width)
 
 live color_choices = @chosen.coloring.choose(@woven)

@@ -1,0 +1,39 @@
+import test_tabs { css }
+import ../app { open_still, sample }
+
+with test_tabs
+
+// Six great circles leave triangles that hold a circle of 21.62 degrees, and 85% of that is 0.1604
+// of the ball's diameter.
+test "the width is capped as the ball shrinks, and comes back as it grows" {
+  tab = open_still()
+  tab.click("Remove step 1")
+  expect tab.is_visible("The tightest opening allows strips up to 19.2 mm.")
+  tab.type("Strip width", "15000")
+  tab.type("Ball size", "50")
+  expect tab.texts(css("output")) == ["50 mm", "8.0 mm"]
+  expect tab.attribute("Strip width", "max") == "8000"
+  tab.type("Ball size", "200")
+  expect tab.texts(css("output")) == ["200 mm", "15.0 mm"] and tab.value("Strip width") == "15000"
+}
+
+test "strips that are too narrow to cut come with a way out" {
+  tab = open_still()
+  expect tab.has_text(css(".ease"), "Weaves smoothly")
+  tab.click("Trim")
+  expect tab.has_text(css(".ease"), "Hard in paper")
+  tab.type("Ball size", "50")
+  expect tab.is_disabled("Strip width")
+  tab.click(css(".alert button"))
+  expect tab.texts(css("output"))[1] == "3.0 mm" and tab.count(css(".alert")) == 0
+}
+
+test "the ball takes the colors that are chosen" {
+  tab = open_still()
+  expect sample(tab).any(color => color.b > color.r)
+  tab.click("Rattan")
+  expect sample(tab).all(color => color.r >= color.g >= color.b)
+  tab.click("Lagoon")
+  tab.click("By length")
+  expect sample(tab).all(color => color.b >= color.g >= color.r)
+}
