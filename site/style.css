@@ -20,6 +20,8 @@
   border-bottom: 1px solid var(--border);
 }
 
+.actions { display: flex; margin-inline-start: auto; }
+
 h2 { font-family: var(--font-heading); }
 h1 { margin: 0; font-size: 1.45rem; }
 

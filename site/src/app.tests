@@ -104,3 +104,36 @@ test "a ball that's changed while it grows still ends up whole" {
   wait(1s)
   expect sample(tab) != sample(still)
 }
+
+test "each change is one step to undo, even a long drag, and a repeated choice is none" {
+  tab = open_still()
+  tab.click("Cube")
+  tab.click("Cube")
+  tab.point_at("Ball size", 20.0, 8.0)
+  tab.pointer_down()
+  for x in [60.0, 120.0, 270.0] { tab.point_at("Ball size", x, 8.0) }
+  tab.pointer_up()
+  tab.press_in("Ball size", "left")
+  tab.press("ctrl+z")
+  expect tab.value("Ball size") == "300"
+  tab.click("Undo")
+  expect caption(tab) == ["Cube, trim", "4 strips · 36 crossings · 120 mm"]
+  tab.click("Undo")
+  expect caption(tab)[0] == "Icosahedron, trim" and tab.is_disabled("Undo")
+  tab.press("ctrl+shift+z")
+  expect caption(tab)[0] == "Cube, trim"
+}
+
+test "a design outlasts a reload, and its link opens it for a friend" {
+  tab = open_still()
+  tab.click("Prism")
+  tab.click("Remove step 1")
+  tab.type("Ball size", "80")
+  wait(1s)
+  tab.reload()
+  expect caption(tab) == ["Prism", "1 strip · 15 crossings · 80 mm"]
+  tab.click("Copy link")
+  copied = tab.copied() else ""
+  expect copied.starts_with("http")
+  expect caption(open_still("/?{copied.cut('?').1 else ""}")) == caption(tab)
+}

@@ -26,7 +26,13 @@ pub fn Recipe.fitting(seed: Seed, steps: [Operation]) -> Recipe {
   claim if fits(seed, steps) { result.steps == steps }
 
   if fits(seed, steps) { return Recipe { seed, steps } }
-  Recipe.fitting(seed, steps[..steps.size - 1])
+  var kept = Recipe { seed }
+  for step in steps {
+    if not kept.has_room_for(step) { break }
+    kept = Recipe { seed, steps: kept.steps + [step] }
+  }
+
+  kept
 }
 
 pub fn Recipe.has_room_for(self, step: Operation) -> Bool { fits(@seed, @steps + [step]) }

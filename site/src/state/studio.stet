@@ -1,15 +1,26 @@
 // The design that's being worked on, and everything that follows from it.
 import colors { Color }
+import router
+import extra/undo
 import widgets/toasts
 import ../rules/ball { Ball }
 import ../rules/design { Design }
+import ../rules/link
 import ../rules/operations { Operation }
 import ../rules/pattern
 import ../rules/recipe { Recipe, max_crossings }
 import ../rules/seeds { Seed }
 import ../rules/width
 
-pub var chosen = Design {}
+pub var chosen = link.parse(router.query("ball") else "")
+
+var history = undo.History<Design>.new()
+
+// While a slider is held, its changes make one step to undo.
+var is_sliding = false
+
+pub live can_undo = @history.can_undo()
+pub live can_redo = @history.can_redo()
 
 // The recipe has a live value of its own, so that other changes don't weave the ball again.
 pub live shape = @chosen.recipe
@@ -21,7 +32,37 @@ pub live strip_width = design.strip_width(@woven, @chosen.diameter, @chosen.want
 live color_choices = @chosen.coloring.choose(@woven)
 pub live tints: List<Color> = @color_choices.map(choice => @chosen.scheme.colors()[choice])
 
-pub fn change(next: Design) { @chosen = next }
+// The address is the only place where a design is kept.
+task keep_in_address {
+  restart on @chosen
+
+  router.replace("?ball={link.write(@chosen)}")
+}
+
+pub fn change(next: Design) {
+  end_slide()
+  slide(next)
+  end_slide()
+}
+
+pub fn slide(next: Design) {
+  if next == @chosen { return }
+  if not @is_sliding { @history.record(@chosen) }
+  @is_sliding = true
+  @chosen = next
+}
+
+pub fn end_slide() { @is_sliding = false }
+
+pub fn undo_change() {
+  end_slide()
+  @history.undo(edit @chosen)
+}
+
+pub fn redo_change() {
+  end_slide()
+  @history.redo(edit @chosen)
+}
 
 pub fn choose_seed(seed: Seed) {
   next = Recipe.fitting(seed, @shape.steps)

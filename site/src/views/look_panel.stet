@@ -7,12 +7,12 @@ import ../rules/width
 import ../state/studio
 
 fn set_diameter(value: Int) {
-  if Diameter.of(value) is some(diameter) { studio.change(Design { ..studio.chosen, diameter }) }
+  if Diameter.of(value) is some(diameter) { studio.slide(Design { ..studio.chosen, diameter }) }
 }
 
 fn set_width(value: Int) {
   wanted_width = WantedWidth.of(value) else return
-  studio.change(Design { ..studio.chosen, wanted_width })
+  studio.slide(Design { ..studio.chosen, wanted_width })
 }
 
 pub view Sizes() {
@@ -27,6 +27,7 @@ pub view Sizes() {
         max={largest}
         value={Int(studio.chosen.diameter)}
         on.input={set_diameter(value)}
+        on.change={studio.end_slide()}
       />
       <output for="diameter">"{studio.chosen.diameter} mm"</output>
       <label for="width">"Strip width"</label>
@@ -40,6 +41,7 @@ pub view Sizes() {
         aria-valuetext={width.written(studio.strip_width)}
         value={Int(studio.strip_width)}
         on.input={set_width(value)}
+        on.change={studio.end_slide()}
       />
       <output for="width">{width.written(studio.strip_width)}</output>
     </div>
