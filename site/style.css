@@ -20,6 +20,8 @@
   border-bottom: 1px solid var(--border);
 }
 
+.app [role="tablist"] { align-self: stretch; border: 0; box-shadow: none; }
+.app > main, .workspace { margin: 0; padding: 0; }
 .actions { display: flex; margin-inline-start: auto; }
 
 h2 { font-family: var(--font-heading); }
@@ -59,6 +61,10 @@ h1 { margin: 0; font-size: 1.45rem; }
 .sliders { display: grid; grid-template-columns: auto minmax(0, 1fr) 4rem; align-items: center; gap: 0.25rem 0.75rem; }
 .sliders output { text-align: end; font-variant-numeric: tabular-nums; }
 
+.panel > section > .segmented > button { flex: 1; }
+.panel td { padding-block: 0.25rem; height: auto; }
+.dot { display: inline-block; width: 0.75em; height: 0.75em; margin-inline-end: 0.4em; border-radius: 50%; box-shadow: inset 0 0 0 1px rgb(0 0 0 / 0.25); }
+
 .stripes { display: flex; overflow: hidden; border-radius: 0.25rem; }
 .stripes > span { width: 0.5rem; height: 1.25rem; }
 
@@ -76,4 +82,17 @@ h1 { margin: 0; font-size: 1.45rem; }
 /* On a phone the ball stays in view while the controls scroll under it. */
 @media screen and (width < 800px) {
   .workspace .stage.dark { position: sticky; top: 0; z-index: 2; height: min(52dvh, 28rem); }
+}
+
+/* Each sheet is as large as its paper, and has its own margins. */
+@page a4 { size: A4 landscape; margin: 0; }
+@page letter { size: letter landscape; margin: 0; }
+@page a3 { size: A3 landscape; margin: 0; }
+
+@media print {
+  body:has(.paper-a4) { page: a4; }
+  body:has(.paper-letter) { page: letter; }
+  body:has(.paper-a3) { page: a3; }
+  .app { background: none; }
+  .app > header, .panel { display: none; }
 }

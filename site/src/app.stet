@@ -3,12 +3,20 @@ import browser
 import icons { Icon }
 import router
 import widgets/shortcuts
+import widgets/tabs
 import widgets/toasts
 import widgets/tooltips
 import ./state/studio
 import ./views/look_panel
+import ./views/print_panel
 import ./views/shape_panel
+import ./views/sheets { Sheets }
 import ./views/stage { Stage }
+
+table Job | label: Str {
+  design  | "Design"
+  print   | "Print"
+}
 
 type Shortcut = undo | redo
 
@@ -17,7 +25,15 @@ const commands = [
   shortcuts.Command { id: Shortcut.redo, label: "Redo", keys: "mod+shift+z" },
 ]
 
+var job = Job.design
+var is_printing = false
 var listener = shortcuts.Listener()
+
+// The browser's own Print command gets the sheets, whichever tab is open.
+task follow_printing {
+  window.on_beforeprint(_ => @is_printing = true)
+  window.on_afterprint(_ => @is_printing = false)
+}
 
 fn press(event: KeyEvent) {
   shortcut = @listener.press(event, commands) else return
@@ -41,21 +57,44 @@ view Page() {
   <div class="app" on.keydown={press(event)}>
     <header>
       <h1>"The Woven Ball"</h1>
+      <tabs.Tabs
+        id="job"
+        aria-label="What to do"
+        items={Job.all}
+        selected={@job}
+        on.select={@job = value}
+      >
+        view label(item) { {item.label} }
+      </tabs.Tabs>
       <Actions/>
     </header>
-    <main class="workspace">
-      <Stage/>
-      <div class="panel">
-        <shape_panel.Seeds/>
-        <shape_panel.Steps/>
-        <look_panel.Sizes/>
-        <look_panel.Colors/>
-        <look_panel.Ease/>
-      </div>
+    <main>
+      <tabs.Panel id="job" class="workspace">
+        if @job == :print or @is_printing { <Sheets/> } else { <Stage/> }
+        <div class="panel" key={@job}><Controls/></div>
+      </tabs.Panel>
     </main>
     <toasts.ToastList/>
     <tooltips.Tooltips/>
   </div>
+}
+
+view Controls() {
+  match @job {
+    :design => {
+      <shape_panel.Seeds/>
+      <shape_panel.Steps/>
+      <look_panel.Ease/>
+      <look_panel.Sizes/>
+      <look_panel.Colors/>
+    }
+    :print => {
+      <print_panel.Setup/>
+      <look_panel.Ease/>
+      <look_panel.Sizes/>
+      <print_panel.CutList/>
+    }
+  }
 }
 
 view Actions() {

@@ -29,7 +29,7 @@ pub live woven = Ball(@shape.solid())
 pub live width_cap = width.cap(pattern.openings(@woven, @chosen.diameter))
 pub live strip_width = design.strip_width(@woven, @chosen.diameter, @chosen.wanted_width)
 
-live color_choices = @chosen.coloring.choose(@woven)
+pub live color_choices = @chosen.coloring.choose(@woven)
 pub live tints: List<Color> = @color_choices.map(choice => @chosen.scheme.colors()[choice])
 
 // The address is the only place where a design is kept.

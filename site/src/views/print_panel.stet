@@ -1,0 +1,79 @@
+// The choice of paper, and the list of what there is to cut.
+import fields
+import icons { Icon }
+import extra/data_table
+import ../rules/paper { Paper }
+import ../rules/pattern { Piece }
+import ../rules/weave { strip_name }
+import ../rules/width
+import ../state/printing
+import ../state/studio
+
+pub view Setup() {
+  <section>
+    <h2>"Paper"</h2>
+    <div class="segmented" role="group" aria-label="Paper size">
+      for size in Paper.all {
+        <button aria-pressed={size == printing.paper_size} on.click={printing.choose_paper(size)}>
+          {size.label}
+        </button>
+      }
+    </div>
+    <div class="segmented" role="group" aria-label="Ink">
+      <button aria-pressed={printing.is_in_color} on.click={printing.print_in_color(true)}>
+        "In color"
+      </button>
+      <button aria-pressed={not printing.is_in_color} on.click={printing.print_in_color(false)}>
+        "For colored paper"
+      </button>
+    </div>
+    <button class="primary" on.click={Window.print()}>
+      <Icon name={icons.printer}/>"Print {printing.sheets.size.with_noun("sheet", "sheets")}"
+    </button>
+    <p class="hint">
+      "Print in landscape at 100%, and check the ruler. Light card holds its shape best."
+    </p>
+  </section>
+}
+
+pub data Row { strip: Size, crossings: Int, length: Int, pieces: Int }
+pub Row is fields.Fields
+
+fn row_for(strip: Size, cut: [Piece]) -> Row {
+  own = cut.filter(piece => piece.strip == strip)
+  Row {
+    strip,
+    crossings: own.sum(piece => Int(piece.marks.size)),
+    length: own.sum(piece => piece.length()),
+    pieces: own.size,
+  }
+}
+
+pub view CutList() {
+  live rows =
+    List.filled_by(studio.woven.weave.strips.size, strip => row_for(strip, printing.pieces))
+  live columns = [
+    data_table.column("strip", "Strip", width: 76),
+    data_table.column("crossings", "Marks", width: 84),
+    data_table.column("length", "Length", width: 112),
+    data_table.column("pieces", "Pieces", width: 84),
+  ]
+  live table = data_table.table(@rows, row => "{row.strip}", @columns, is_paged: false)
+
+  <section>
+    <h2>"{printing.pieces.size.with_noun("piece", "pieces")} to cut"</h2>
+    <data_table.Table table={@table} label="Strips" cards={false} style.max-height="30rem">
+      view cell(row, field) {
+        match field {
+          "strip" => {
+            <span class="dot" style.background-color={studio.tints[row.strip]}></span>
+            {strip_name(row.strip)}
+          }
+          "length" => "{width.written(row.length)}"
+          else => "{@table.cell_text(row, field)}"
+        }
+      }
+    </data_table.Table>
+    <p class="hint">"A length is that of the closed loop, without its tabs."</p>
+  </section>
+}

@@ -1,0 +1,131 @@
+// The sheets to print. They're SVG and measured in millimeters, so they print sharp and to scale.
+import colors { Color }
+import ../rules/marks { Mark }
+import ../rules/paper
+import ../rules/pattern { Piece }
+import ../rules/weave { strip_name }
+import ../rules/width { in_millimeters }
+import ../state/printing
+import ../state/studio
+
+const margin = in_millimeters(paper.margin)
+const tab_length = in_millimeters(paper.tab_length)
+const white = colors.rgb(255, 255, 255)
+
+// On a narrower strip there's only room for the number.
+const least_width_for_words = 6.5
+
+pub view Sheets() {
+  <section
+    class="sheets paper-{printing.paper_size.name}"
+    aria-label="Sheets to print"
+    tabindex="0"
+  >
+    for index, rows in printing.sheets key index { <Sheet number={index + 1} rows={rows}/> }
+  </section>
+}
+
+view Sheet(number: Int, rows: [Piece]) {
+  (across, down) =
+    (in_millimeters(printing.paper_size.across), in_millimeters(printing.paper_size.down))
+
+  <svg
+    class="sheet"
+    width="{across}mm"
+    height="{down}mm"
+    viewBox="0 0 {across} {down}"
+    role="img"
+    aria-label="Sheet {number}"
+  >
+    <Heading number={number}/>
+    <g transform="translate({across - margin - 50.0} {margin})"><Ruler/></g>
+    if not printing.is_in_color and rows.first() is some(piece) {
+      <g transform="translate({across - margin - 72.0} {margin})">
+        <rect class="stock" width="16" height="4" fill={studio.tints[piece.strip]}/>
+        <text x="8" y="8.5" font-size="2.8">"Paper color"</text>
+      </g>
+    }
+    for row, piece in rows key row {
+      <g
+        class="piece"
+        transform="translate({margin} {in_millimeters(paper.row_top(row, studio.strip_width))})"
+      >
+        <Strip piece={piece} height={in_millimeters(studio.strip_width)}/>
+      </g>
+    }
+  </svg>
+}
+
+view Heading(number: Int) {
+  <g class="heading" transform="translate({margin} {margin})">
+    <text y="4" font-size="3.3" font-weight="bold">
+      "{studio.shape.title()} · {studio.chosen.diameter} mm ball · {width.written(studio.strip_width)} strips"
+      " · sheet {number} of {printing.sheets.size}"
+    </text>
+    <text y="8.5" font-size="2.8">
+      "Match equal numbers: plain goes over, shaded goes under. "
+      "Glue each piece's end onto the next tab of its letter, and the last onto the first."
+    </text>
+  </g>
+}
+
+view Ruler() {
+  <path class="ruler cut" fill="none" d="M0 0v4h50v-4M10 4v-2M20 4v-2M30 4v-2M40 4v-2"/>
+  <text x="25" y="8.5" font-size="2.8">"This should measure 50 mm"</text>
+}
+
+view Strip(piece: Piece, height: F64) {
+  tint = if printing.is_in_color { studio.tints[piece.strip] } else { white }
+  length = in_millimeters(piece.length())
+  positions = piece.positions()
+
+  <text
+    class="name"
+    x={tab_length / 2.0}
+    y={height / 2.0}
+    dy="0.35em"
+    font-size={min(3.2, 0.7 * height)}
+  >
+    {piece.name()}
+  </text>
+
+  // An inner svg clips the slanted marks at the ends of the piece.
+  <svg
+    x={tab_length}
+    width={length}
+    height={height}
+    fill={if tint.to_oklab().0 < 0.62 { "white" } else { "black" }}
+  >
+    <rect class="body" width={length} height={height} fill={tint}/>
+    for i, mark in piece.marks key i {
+      <g class="mark" transform="translate({in_millimeters(positions[i])} {height / 2.0})">
+        <Crossing mark={mark} height={height}/>
+      </g>
+    }
+  </svg>
+  <line class="join" x1={tab_length} x2={tab_length} y2={height}/>
+  <rect class="cut" width={tab_length + length} height={height} fill="none"/>
+}
+
+// Outlines where the other strip lies across this one.
+view Crossing(mark: Mark, height: F64) {
+  (angle, half) = (F64(mark.slant).to_radians(), height / 2.0)
+  (reach, lean) = (half / angle.sin(), half / angle.tan())
+
+  <polygon
+    class="goes-{mark.pass.level.name}"
+    points="{lean - reach},{-half} {lean + reach},{-half} {reach - lean},{half} {-reach - lean},{half}"
+  />
+  if height < least_width_for_words {
+    <text class="crossing" dy="0.35em" font-size={min(3.0, 0.6 * height)}>
+      "{mark.pass.crossing}"
+    </text>
+  } else {
+    <text class="crossing" dy="0.05em" font-size={min(4.0, 0.42 * height)}>
+      "{mark.pass.crossing}"
+    </text>
+    <text class="level" dy="1.15em" font-size={min(2.6, 0.26 * height)}>
+      "{mark.pass.level.name} {strip_name(mark.crossed)}"
+    </text>
+  }
+}

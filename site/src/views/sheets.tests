@@ -1,0 +1,94 @@
+import test_tabs { BrowserTab, css }
+import ../app { open_still }
+
+with test_tabs
+
+const pixels_per_millimeter = 96.0 / 25.4
+
+fn open_sheets(code: Str) -> BrowserTab {
+  tab = open_still("/?ball={code}")
+  tab.click("Print")
+  tab
+}
+
+data Printed { strip: Text, number: Int, level: Text, other: Text }
+
+// Reads the marks as a person would, from text such as "A1 1 over B 2 under C".
+fn read_marks(tab: BrowserTab) -> List<Printed> {
+  var printed = List<Printed>(), strip = "", number = 0
+  for text in tab.texts(css(".piece text")) {
+    if text.to_int() is some(value) {
+      number = value
+    } else if text.cut(' ') is (level, some(other)) {
+      printed.push(Printed { strip, number, level, other })
+    } else {
+      strip = text.first_bytes(1)
+    }
+  }
+
+  printed
+}
+
+test "each number is printed once over and once under, and they alternate round each strip" {
+  (code, count) = each(("icosahedron-trim", 90), ("prism.300", 15), ("cube-swirl.200", 60))
+  tab = open_sheets(code)
+  tab.click(each("In color", "For colored paper"))
+  printed = read_marks(tab)
+  expect printed.size == 2 * count
+  for number in 1..=count {
+    pair = printed.filter(mark => mark.number == number).sorted_by(mark => mark.level)
+    expect pair.map(mark => mark.level) == ["over", "under"]
+    expect pair[0].other == pair[1].strip and pair[1].other == pair[0].strip
+  }
+
+  for strip in Set.of(printed.map(mark => mark.strip)) {
+    own = printed.filter(mark => mark.strip == strip)
+    for i, mark in own { expect mark.level != own[(i + 1) % own.size].level }
+  }
+
+  shaded = tab.texts(css(".goes-under ~ .level"))
+  expect shaded.size == count and shaded.all(text => text.starts_with("under"))
+}
+
+// Returns the left, top, width and height of each match, in millimeters.
+fn measured(tab: BrowserTab, selector: Str) -> List<Text> {
+  tab.bounding_boxes(css(selector)).map(box => {
+    [box.x, box.y, box.width, box.height]
+      .map(pixels => (pixels / pixels_per_millimeter).to_fixed(1))
+      .join(" ")
+  })
+}
+
+// Each ring of a 100 mm ball is 314.2 mm long, and is crossed squarely every 78.5 mm.
+test "the browser's own Print command gets the sheets alone, at their true size" {
+  tab = open_still("/?ball=tetrahedron.100.20000")
+  tab.set_printing(true)
+  expect not tab.is_visible("Copy link") and not tab.is_visible("Ball size")
+  expect measured(tab, ".sheet") == ["0.0 0.0 297.0 210.0"]
+  expect measured(tab, ".body")[..2] == ["20.0 24.0 157.1 20.0", "20.0 47.0 157.1 20.0"]
+  expect measured(tab, ".goes-under")[0] == "127.8 24.0 20.0 20.0"
+  expect measured(tab, ".ruler") == ["237.0 10.0 50.0 4.0"]
+  tab.set_printing(false)
+  expect tab.is_visible("Copy link")
+    and tab.is_visible("Ball size")
+    and tab.is_visible(css("#ball"))
+}
+
+test "strips are only split if they're too long for the paper, which is remembered" {
+  tab = open_sheets("tetrahedron.82")
+  expect tab.texts(css(".name")) == ["A1", "B1", "C1"]
+  tab.click("Letter")
+  tab.reload()
+  tab.click("Print")
+  expect tab.texts(css(".name")) == ["A1", "A2", "B1", "B2", "C1", "C2"]
+  expect tab.texts(css("tbody tr:has(.dot)"))
+    == ["A 4 257.6 mm 2", "B 4 257.6 mm 2", "C 4 257.6 mm 2"]
+  expect tab.is_visible("6 pieces to cut") and tab.is_visible("Print 1 sheet")
+}
+
+test "for colored paper, each color has its own sheet, and the strips take no ink" {
+  tab = open_sheets("tetrahedron.82")
+  tab.click("For colored paper")
+  expect tab.is_visible("Print 3 sheets") and tab.count(css(".body[fill='#ffffffff']")) == 3
+  expect tab.attribute(css(".sheet:nth-child(2) .stock"), "fill") == "#f7b733ff"
+}
