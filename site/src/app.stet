@@ -7,6 +7,7 @@ import widgets/tabs
 import widgets/toasts
 import widgets/tooltips
 import ./state/studio
+import ./views/guide_panel
 import ./views/look_panel
 import ./views/print_panel
 import ./views/shape_panel
@@ -16,6 +17,7 @@ import ./views/stage { Stage }
 table Job | label: Str {
   design  | "Design"
   print   | "Print"
+  weave   | "Weave"
 }
 
 type Shortcut = undo | redo
@@ -70,7 +72,11 @@ view Page() {
     </header>
     <main>
       <tabs.Panel id="job" class="workspace">
-        if @job == :print or @is_printing { <Sheets/> } else { <Stage/> }
+        if @job == :print or @is_printing {
+          <Sheets/>
+        } else {
+          <Stage is_guiding={@job == :weave}/>
+        }
         <div class="panel" key={@job}><Controls/></div>
       </tabs.Panel>
     </main>
@@ -93,6 +99,10 @@ view Controls() {
       <look_panel.Ease/>
       <look_panel.Sizes/>
       <print_panel.CutList/>
+    }
+    :weave => {
+      <guide_panel.CurrentStrip/>
+      <guide_panel.Tips/>
     }
   }
 }

@@ -23,6 +23,12 @@ pub fn rolled(turn: Turn, right: F64, down: F64) -> Turn {
   space.Quat.from_rotation_vector(vec3(down, right, 0.0)).times(turn).normalize() else turn
 }
 
+// Rolls the ball the shortest way that brings a point of it to face the eye.
+pub fn facing(turn: Turn, point: Vector) -> Turn {
+  roll = space.Quat.rotation_between(turn.rotate(point), vec3(0.0, 0.0, 1.0)) else return turn
+  roll.times(turn)
+}
+
 pub fn first_turn() -> Turn { rolled(rolled(space.Quat.identity(), 0.3, 0.0), 0.0, 0.4) }
 
 // Whether a polygon that's counterclockwise on its outer side shows that side.

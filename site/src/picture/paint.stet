@@ -117,8 +117,12 @@ pub fn follow(pen: Pen, points: [Point]) {
   }
 }
 
+pub fn dimmed(tint: Color) -> Color {
+  colors.rgb(lit(tint.red(), 0.6), lit(tint.green(), 0.6), lit(tint.blue(), 0.6))
+}
+
 fn shade(tint: Color, light: F64) -> Text {
   "rgb({lit(tint.red(), light)},{lit(tint.green(), light)},{lit(tint.blue(), light)})"
 }
 
-fn lit(channel: u8, light: F64) -> Int { (F64(channel) * light).to_int_clamped(0, 255) }
+fn lit(channel: u8, light: F64) -> u8 { u8((F64(channel) * light).to_int_clamped(0, 255)) }

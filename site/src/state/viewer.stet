@@ -1,6 +1,7 @@
 // How the ball is being looked at.
 import ../picture/camera
 import ../picture/scene { Pose }
+import ../rules/sphere { Vector }
 import ./studio
 
 // In radians a second.
@@ -17,8 +18,18 @@ pub fn show_solid(is_on: Bool) { @shows_solid = is_on }
 
 // A ball that's turned by hand stays where it's put.
 pub fn roll(right: F64, down: F64) {
+  face.stop()
   @is_spinning = false
   @pose.turn = camera.rolled(@pose.turn, right, down)
+}
+
+// Turns the ball until this point of it is in the middle.
+pub action face(point: Vector) {
+  restart if running
+
+  @is_spinning = false
+  (from, to) = (@pose.turn, camera.facing(@pose.turn, point))
+  await ease(450.0, share => @pose.turn = from.slerp(to, share))
 }
 
 task spin {

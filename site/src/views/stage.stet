@@ -1,12 +1,15 @@
 // The canvas that shows the ball.
 import browser
 import icons { Icon }
+import vectors { vec2 }
 import extra/gestures
 import ../picture/bands
 import ../picture/faces
-import ../picture/paint
+import ../picture/labels
+import ../picture/paint { Pen }
 import ../picture/scene { Scene }
 import ../rules/width
+import ../state/guide
 import ../state/studio
 import ../state/viewer
 
@@ -21,24 +24,48 @@ var pixels = 0
 live strip_angle = 2.0 * width.in_millimeters(studio.strip_width) / F64(studio.chosen.diameter)
 live all_bands = bands.of_ball(studio.woven, @strip_angle)
 
+live guide_tints = List.filled_by(studio.tints.size, strip => if strip == guide.strip {
+  studio.tints[strip]
+} else {
+  paint.dimmed(studio.tints[strip])
+})
+
 fn measure(canvas: HTMLCanvasElement) {
   @pixels = (F64(canvas.client_width) * window.device_pixel_ratio).to_int_clamped(1, 2000)
 }
 
-fn draw(canvas: HTMLCanvasElement) {
+fn current_scene(is_guiding: Bool) -> Scene {
+  if not is_guiding or guide.shows_later_strips { return Scene(@all_bands, viewer.pose) }
+  Scene(@all_bands[..@all_bands.partition_point(band => band.strip <= guide.strip)], viewer.pose)
+}
+
+fn draw(canvas: HTMLCanvasElement, is_guiding: Bool) {
   pen = paint.start(canvas, @pixels, radius) else return
-  seen = Scene(@all_bands, viewer.pose)
-  paint.far_side(pen, seen, studio.tints)
+  seen = current_scene(is_guiding)
+  tints = if is_guiding { @guide_tints } else { studio.tints }
+  paint.far_side(pen, seen, tints)
   if viewer.pose.roundness < 1.0 {
     pen.global_alpha = 1.0 - viewer.pose.roundness
     faces.draw(pen, studio.woven.solid, viewer.pose.turn, 0.005)
     pen.global_alpha = 1
   }
 
-  paint.near_side(pen, seen, studio.tints)
+  paint.near_side(pen, seen, tints)
+  if is_guiding { draw_numbers(pen, F64(canvas.client_width)) }
 }
 
-pub view Stage() {
+fn draw_numbers(pen: Pen, side: F64) {
+  // A label's radius is 14 pixels, unless the crossings are too close together for that.
+  size = min(14.0 / (radius * side), 1.3 / F64(studio.woven.crossing_count()).sqrt())
+  for pass in guide.passes {
+    number = pass.crossing
+    place = studio.woven.midpoint(number).mix(studio.woven.place(number), viewer.pose.roundness)
+    labels.draw(pen, number, viewer.pose.turn.rotate(place), size, number == guide.crossing)
+  }
+}
+
+// While it `is_guiding`, the stage picks out the strip that's being woven, and numbers it.
+pub view Stage(is_guiding: Bool) {
   var pointers = gestures.Pointers.new()
 
   fn drag(event: PointerEvent) {
@@ -46,11 +73,24 @@ pub view Stage() {
     viewer.roll(motion.dx / (radius * event.width), motion.dy / (radius * event.width))
   }
 
+  fn pick(event: PointerEvent) {
+    point = vec2(event.x / event.width - 0.5, event.y / event.height - 0.5) / radius
+    if current_scene(true).strip_at(point) is some(strip) and strip != guide.strip {
+      guide.choose_strip(strip)
+    }
+  }
+
   task redraw {
-    restart on @pixels, studio.chosen, viewer.pose
+    restart on @pixels,
+      studio.chosen,
+      viewer.pose,
+      is_guiding,
+      guide.strip,
+      guide.crossing,
+      guide.shows_later_strips
 
     await next_draw()
-    draw(document.element("canvas#ball"))
+    draw(document.element("canvas#ball"), is_guiding)
   }
 
   <section class="stage dark" aria-label="The ball">
@@ -63,7 +103,7 @@ pub view Stage() {
         tabindex="0"
         on.pointerdown={if event.button == 0 { @pointers.press(event) }}
         on.pointermove={drag(event)}
-        on.pointerup={@pointers.lift(event)}
+        on.pointerup={if @pointers.lift(event) and is_guiding { pick(event) }}
         on.pointercancel={@pointers.cancel(event)}
         on.keydown.left.prevent={viewer.roll(-key_roll, 0.0)}
         on.keydown.right.prevent={viewer.roll(key_roll, 0.0)}

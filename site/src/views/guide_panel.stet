@@ -1,0 +1,93 @@
+// Takes a person through the weaving, a strip at a time.
+import icons { Icon }
+import ../rules/marks { Mark }
+import ../rules/weave { strip_name }
+import ../state/guide
+import ../state/printing
+import ../state/studio
+
+pub view CurrentStrip() {
+  live count = studio.woven.weave.strips.size
+
+  <section on.mount={guide.choose_crossing(guide.crossing)}>
+    <div class="row">
+      <h2>
+        <span class="dot" style.background-color={studio.tints[guide.strip]}></span>
+        "Strip {strip_name(guide.strip)} "
+        <small class="muted">"{guide.strip + 1} of {@count}"</small>
+      </h2>
+      <button
+        class="icon end"
+        aria-label="Previous strip"
+        disabled={guide.strip == 0}
+        on.click={guide.choose_strip(guide.strip - 1)}
+      >
+        <Icon name={icons.arrow_left}/>
+      </button>
+      <button
+        class="primary"
+        disabled={guide.strip + 1 == @count}
+        on.click={guide.choose_strip(guide.strip + 1)}
+      >
+        "Next strip"
+      </button>
+    </div>
+    <p class="task">
+      if guide.passes.all(pass => studio.woven.crossed(pass).strip > guide.strip) {
+        "This strip has nothing to cross yet. Clip it into a loop, with the print outward."
+      } else {
+        "Thread this strip through the bold crossings, matching the numbers, and clip it into a loop."
+      }
+      if guide.strip + 1 == @count { " Then glue every loop shut, and your ball is done." }
+    </p>
+    for piece in printing.pieces if piece.strip == guide.strip key piece.name() {
+      <div class="run">
+        <strong>{piece.name()}</strong>
+        <div class="marks">
+          for i, mark in piece.marks key i { <Crossing mark={mark}/> }
+        </div>
+      </div>
+    }
+    <p class="hint">
+      "Press a crossing to find it on the ball. Dashed ones wait for a later strip."
+    </p>
+    <label>
+      <input
+        type="checkbox"
+        role="switch"
+        checked={guide.shows_later_strips}
+        on.change={guide.show_later_strips(checked)}
+      />
+      "Show the later strips too"
+    </label>
+  </section>
+}
+
+view Crossing(mark: Mark) {
+  number = mark.pass.crossing
+
+  <button
+    class="plain tile"
+    class.later={mark.crossed > guide.strip}
+    aria-pressed={number == guide.crossing}
+    on.click={guide.choose_crossing(number)}
+  >
+    "{number} {mark.pass.level.name} {strip_name(mark.crossed)}"
+  </button>
+}
+
+pub view Tips() {
+  <section>
+    <h2>"Before you start"</h2>
+    <ul class="hint">
+      <li>"Cut out each piece along its solid outline, and keep its white tab on."</li>
+      <li>
+        "Join each letter's pieces in order: the end of A1 covers tab A2, up to the dashes. The first tab closes the loop."
+      </li>
+      <li>"Hold crossings with paper clips until the ball holds itself."</li>
+      <li>
+        "To hide the numbers, weave with the print toward you and let the ball close around that side. You'll get the mirror image."
+      </li>
+    </ul>
+  </section>
+}
