@@ -7,6 +7,7 @@ import widgets/tabs
 import widgets/toasts
 import widgets/tooltips
 import ./state/studio
+import ./views/gallery { Gallery }
 import ./views/guide_panel
 import ./views/look_panel
 import ./views/print_panel
@@ -88,6 +89,7 @@ view Page() {
 view Controls() {
   match @job {
     :design => {
+      <Gallery/>
       <shape_panel.Seeds/>
       <shape_panel.Steps/>
       <look_panel.Ease/>

@@ -137,3 +137,11 @@ test "a design outlasts a reload, and its link opens it for a friend" {
   expect copied.starts_with("http")
   expect caption(open_still("/?{copied.cut('?').1 else ""}")) == caption(tab)
 }
+
+test "an idea replaces the design, and can be undone" {
+  tab = open_still("/?ball=prism.90")
+  tab.click("Takraw")
+  expect caption(tab) == ["Dodecahedron", "6 strips · 30 crossings · 130 mm"]
+  tab.click("Undo")
+  expect caption(tab) == ["Prism", "1 strip · 15 crossings · 90 mm"]
+}

@@ -26,6 +26,10 @@ pub fn on_ball(distance: F64, diameter: Diameter) -> Micrometers {
   (distance * F64(diameter * millimeter) / 2.0).round().to_int() else panic("a distance is finite")
 }
 
+pub fn on_sphere(length: Micrometers, diameter: Diameter) -> F64 {
+  2.0 * F64(length) / F64(diameter * millimeter)
+}
+
 pub fn unroll(ball: Ball, strip: [Pass], diameter: Diameter) -> List<Mark> {
   claim result.map(mark => mark.pass) == strip
 

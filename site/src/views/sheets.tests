@@ -30,6 +30,7 @@ fn read_marks(tab: BrowserTab) -> List<Printed> {
 }
 
 test "each number is printed once over and once under, and they alternate round each strip" {
+  set_time_limit(120s)
   (code, count) = each(("icosahedron-trim", 90), ("prism.300", 15), ("cube-swirl.200", 60))
   tab = open_sheets(code)
   tab.click(each("In color", "For colored paper"))

@@ -8,7 +8,7 @@ import ../picture/faces
 import ../picture/labels
 import ../picture/paint { Pen }
 import ../picture/scene { Scene }
-import ../rules/width
+import ../rules/marks
 import ../state/guide
 import ../state/studio
 import ../state/viewer
@@ -21,7 +21,7 @@ const key_roll = 0.15
 
 var pixels = 0
 
-live strip_angle = 2.0 * width.in_millimeters(studio.strip_width) / F64(studio.chosen.diameter)
+live strip_angle = marks.on_sphere(studio.strip_width, studio.chosen.diameter)
 live all_bands = bands.of_ball(studio.woven, @strip_angle)
 
 live guide_tints = List.filled_by(studio.tints.size, strip => if strip == guide.strip {
