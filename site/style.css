@@ -22,6 +22,8 @@
 
 .app [role="tablist"] { align-self: stretch; border: 0; box-shadow: none; }
 .app > main, .workspace { margin: 0; padding: 0; }
+.tagline { margin: 0; color: var(--muted-foreground); }
+@media (width < 1100px) { .tagline { display: none; } }
 .actions { display: flex; margin-inline-start: auto; }
 
 h2 { font-family: var(--font-heading); }
@@ -63,6 +65,7 @@ h1 { margin: 0; font-size: 1.45rem; }
 
 .panel > section > .segmented > button { flex: 1; }
 .panel td { padding-block: 0.25rem; height: auto; }
+.strip-name { display: inline-block; min-width: 1.5em; text-align: start; }
 .dot { display: inline-block; width: 0.75em; height: 0.75em; margin-inline-end: 0.4em; border-radius: 50%; box-shadow: inset 0 0 0 1px rgb(0 0 0 / 0.25); }
 
 .stripes { display: flex; overflow: hidden; border-radius: 0.25rem; }
@@ -81,6 +84,11 @@ h1 { margin: 0; font-size: 1.45rem; }
 
 /* On a phone the ball stays in view while the controls scroll under it. */
 @media screen and (width < 800px) {
+  :root { scroll-padding-top: min(52dvh, 28rem); }
+  .app > header { column-gap: 0.5rem; padding-top: 0.5rem; }
+  .app [role="tablist"] { order: 1; flex-basis: 100%; }
+  .app [role="tab"] { flex: 1; justify-content: center; }
+  .workspace .sheets { max-height: 45dvh; }
   .workspace .stage.dark { position: sticky; top: 0; z-index: 2; height: min(52dvh, 28rem); }
 }
 

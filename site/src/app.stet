@@ -69,6 +69,7 @@ view Page() {
       >
         view label(item) { {item.label} }
       </tabs.Tabs>
+      <p class="tagline">"Shape a solid, print its strips, and weave a paper ball."</p>
       <Actions/>
     </header>
     <main>

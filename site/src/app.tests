@@ -145,3 +145,13 @@ test "an idea replaces the design, and can be undone" {
   tab.click("Undo")
   expect caption(tab) == ["Prism", "1 strip · 15 crossings · 90 mm"]
 }
+
+test "every tab fits a phone, even with the longest recipe" {
+  set_time_limit(120s)
+  tab = open_still("/?ball=tetrahedron{"-carve".repeat(6)}")
+  tab.resize(360, 740)
+  for label in ["Print", "Weave", "Design"] {
+    tab.click(label)
+    expect not tab.overflows_horizontally(css("html"))
+  }
+}

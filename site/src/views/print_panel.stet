@@ -53,10 +53,10 @@ pub view CutList() {
   live rows =
     List.filled_by(studio.woven.weave.strips.size, strip => row_for(strip, printing.pieces))
   live columns = [
-    data_table.column("strip", "Strip", width: 76),
-    data_table.column("crossings", "Marks", width: 84),
-    data_table.column("length", "Length", width: 112),
-    data_table.column("pieces", "Pieces", width: 84),
+    data_table.column("strip", "Strip", width: 72),
+    data_table.column("crossings", "Marks", width: 80),
+    data_table.column("length", "Length", width: 104),
+    data_table.column("pieces", "Pieces", width: 80),
   ]
   live table = data_table.table(@rows, row => "{row.strip}", @columns, is_paged: false)
 
@@ -67,7 +67,7 @@ pub view CutList() {
         match field {
           "strip" => {
             <span class="dot" style.background-color={studio.tints[row.strip]}></span>
-            {strip_name(row.strip)}
+            <span class="strip-name">{strip_name(row.strip)}</span>
           }
           "length" => "{width.written(row.length)}"
           else => "{@table.cell_text(row, field)}"
