@@ -155,3 +155,11 @@ test "every tab fits a phone, even with the longest recipe" {
     expect not tab.overflows_horizontally(css("html"))
   }
 }
+
+test "the page survives someone who presses anything" {
+  set_time_limit(180s)
+  tab = open_still("/?ball=cube")
+  tab.click(each("Design", "Print", "Weave"))
+  tab.run_random_steps(40)
+  expect tab.is_visible("The Woven Ball")
+}

@@ -93,3 +93,24 @@ test "for colored paper, each color has its own sheet, and the strips take no in
   expect tab.is_visible("Print 3 sheets") and tab.count(css(".body[fill='#ffffffff']")) == 3
   expect tab.attribute(css(".sheet:nth-child(2) .stock"), "fill") == "#f7b733ff"
 }
+
+// On a dodecahedron, a strip goes under at the far end of a pentagon that's on its left. So the
+// other strip leaves on that side at 63 degrees, leaning forward.
+test "a mark leans as the other strip does, and a piece has its strip's color" {
+  tab = open_sheets("dodecahedron.80.10000")
+  points = tab.attribute(css(".piece:last-child .mark:first-of-type .goes-under"), "points") else ""
+  numbers =
+    points.replace(",", " ").words().list().map(word => (word.to_float() else 0.0).to_fixed(1))
+  expect numbers.join(" ") == "-3.1 -5.0 8.2 -5.0 3.1 5.0 -8.2 5.0"
+  expect tab.attribute(css(".piece:last-child .body"), "fill") == "#c46bb8ff"
+}
+
+test "narrow strips keep their numbers, and a notice isn't printed over them" {
+  tab = open_sheets("tetrahedron.60.3000")
+  expect tab.texts(css(".piece text")).join(" ") == "A1 1 2 3 4 B1 1 5 3 6 C1 6 4 5 2"
+  expect tab.texts(css(".goes-under + text")).join(" ") == "2 4 1 3 6 5"
+  tab.click("Copy link")
+  expect tab.is_visible(css(".toast"))
+  tab.set_printing(true)
+  expect not tab.is_visible(css(".toast"))
+}
