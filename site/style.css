@@ -65,6 +65,7 @@ h1 { margin: 0; font-size: 1.45rem; }
 
 .panel > section > .segmented > button { flex: 1; }
 .panel td { padding-block: 0.25rem; height: auto; }
+.panel tr > :last-child { padding-inline-end: 0.75rem; }
 .strip-name { display: inline-block; min-width: 1.5em; text-align: start; }
 .dot { display: inline-block; width: 0.75em; height: 0.75em; margin-inline-end: 0.4em; border-radius: 50%; box-shadow: inset 0 0 0 1px rgb(0 0 0 / 0.25); }
 

@@ -28,8 +28,8 @@ pub fn Rib.mix(self, other: Rib, share: F64) -> Rib {
 
 fn Rib.flipped(self) -> Rib { Rib { left: @right, right: @left, normal: @normal } }
 
-// Neighboring bands overlap by this share of a stretch, so that no hairline shows between them.
-const overlap = 0.015
+// Neighboring bands overlap by this distance, so that no hairline shows between them.
+const overlap = 0.005
 
 data Loom { half_width: F64, lift: F64, steps: Size, face_normals: Map<(Int, Int), Vector> }
 
@@ -76,8 +76,9 @@ fn Loom.through(self, ball: Ball, before: Int, pass: Pass, after: Int) -> List<S
 fn Loom.outward(self, ball: Ball, pass: Pass, to: Int) -> List<Station> {
   from = pass.crossing
   curve = ball.curve(from, to)
-  left_end = ball.clearance(from, to).touch + overlap
-  right_end = 1.0 - ball.clearance(to, from).touch + overlap
+  extra = overlap / sphere.distance(ball.place(from), ball.place(to))
+  left_end = ball.clearance(from, to).touch + extra
+  right_end = 1.0 - ball.clearance(to, from).touch + extra
   sign = if pass.level == :over { 1.0 } else { -1.0 }
   List.filled_by(@steps + 1, step => {
     share = F64(step) / F64(@steps)

@@ -7,6 +7,9 @@
 .goes-under { fill: rgb(0 0 0 / 0.2); }
 .goes-over { fill: none; stroke: rgb(0 0 0 / 0.4); stroke-width: 0.12; stroke-dasharray: 0.5 0.7; }
 
+.deep text { fill: white; }
+.deep .goes-under { fill: rgb(0 0 0 / 0.5); }
+
 @media screen {
   .sheets { overflow-y: auto; padding: clamp(0.75rem, 2vw, 2rem); background: #2b2320; }
   .sheet { width: 100%; max-width: 80rem; height: auto; margin: 0 auto 1rem; box-shadow: 0 2px 14px rgb(0 0 0 / 0.5); }

@@ -90,12 +90,7 @@ view Strip(piece: Piece, height: F64) {
   </text>
 
   // An inner svg clips the slanted marks at the ends of the piece.
-  <svg
-    x={tab_length}
-    width={length}
-    height={height}
-    fill={if tint.to_oklab().0 < 0.62 { "white" } else { "black" }}
-  >
+  <svg x={tab_length} width={length} height={height} class.deep={tint.to_oklab().0 < 0.62}>
     <rect class="body" width={length} height={height} fill={tint}/>
     for i, mark in piece.marks key i {
       <g class="mark" transform="translate({in_millimeters(positions[i])} {height / 2.0})">
