@@ -23,9 +23,10 @@ pub fn rolled(turn: Turn, right: F64, down: F64) -> Turn {
   space.Quat.from_rotation_vector(vec3(down, right, 0.0)).times(turn).normalize() else turn
 }
 
-// Rolls the ball the shortest way that brings a point of it to face the eye.
+// Rolls the ball the shortest way that brings a point of it near the middle. At the very middle,
+// the loops through that point would be seen edge on, and look flat.
 pub fn facing(turn: Turn, point: Vector) -> Turn {
-  roll = space.Quat.rotation_between(turn.rotate(point), vec3(0.0, 0.0, 1.0)) else return turn
+  roll = space.Quat.rotation_between(turn.rotate(point), vec3(0.2, 0.25, 1.0)) else return turn
   roll.times(turn)
 }
 

@@ -23,7 +23,7 @@ pub fn roll(right: F64, down: F64) {
   @pose.turn = camera.rolled(@pose.turn, right, down)
 }
 
-// Turns the ball until this point of it is in the middle.
+// Turns the ball until this point of it faces the eye.
 pub action face(point: Vector) {
   restart if running
 

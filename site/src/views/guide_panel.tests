@@ -3,10 +3,15 @@ import ../app { open_still }
 
 with test_tabs
 
-// Names the color just beside the label in the middle of the picture.
-fn middle_color(tab: BrowserTab) -> Text {
-  middle = tab.bounding_box(css("#ball")).width / 2.0
-  color = tab.color_at(css("#ball"), middle + 30.0, middle)
+// Returns a spot beside the chosen crossing's label, which is above and right of the middle.
+fn chosen_spot(tab: BrowserTab) -> (F64, F64) {
+  side = tab.bounding_box(css("#ball")).width
+  (0.606 * side + 30.0, 0.368 * side)
+}
+
+fn chosen_color(tab: BrowserTab) -> Text {
+  (x, y) = chosen_spot(tab)
+  color = tab.color_at(css("#ball"), x, y)
   if color.g > color.r { "teal" } else if color.g > 2 * color.b { "yellow" } else { "red" }
 }
 
@@ -22,22 +27,25 @@ test "the guide lists a strip's crossings, and the ball shows each as the list s
   tab.click("Next strip")
   expect tab.texts(css(".marks button")) == ["1 under A", "5 over C", "3 under A", "6 over C"]
   expect tab.texts(css(".later")) == ["5 over C", "6 over C"]
-  expect middle_color(tab) == "red"
+  expect chosen_color(tab) == "red"
   tab.click("Next strip")
   tab.click("4 over A")
-  expect middle_color(tab) == "teal"
+  expect chosen_color(tab) == "teal"
   tab.click("5 under B")
-  expect middle_color(tab) == "yellow"
+  expect chosen_color(tab) == "yellow"
   expect tab.has_text(css(".task"), "your ball is done") and tab.is_disabled("Next strip")
 }
 
 test "later strips are hidden until they're asked for, and a click picks one" {
   tab = open_guide()
   tab.click("2 under C")
-  expect middle_color(tab) == "red"
+  expect chosen_color(tab) == "red"
   tab.click("Show the later strips too")
-  expect middle_color(tab) == "teal"
-  tab.click(css("#ball"))
+  expect chosen_color(tab) == "teal"
+  (x, y) = chosen_spot(tab)
+  tab.point_at(css("#ball"), x, y)
+  tab.pointer_down()
+  tab.pointer_up()
   expect tab.texts(css(".panel h2"))[0] == "Strip C 3 of 3"
 }
 
