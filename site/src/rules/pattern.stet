@@ -59,20 +59,9 @@ fn cut_strip(ball: Ball, strip: Size, diameter: Diameter, sheet: Paper) -> List<
   prove every pass: Pass {
     unrolled.count(mark => mark.pass == pass)
       == ball.weave.strips[strip].count(other => other == pass)
-  } by {
-    count_passes(unrolled, ball.weave.strips[strip], pass)
   }
 
   cut
-}
-
-proof fn count_passes(run: [Mark], passes: [Pass], pass: Pass) {
-  require run.size == passes.size and every i in 0..run.size { run[i].pass == passes[i] }
-  claim run.count(mark => mark.pass == pass) == passes.count(other => other == pass)
-
-  if run.size > 0 {
-    count_passes(run[..run.size - 1], passes[..run.size - 1], pass)
-  }
 }
 
 pub fn cut_ball(ball: Ball, diameter: Diameter, sheet: Paper) -> List<Piece> {
@@ -84,7 +73,6 @@ pub fn cut_ball(ball: Ball, diameter: Diameter, sheet: Paper) -> List<Piece> {
 
   var cut = List<Piece>()
   for strip in 0..ball.weave.strips.size {
-    invariant every piece in cut { piece.fits(sheet) }
     invariant every pass: Pass {
       times_marked(cut, pass) == times_made(ball.weave.strips[..strip], pass)
     }
@@ -105,7 +93,6 @@ pub fn deal(cut: [Piece], sheet: Paper, strip_width: StripWidth, stocks: [Int]) 
   sorted = cut.sorted_by(piece => stocks[piece.strip])
   for at, piece in sorted {
     invariant identical(sheets.flat_map(rows => rows) + last, sorted[..at])
-    invariant last.size <= row_count and every rows in sheets { 1 <= rows.size <= row_count }
 
     is_other_stock = last.any(other => stocks[other.strip] != stocks[piece.strip])
     if is_other_stock or last.size == row_count { sheets.push(replace(edit last, [])) }

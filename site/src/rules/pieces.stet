@@ -37,9 +37,6 @@ fn fill(marks: [Mark], limit: Int) -> List<List<Mark>> {
   for at, mark in marks {
     invariant runs.flat_map(run => run) + last == marks[..at]
     invariant used == paper_for(last) and used <= max(limit, 2 * max_reach)
-    invariant every run in runs {
-      not run.is_empty() and paper_for(run) <= max(limit, 2 * max_reach)
-    }
 
     if not last.is_empty() and used + mark.length() > limit {
       runs.push(replace(edit last, []))

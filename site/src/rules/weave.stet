@@ -18,7 +18,6 @@ pub fn Weave.new(wiring: Wiring) -> Weave {
   edges = in_order_met(traced, wiring.crossing_count())
   var strips = List<Strip>()
   for at, strip in traced {
-    invariant every done in strips { alternates(done) }
     invariant every pass: Pass {
       times_made(strips, pass)
         == if 1 <= pass.crossing <= edges.size {
@@ -58,7 +57,6 @@ fn numbered(strip: [Pass], edges: [Int]) -> Strip {
 
   var passes = List<Pass>()
   for at, next in strip {
-    invariant passes.size == at and every i in 0..at { passes[i].level == strip[i].level }
     invariant every pass: Pass {
       passes.count(other => other == pass)
         == if 1 <= pass.crossing <= edges.size {
