@@ -3,6 +3,7 @@ import extra/space
 import ../rules/ball { Ball }
 import ../rules/operations { Operation }
 import ../rules/recipe { Recipe }
+import ../rules/sphere
 import ../rules/tracing { Pass }
 import ./bands
 import ./camera
@@ -27,4 +28,18 @@ test "the upper strip hides the lower one, right out to the corners of their cro
 
     expect seen.strip_at(vec2(1.0, 1.0)) is none
   }
+}
+
+test "a strip is drawn at its width" {
+  for band in bands.of_ball(Ball(Recipe { seed: :cube }.solid()), 0.2) {
+    for station in band.stations {
+      expect sphere.distance(station.round.left, station.round.right).is_near(0.2, 0.001)
+    }
+  }
+}
+
+test "the near side of the ball follows a drag" {
+  turn = camera.rolled(space.Quat.identity(), 0.2, 0.1)
+  moved = camera.project(turn.rotate(vec3(0.0, 0.0, 1.0)))
+  expect moved.x > moved.y > 0.0
 }

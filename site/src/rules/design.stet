@@ -24,7 +24,7 @@ pub data Design {
 }
 
 pub fn strip_width(ball: Ball, diameter: Diameter, wanted: WantedWidth) -> StripWidth {
-  claim result <= wanted
+  claim result == min(wanted, width.cap(pattern.openings(ball, diameter)))
   claim every opening in pattern.openings(ball, diameter) { 100 * result <= 85 * opening }
 
   width.capped(wanted, pattern.openings(ball, diameter))

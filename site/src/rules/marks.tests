@@ -34,3 +34,5 @@ test "a mark leans toward the next crossing of the strip that it crosses" {
     expect mark.slant == if leans_forward { 71 } else { 109 }
   }
 }
+
+expect on_sphere(10_000, 100) == 0.2 and on_ball(0.2, 100) == 10_000
