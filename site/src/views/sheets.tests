@@ -114,3 +114,11 @@ test "narrow strips keep their numbers, and a notice isn't printed over them" {
   tab.set_printing(true)
   expect not tab.is_visible(css(".toast"))
 }
+
+test "strips are printed at the capped width, and not the one that was asked for" {
+  tab = open_sheets("dodecahedron.50.20000")
+  tab.set_printing(true)
+  expect measured(tab, ".body")[..2] == ["20.0 24.0 157.1 8.0", "20.0 35.0 157.1 8.0"]
+  expect tab.texts(css(".heading text"))[0]
+    == "Dodecahedron · 50 mm ball · 8.0 mm strips · sheet 1 of 1"
+}
