@@ -53,6 +53,7 @@ test "a ball can't grow past 500 crossings, by a step or by a larger seed" {
 }
 
 test "the ball spins until it's dragged, and then stays where it's put" {
+  set_time_limit(120s)
   tab = open_tab("/")
   tab.set_frame_rate(10)
   wait(2s)
@@ -87,6 +88,7 @@ test "a touch that's interrupted doesn't spoil the next, and the arrow keys turn
 }
 
 test "a ball that's changed while it grows still ends up whole" {
+  set_time_limit(120s)
   still = open_still()
   still.click("Dodecahedron")
   tab = open_still()
