@@ -33,6 +33,13 @@ pub fn on_sphere(length: Micrometers, diameter: Diameter) -> F64 {
 pub fn unroll(ball: Ball, strip: [Pass], diameter: Diameter) -> List<Mark> {
   claim result.map(mark => mark.pass) == strip
 
+  // Each two neighbors share the distance between their crossings equally, to a micrometer.
+  claim every i, mark in result {
+    next = result[(i + 1) % result.size]
+    gap = on_ball(ball.curve(mark.pass.crossing, next.pass.crossing).length(), diameter)
+    mark.after + next.before == gap and (mark.after - next.before).abs() <= 1
+  }
+
   gaps = solid.sides(strip.map(pass => pass.crossing))
     .map(((from, to)) => on_ball(ball.curve(from, to).length(), diameter))
   var marks = List<Mark>()

@@ -18,6 +18,20 @@ pub fn Piece.length(self) -> Int { pieces.length(@marks) }
 
 // Returns how far each crossing is from the start of the piece, where its tab ends.
 pub fn Piece.positions(self) -> List<Int> {
+  claim result.size == @marks.size
+  claim every i in 1..result.size {
+    result[i] - result[i - 1] == @marks[i - 1].after + @marks[i].before
+  }
+
+  // The ends keep their shares of the gaps that were cut, so gluing the pieces restores those.
+  claim if not @marks.is_empty() {
+    result[0] == @marks[0].before
+      and paper_for(@marks) - result[result.size - 1] == @marks[result.size - 1].after
+  }
+
+  // No crossing is printed on a cut, or off its piece.
+  claim every position in result { 0 < position < paper_for(@marks) }
+
   List.filled_by(@marks.size, i => pieces.length(@marks[..i]) + @marks[i].before)
 }
 
