@@ -47,11 +47,24 @@ pub spec fn Piece.fits(self, sheet: Paper) -> Bool {
   margin + tab_length + paper_for(@marks) <= sheet.across - margin
 }
 
+pub spec fn pieces_of(cut: [Piece], strip: Int) -> [Piece] {
+  cut.filter(piece => piece.strip == strip)
+}
+
+// Whether these pieces are numbered in order, have exactly these marks, and weren't split without
+// need.
+pub spec fn make_up(own: [Piece], unrolled: [Mark], sheet: Paper) -> Bool {
+  own.flat_map(piece => piece.marks) == unrolled
+    and (every part, piece in own { piece.part == part and not piece.marks.is_empty() })
+    and (own.size <= 1 or margin + tab_length + paper_for(unrolled) > sheet.across - margin)
+}
+
 fn cut_strip(ball: Ball, strip: Size, diameter: Diameter, sheet: Paper) -> List<Piece> {
   require strip < ball.weave.strips.size
 
   // Glued together in order, the pieces are the whole strip.
   claim result.flat_map(piece => piece.marks).map(mark => mark.pass) == ball.weave.strips[strip]
+  claim make_up(result, marks.unroll(ball, ball.weave.strips[strip], diameter), sheet)
   claim every part, piece in result { piece.strip == strip and piece.part == part }
   claim every piece in result { piece.fits(sheet) }
   claim every pass: Pass {
@@ -83,7 +96,10 @@ pub fn cut_ball(ball: Ball, diameter: Diameter, sheet: Paper) -> List<Piece> {
     times_marked(result, pass) == Int(1 <= pass.crossing <= ball.crossing_count())
   }
 
-  claim every piece in result { piece.fits(sheet) }
+  claim every piece in result { piece.fits(sheet) and piece.strip < ball.weave.strips.size }
+  claim every index, strip in ball.weave.strips {
+    make_up(pieces_of(result, index), marks.unroll(ball, strip, diameter), sheet)
+  }
 
   var cut = List<Piece>()
   for strip in 0..ball.weave.strips.size {
@@ -91,7 +107,15 @@ pub fn cut_ball(ball: Ball, diameter: Diameter, sheet: Paper) -> List<Piece> {
       times_marked(cut, pass) == times_made(ball.weave.strips[..strip], pass)
     }
 
-    cut.append(cut_strip(ball, strip, diameter, sheet))
+    invariant every piece in cut { piece.strip < strip }
+    invariant every done in 0..strip {
+      make_up(pieces_of(cut, done), marks.unroll(ball, ball.weave.strips[done], diameter), sheet)
+    }
+
+    own = cut_strip(ball, strip, diameter, sheet)
+    prove identical(pieces_of(cut + own, strip), own)
+    prove every done in 0..strip { identical(pieces_of(cut + own, done), pieces_of(cut, done)) }
+    cut.append(own)
   }
 
   cut
@@ -101,6 +125,9 @@ pub fn cut_ball(ball: Ball, diameter: Diameter, sheet: Paper) -> List<Piece> {
 pub fn deal(cut: [Piece], sheet: Paper, strip_width: StripWidth, stocks: [Int]) -> List<Sheet> {
   claim is_permutation(result.flat_map(rows => rows), cut)
   claim every rows in result { 1 <= rows.size <= sheet.rows(strip_width) }
+  claim every rows in result {
+    every piece in rows { stocks.get(piece.strip) == stocks.get(rows[0].strip) }
+  }
 
   row_count = sheet.rows(strip_width)
   var sheets = List<Sheet>(), last = List<Piece>()
