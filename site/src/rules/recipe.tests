@@ -18,6 +18,8 @@ pub fn every_recipe(seed: Seed) -> List<Recipe> {
   recipes
 }
 
+expect Seed.all.sum(seed => Int(every_recipe(seed).size)) == 1295
+
 // Returns how many faces have each number of sides.
 fn census(seed: Seed, steps: [Operation]) -> List<(Int, Int)> {
   var counts = Map<Int, Int>()
