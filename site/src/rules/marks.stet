@@ -15,8 +15,8 @@ pub type Reach = Int where 1 <= it <= max_reach
 pub const max_reach = 120 * millimeter
 
 // One crossing, with the paper from halfway to the last crossing to halfway to the next. Strips are
-// only cut between marks, so a cut never falls on a crossing. `crossed` is the other strip, and
-// `slant` is its angle in degrees, counterclockwise from this one as seen from outside the ball.
+// only cut at those halfway points. `crossed` is the other strip, and `slant` is its angle in
+// degrees, counterclockwise from this one as seen from outside the ball.
 pub data Mark { pass: Pass, crossed: Size, slant: Int, before: Reach, after: Reach }
 
 pub fn Mark.length(self) -> Int { @before + @after }

@@ -1,5 +1,6 @@
 // The sheets to print. They're SVG and measured in millimeters, so they print sharp and to scale.
 import colors { Color }
+import ../rules/imprint { Imprint }
 import ../rules/marks { Mark }
 import ../rules/paper
 import ../rules/pattern { Piece }
@@ -11,9 +12,6 @@ import ../state/studio
 const margin = in_millimeters(paper.margin)
 const tab_length = in_millimeters(paper.tab_length)
 const white = colors.rgb(255, 255, 255)
-
-// On a narrower strip there's only room for the number.
-const least_width_for_words = 6.5
 
 pub view Sheets() {
   <section
@@ -104,23 +102,19 @@ view Strip(piece: Piece, height: F64) {
 
 // Outlines where the other strip lies across this one.
 view Crossing(mark: Mark, height: F64) {
-  (angle, half) = (F64(mark.slant).to_radians(), height / 2.0)
-  (reach, lean) = (half / angle.sin(), half / angle.tan())
+  Imprint { reach, lean, number_size, words_size } = Imprint(mark.slant, height)
+  half = height / 2.0
 
   <polygon
     class="goes-{mark.pass.level.name}"
     points="{lean - reach},{-half} {lean + reach},{-half} {reach - lean},{half} {-reach - lean},{half}"
   />
-  if height < least_width_for_words {
-    <text class="crossing" dy="0.35em" font-size={min(3.0, 0.6 * height)}>
-      "{mark.pass.crossing}"
-    </text>
-  } else {
-    <text class="crossing" dy="0.05em" font-size={min(4.0, 0.42 * height)}>
-      "{mark.pass.crossing}"
-    </text>
-    <text class="level" dy="1.15em" font-size={min(2.6, 0.26 * height)}>
+  if words_size is some(size) {
+    <text class="crossing" dy="0.05em" font-size={number_size}>"{mark.pass.crossing}"</text>
+    <text class="level" dy="1.15em" font-size={size}>
       "{mark.pass.level.name} {strip_name(mark.crossed)}"
     </text>
+  } else {
+    <text class="crossing" dy="0.35em" font-size={number_size}>"{mark.pass.crossing}"</text>
   }
 }
