@@ -3,9 +3,9 @@ import ../app { open_still }
 
 with test_tabs
 
-const pixels_per_millimeter = 96.0 / 25.4
+pub const pixels_per_millimeter = 96.0 / 25.4
 
-fn open_sheets(code: Str) -> BrowserTab {
+pub fn open_sheets(code: Str) -> BrowserTab {
   tab = open_still("/?ball={code}")
   tab.click("Print")
   tab

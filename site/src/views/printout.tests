@@ -1,0 +1,146 @@
+// Reads the sheets back as they print, with a ruler, and compares them with the ball.
+import test_tabs { BoundingBox, BrowserTab, css }
+import ../rules/ball { Ball }
+import ../rules/design
+import ../rules/link
+import ../rules/tracing { Pass }
+import ./sheets { open_sheets, pixels_per_millimeter }
+
+with test_tabs
+
+// Every length here is in millimeters.
+const tolerance = 0.02
+
+// The pass's level is read from the shading. `lettering` has the number's box and any words'.
+data PrintedMark { pass: Pass, words: Text?, outline: BoundingBox, lettering: List<BoundingBox> }
+
+// `cut` is the line to cut along, and `body` is what's left of that without the tab.
+data PrintedPiece { name: Text, cut: BoundingBox, body: BoundingBox, marks: List<PrintedMark> = [] }
+
+fn right(box: BoundingBox) -> F64 { box.x + box.width }
+fn bottom(box: BoundingBox) -> F64 { box.y + box.height }
+fn middle(box: BoundingBox) -> F64 { box.x + box.width / 2.0 }
+
+fn print_on(paper: Str, code: Str) -> BrowserTab {
+  tab = open_sheets(code)
+  tab.click(paper)
+  tab.set_printing(true)
+  tab
+}
+
+fn boxes(tab: BrowserTab, selector: Str) -> List<BoundingBox> {
+  if tab.count(css(selector)) == 0 { return [] }
+  tab.bounding_boxes(css(selector)).map(box => BoundingBox {
+    x: box.x / pixels_per_millimeter,
+    y: box.y / pixels_per_millimeter,
+    width: box.width / pixels_per_millimeter,
+    height: box.height / pixels_per_millimeter,
+  })
+}
+
+fn read_pieces(tab: BrowserTab) -> List<PrintedPiece> {
+  (cuts, bodies) = (boxes(tab, ".piece .cut"), boxes(tab, ".body"))
+  (outlines, shaded) = (boxes(tab, ".mark polygon"), boxes(tab, ".goes-under"))
+  (number_boxes, word_boxes) = (boxes(tab, ".crossing"), boxes(tab, ".level"))
+  words = tab.texts(css(".level"))
+  var pieces = List<PrintedPiece>(), at = 0
+  for text in tab.texts(css(".name, .crossing")) {
+    crossing = text.to_int() else {
+      pieces.push(PrintedPiece { name: text, cut: cuts[pieces.size], body: bodies[pieces.size] })
+      continue
+    }
+
+    var lettering: List<BoundingBox> = [number_boxes[at]]
+    if word_boxes.get(at) is some(box) { lettering.push(box) }
+    pass = Pass { crossing, level: if shaded.has(outlines[at]) { :under } else { :over } }
+    mark = PrintedMark { pass, words: words.get(at), outline: outlines[at], lettering }
+    pieces[pieces.size - 1].marks.push(mark)
+    at += 1
+  }
+
+  pieces
+}
+
+// A strip that has been glued together. `places` says how far along it each mark is.
+data Loop { name: Text, marks: List<PrintedMark> = [], places: List<F64> = [], length: F64 = 0.0 }
+
+// Glues A1, A2 and so on into one strip, and likewise up to Z, and then from AA to ZZ.
+fn glue(pieces: [PrintedPiece]) -> List<Loop> {
+  letters = "A B C D E F G H I J K L M N O P Q R S T U V W X Y Z".words().list()
+  var loose = Map.of(pieces, piece => (piece.name, piece)), loops = List<Loop>()
+  expect loose.size == pieces.size
+  for first in [""] + letters {
+    for second in letters {
+      var glued = Loop { name: "{first}{second}" }, part = 1
+      while loose.swap_remove("{glued.name}{part}") is some(piece) {
+        glued.marks += piece.marks
+        glued.places += piece.marks.map(mark => glued.length + middle(mark.outline) - piece.body.x)
+        glued.length += piece.body.width
+        part += 1
+      }
+
+      if part > 1 { loops.push(glued) }
+    }
+  }
+
+  expect loose.is_empty()
+  loops
+}
+
+table Sample          | code: Str                                      | paper: Str | has_words: Bool {
+  uneven              | "cube-split-fan.288.40000"                     | "A3"       | true
+  many_strips         | "dodecahedron-split.300"                       | "Letter"   | true
+  narrow              | "icosahedron-swirl.200.6400"                   | "A4"       | false
+  most_crossings      | "dodecahedron-split-split.150.3000"            | "A3"       | false
+  words_nearest_cut   | "tetrahedron-swirl-carve-trim-carve.200.40000" | "Letter"   | true
+  outline_nearest_cut | "tetrahedron-trim-trim-fan-fan.200.40000"      | "A4"       | false
+}
+
+test "glued together, the printed pieces have the ball's numbers, shading, distances and slants" {
+  set_time_limit(300s)
+  sample = each(Sample.all)
+  chosen = link.parse(sample.code)
+  ball = Ball(chosen.recipe.solid())
+  width = F64(design.strip_width(ball, chosen.diameter, chosen.wanted_width)) / 1000.0
+  loops = glue(read_pieces(print_on(sample.paper, sample.code)))
+  expect loops.map(glued => glued.marks.map(mark => mark.pass)) == ball.weave.strips
+  for glued in loops {
+    places = glued.places + [glued.length + glued.places[0]]
+    for i, mark in glued.marks {
+      next = glued.marks[(i + 1) % glued.marks.size]
+      gap = ball.curve(mark.pass.crossing, next.pass.crossing).length() * F64(chosen.diameter) / 2.0
+      expect (places[i + 1] - places[i]).is_near(gap, tolerance)
+
+      (own, other) = (ball.way(mark.pass), ball.crossed(mark.pass))
+      words = "{mark.pass.level.name} {loops[other.strip].name}"
+      expect if sample.has_words { mark.words == words } else { mark.words is none }
+
+      // Two equal strips overlap in a rhombus, whose long diagonal halves the angle between them.
+      angle = own.heading.dot(other.heading).abs().acos().to_degrees()
+      expect mark.outline.height.is_near(width, tolerance)
+      expect (2.0 * width.atan2(mark.outline.width)).to_degrees().is_near(angle, 0.55)
+    }
+  }
+}
+
+test "each piece is cut with a 10 mm tab, clear of its marks' center lines and their type" {
+  set_time_limit(300s)
+  sample = each(Sample.all)
+  for piece in read_pieces(print_on(sample.paper, sample.code)) {
+    (cut, body) = (piece.cut, piece.body)
+    expect (body.x - cut.x).is_near(10.0, tolerance) and right(cut).is_near(right(body), tolerance)
+    expect cut.y.is_near(body.y, tolerance) and cut.height.is_near(body.height, tolerance)
+    for mark in piece.marks {
+      // The center line is covered for the length of one of the rhombus's sides.
+      (long, high) = (mark.outline.width, mark.outline.height)
+      half_side = (long * long + high * high) / (4.0 * long)
+      expect body.x + half_side < middle(mark.outline) < right(body) - half_side
+      expect mark.outline.y.is_near(body.y, tolerance)
+      for box in mark.lettering {
+        expect body.x < box.x and right(box) < right(body)
+        expect body.y < box.y and bottom(box) < bottom(body)
+        expect middle(box).is_near(middle(mark.outline), 0.3)
+      }
+    }
+  }
+}
