@@ -26,6 +26,13 @@ pub fn row_top(row: Int, strip_width: StripWidth) -> Int {
   margin + heading_height + row * (strip_width + row_gap)
 }
 
+// No strip is printed on the heading, or on another strip.
+pub proof fn rows_are_apart(upper: Size, lower: Size, strip_width: StripWidth) {
+  require upper < lower
+  claim margin + heading_height <= row_top(upper, strip_width)
+  claim row_top(upper, strip_width) + strip_width < row_top(lower, strip_width)
+}
+
 pub fn Paper.rows(self, strip_width: StripWidth) -> Size {
   claim result >= 1
   claim every row in 0..result { row_top(row, strip_width) + strip_width <= @down - margin }

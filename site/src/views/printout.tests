@@ -21,8 +21,9 @@ fn right(box: BoundingBox) -> F64 { box.x + box.width }
 fn bottom(box: BoundingBox) -> F64 { box.y + box.height }
 fn middle(box: BoundingBox) -> F64 { box.x + box.width / 2.0 }
 
-fn print_on(paper: Str, code: Str) -> BrowserTab {
+fn print_on(paper: Str, code: Str, ink: Str = "In color") -> BrowserTab {
   tab = open_sheets(code)
+  tab.click(ink)
   tab.click(paper)
   tab.set_printing(true)
   tab
@@ -141,6 +142,32 @@ test "each piece is cut with a 10 mm tab, clear of its marks' center lines and t
         expect body.y < box.y and bottom(box) < bottom(body)
         expect middle(box).is_near(middle(mark.outline), 0.3)
       }
+    }
+  }
+}
+
+test "each paper has its true size, and everything is inside its margins with nothing overlapping" {
+  set_time_limit(300s)
+  (paper, across, down) =
+    each(("A4", 297.0, 210.0), ("Letter", 11.0 * 25.4, 8.5 * 25.4), ("A3", 420.0, 297.0))
+
+  // These have the widest strips, and the longest heading.
+  (code, ink) = each(
+    ("dodecahedron.300.40000", "In color"),
+    ("tetrahedron-carve-carve-carve-carve-carve-carve.300.40000", "For colored paper"),
+  )
+
+  tab = print_on(paper, code, ink: ink)
+  sheets = boxes(tab, ".sheet")
+  expect sheets.size > 1
+  for i, sheet in sheets {
+    expect sheet.width.is_near(across, tolerance) and sheet.height.is_near(down, tolerance)
+    expect boxes(tab, ".sheet:nth-child({i + 1}) .ruler")[0].width.is_near(50.0, tolerance)
+    parts = boxes(tab, ".sheet:nth-child({i + 1}) > g > :is(.cut, .stock, text:not(.name))")
+    for j, part in parts {
+      expect min(part.x - sheet.x, right(sheet) - right(part)) > 10.0 - tolerance
+      expect min(part.y - sheet.y, bottom(sheet) - bottom(part)) > 10.0 - tolerance
+      expect not parts[..j].any(other => other.overlaps(part))
     }
   }
 }
