@@ -1,0 +1,122 @@
+// Opens the built site in Chromium, for what a page test can't see: a PDF, or a canvas's text.
+import { spawn, spawnSync } from "node:child_process";
+import { once } from "node:events";
+import { mkdtemp, readFile, rm } from "node:fs/promises";
+import { createServer } from "node:http";
+import { tmpdir } from "node:os";
+import { extname, join } from "node:path";
+import { setTimeout as sleep } from "node:timers/promises";
+
+const timeLimit = 300_000;
+const types = { ".html": "text/html", ".js": "text/javascript", ".css": "text/css" };
+
+// Calls `check` with a tab, and stops the browser and the server however that ends.
+export async function withTab(check) {
+  const program = findChromium();
+  const server = createServer(serve).listen(0, "127.0.0.1");
+  await once(server, "listening");
+  const profile = await mkdtemp(join(tmpdir(), "ball-"));
+  const flags = ["--headless", "--remote-debugging-pipe", "--disable-background-networking"];
+  if (process.env.STET_NO_BROWSER_SANDBOX === "1") flags.push("--no-sandbox");
+  const browser = spawn(program, [...flags, `--user-data-dir=${profile}`], {
+    stdio: ["ignore", "ignore", "ignore", "pipe", "pipe"],
+    timeout: timeLimit,
+  });
+  const exited = once(browser, "exit");
+  const send = connect(browser, exited);
+  try {
+    await check(await openTab(send, `http://127.0.0.1:${server.address().port}`));
+  } finally {
+    server.close();
+    await send("Browser.close").catch(() => browser.kill());
+    await exited;
+    await rm(profile, { recursive: true, force: true, maxRetries: 10 });
+  }
+}
+
+function findChromium() {
+  const { CHROME, CHROME_PATH } = process.env;
+  const names = ["chrome-headless-shell", "chromium", "chromium-browser", "google-chrome"];
+  const found = CHROME || CHROME_PATH || names.find(name => !spawnSync(name, ["--version"]).error);
+  if (!found) throw new Error("Put Chromium on the PATH, or set CHROME_PATH.");
+  return found;
+}
+
+function serve(request, response) {
+  const { pathname } = new URL(request.url, "file:///");
+  const file = join(process.env.SITE, pathname === "/" ? "index.html" : pathname);
+  readFile(file).then(
+    body => response.writeHead(200, { "content-type": types[extname(file)] ?? "" }).end(body),
+    () => response.writeHead(404).end(),
+  );
+}
+
+// Returns a function that sends a DevTools command, and waits for its result.
+function connect(browser, exited) {
+  const [commands, replies] = browser.stdio.slice(3);
+  const stopped = exited.then(() => ({ error: { message: "Chromium stopped" } }));
+  const waiting = new Map();
+  let unread = "";
+
+  // A broken pipe means that Chromium has gone, which `stopped` reports.
+  for (const pipe of [commands, replies]) pipe.on("error", () => {});
+  replies.setEncoding("utf8").on("data", text => {
+    const messages = (unread + text).split("\0");
+    unread = messages.pop();
+    for (const reply of messages.map(message => JSON.parse(message))) waiting.get(reply.id)?.(reply);
+  });
+
+  return async (method, params, sessionId) => {
+    const id = waiting.size + 1;
+    const replied = new Promise(resolve => waiting.set(id, resolve));
+    commands.write(JSON.stringify({ id, method, params, sessionId }) + "\0");
+    const { result, error } = await Promise.race([replied, stopped]);
+    if (error) throw new Error(`${method}: ${error.message}`);
+    return result;
+  };
+}
+
+async function openTab(sendToBrowser, origin) {
+  const { targetId } = await sendToBrowser("Target.createTarget", { url: "about:blank" });
+  const { sessionId } = await sendToBrowser("Target.attachToTarget", { targetId, flatten: true });
+  const send = (method, params) => sendToBrowser(method, params, sessionId);
+  await send("Emulation.setDeviceMetricsOverride", {
+    width: 1280, height: 800, deviceScaleFactor: 1, mobile: false,
+  });
+  await send("Emulation.setEmulatedMedia", {
+    features: [{ name: "prefers-reduced-motion", value: "reduce" }],
+  });
+
+  // Runs a function in the page, where it can see only its arguments.
+  async function run(code, ...args) {
+    const { result, exceptionDetails } = await send("Runtime.evaluate", {
+      expression: `(${code})(...${JSON.stringify(args)})`, awaitPromise: true, returnByValue: true,
+    });
+    if (exceptionDetails) throw new Error(result.description);
+    return result.value;
+  }
+
+  const settle = () => run(async () => {
+    for (let frame = 0; frame < 3; frame++) await new Promise(requestAnimationFrame);
+  });
+
+  return {
+    run,
+    async visit(code) {
+      await send("Page.navigate", { url: `${origin}/?ball=${code}` });
+      while (!(await run(() => document.querySelector("#ball") !== null))) await sleep(20);
+    },
+    async click(label) {
+      await run(label => {
+        const buttons = [...document.querySelectorAll("button")];
+        buttons.find(button => button.textContent.trim() === label).click();
+      }, label);
+      await settle();
+    },
+    // The paper is whatever the page's styles ask for.
+    async print() {
+      const { data } = await send("Page.printToPDF", { preferCSSPageSize: true });
+      return Buffer.from(data, "base64");
+    },
+  };
+}
