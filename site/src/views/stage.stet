@@ -6,6 +6,7 @@ import extra/gestures
 import ../picture/bands
 import ../picture/faces
 import ../picture/labels
+import ../picture/numbering
 import ../picture/paint { Pen }
 import ../picture/scene { Scene }
 import ../rules/marks
@@ -55,12 +56,10 @@ fn draw(canvas: HTMLCanvasElement, is_guiding: Bool) {
 }
 
 fn draw_numbers(pen: Pen, side: F64) {
-  // A label's radius is 14 pixels, unless the crossings are too close together for that.
-  size = min(14.0 / (radius * side), 1.3 / F64(studio.woven.crossing_count()).sqrt())
-  for pass in guide.passes {
-    number = pass.crossing
-    place = studio.woven.midpoint(number).mix(studio.woven.place(number), viewer.pose.roundness)
-    labels.draw(pen, number, viewer.pose.turn.rotate(place), size, number == guide.crossing)
+  // A label's radius is 15 pixels, unless the crossings are too close together for that.
+  size = min(15.0 / (radius * side), 1.4 / F64(studio.woven.crossing_count()).sqrt())
+  for label in numbering.of_strip(studio.woven, guide.passes, guide.crossing, viewer.pose, size) {
+    labels.draw(pen, label, size, label.number == guide.crossing)
   }
 }
 

@@ -1,0 +1,65 @@
+import vectors { vec3 }
+import extra/space
+import ../rules/ball { Ball }
+import ../rules/link
+import ./bands
+import ./camera
+import ./scene { Pose, Scene }
+
+fn ball_for(code: Str) -> Ball { Ball(link.parse(code).recipe.solid()) }
+
+test "each label is where the two strips that carry its number are drawn to cross" {
+  set_time_limit(120s)
+  ball = ball_for(each("prism", "cube-split-fan", "dodecahedron-split"))
+  woven = bands.of_ball(ball, 0.85 * (ball.opening_widths().min() else 0.0))
+  passes = ball.weave.strips.flat_map(strip => strip)
+  for strip in ball.weave.strips {
+    chosen = strip[1].crossing
+    pose = Pose { turn: camera.facing(camera.first_turn(), ball.place(chosen)) }
+    shown = of_strip(ball, strip, chosen, pose, 0.03)
+    expect shown.size > 1
+    for label in shown {
+      for i, pass in passes {
+        if pass.crossing != label.number { continue }
+        expect Scene([woven[i]], pose).strip_at(label.point) == ball.way(pass).strip
+      }
+    }
+  }
+}
+
+test "on the solid, each label is at the midpoint of its crossing's edge" {
+  ball = ball_for(each("prism", "cube-split-fan", "dodecahedron-split"))
+  (corners, ends) = (ball.solid.corners, ball.solid.edges().ends)
+  for strip in ball.weave.strips {
+    turn = camera.facing(camera.first_turn(), ball.place(strip[1].crossing))
+    shown = of_strip(ball, strip, strip[1].crossing, Pose { turn, roundness: 0.0 }, 0.03)
+    expect shown.size > 1
+    for label in shown {
+      (a, b) = ends[ball.weave.edges[label.number - 1]]
+      midpoint = camera.project(turn.rotate((corners[a] + corners[b]) / 2.0))
+      expect (label.point - midpoint).length() < 1e-9
+    }
+  }
+}
+
+// These labels used to cover each other's digits, and even the chosen one's.
+test "on a crowded ball no labels touch, and any crossing's shows when it's chosen" {
+  set_time_limit(120s)
+  ball = ball_for("prism-trim-trim-trim")
+  for chosen in 1..=405 {
+    pose = Pose { turn: camera.facing(camera.first_turn(), ball.place(chosen)) }
+    shown = of_strip(ball, ball.weave.strips[0], chosen, pose, 0.05)
+    expect shown.size > 20 and shown.count(label => label.number == chosen) == 1
+    for i, label in shown {
+      expect shown[..i].all(other => (other.point - label.point).length() >= 0.1)
+    }
+  }
+}
+
+// The crossings are 36 degrees apart, so the next ones out are 72 degrees from the eye.
+test "a great circle with ten crossings shows the nearest three, and none from the far side" {
+  ball = ball_for("dodecahedron")
+  turn = space.Quat.rotation_between(ball.place(1), vec3(0.0, 0.0, 1.0)) else panic("no turn")
+  shown = of_strip(ball, ball.weave.strips[0], 6, Pose { turn }, 0.05)
+  expect shown.map(label => label.number).sorted() == [1, 2, 10]
+}
