@@ -63,7 +63,7 @@ function connect(browser, exited) {
   replies.setEncoding("utf8").on("data", text => {
     const messages = (unread + text).split("\0");
     unread = messages.pop();
-    for (const reply of messages.map(message => JSON.parse(message))) waiting.get(reply.id)?.(reply);
+    for (const reply of messages.map(json => JSON.parse(json))) waiting.get(reply.id)?.(reply);
   });
 
   return async (method, params, sessionId) => {
@@ -108,8 +108,8 @@ async function openTab(sendToBrowser, origin) {
     },
     async click(label) {
       await run(label => {
-        const buttons = [...document.querySelectorAll("button")];
-        buttons.find(button => button.textContent.trim() === label).click();
+        const controls = [...document.querySelectorAll("button, label")];
+        controls.find(control => control.textContent.trim() === label).click();
       }, label);
       await settle();
     },
