@@ -11,8 +11,9 @@ pub const fill_percent = 85
 pub const tenth = millimeter / 10
 
 pub fn cap(openings: [Micrometers]) -> Micrometers {
-  claim every opening in openings { 100 * result <= fill_percent * opening }
-  claim any opening in openings { 100 * (result + tenth) > fill_percent * opening }
+  // The 85% and the 0.1 mm are written out, so that a slip in a constant can't change the claims.
+  claim every opening in openings { 100 * result <= 85 * opening }
+  claim any opening in openings { 100 * (result + 100) > 85 * opening }
 
   tightest = openings.min() else panic("a ball has openings")
   exact = tightest * fill_percent / 100

@@ -17,6 +17,24 @@ test "the width is capped as the ball shrinks, and comes back as it grows" {
   expect tab.texts(css("output")) == ["200 mm", "15.0 mm"] and tab.value("Strip width") == "15000"
 }
 
+// Returns which points along a line across the picture have a strip on them.
+fn coverage(code: Str) -> List<Bool> {
+  tab = open_still("/?ball={code}")
+  side = tab.bounding_box(css("#ball")).width
+  List.filled_by(
+    40,
+    i => tab.color_at(css("#ball"), side * (0.1 + 0.02 * F64(i)), side / 2.0).a > 0,
+  )
+}
+
+test "the ball is painted with the capped width, in proportion to its size" {
+  set_time_limit(120s)
+  at_cap = coverage("dodecahedron.50.8000")
+  expect coverage("dodecahedron.50.20000") == at_cap
+  expect coverage("dodecahedron.100.16000") == at_cap
+  expect coverage("dodecahedron.100.8000") != at_cap
+}
+
 test "strips that are too narrow to cut come with a way out" {
   tab = open_still()
   expect tab.has_text(css(".ease"), "Weaves smoothly")
