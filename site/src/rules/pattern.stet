@@ -108,6 +108,8 @@ pub fn cut_ball(ball: Ball, diameter: Diameter, sheet: Paper) -> List<Piece> {
     }
 
     invariant every piece in cut { piece.strip < strip }
+
+    // A strip's pieces are all added at once, so the earlier strips stay as they were.
     invariant every done in 0..strip {
       make_up(pieces_of(cut, done), marks.unroll(ball, ball.weave.strips[done], diameter), sheet)
     }
