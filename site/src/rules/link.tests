@@ -9,3 +9,9 @@ expect parse("cube-melt-fan.999.5000")
   == Design { recipe: Recipe { seed: :cube, steps: [:fan] }, wanted_width: 5000 }
 
 expect parse("cube" + "-trim".repeat(50_000)).recipe.steps == [:trim, :trim, :trim]
+
+test "a link can ask for a ball of 50 to 300 mm and strips of 3 to 40 mm, and no others" {
+  sizes = ["49.2999", "50.3000", "300.40000", "301.40001"].map(code => parse("cube.{code}"))
+  expect sizes.map(chosen => Int(chosen.diameter)) == [120, 50, 300, 120]
+  expect sizes.map(chosen => Int(chosen.wanted_width)) == [10_000, 3000, 40_000, 10_000]
+}
