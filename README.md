@@ -4,12 +4,12 @@ Shape a solid, watch it regrow as a ball of woven strips, and print the strips t
 
 - **Design.** Pick a solid or one of the ideas, and stack steps that trim its corners or divide its faces. Drag the steps to reorder them, and the ball to turn it. *Solid* shows the strips running through the midpoints of the edges.
 - **Print.** Choose A4, Letter or A3, and print at 100%. Each crossing has a number, and is shaded where the strip goes under.
-- **Weave.** Follow the guide a strip at a time, and press a crossing to find it on the ball.
+- **Weave.** Follow the guide a strip at a time, and press a crossing to find it on the ball. Where crossings are crowded, some numbers only show when they're pressed.
 
 The design is kept in the page's address, so a bookmark or *Copy link* saves it.
 
-    stet run --watch    # serves the page, and needs Node 22.15 or later
-    stet test           # the page tests also need Chromium
+    stet run --watch       # serves the page, and needs Node 22.15 or later
+    stet test --scripts    # the page tests and the scripts also need Chromium
     stet prove
 
 It's written in Stet, whose pages are experimental. It has only been tried in Chromium, and nobody has woven a ball from its sheets yet.
@@ -19,22 +19,42 @@ It's written in Stet, whose pages are experimental. It has only been tried in Ch
 - **What about strips that curve sideways?** Straight paper can't do that without buckling. Such balls still print, with the right lengths along the center line, and the page says how hard they'll be. Its limits, of 20° and 35° at a crossing, are a guess.
 
 ## The rules
+The proofs stop at the lists of pieces, sheets and labels. The geometry that feeds those, and all that's drawn from them, is only tested. "Every recipe" means all 1,295 that the page allows.
+
+**Strips run across the midpoints of the edges until they close.**
+- Only tested, for every recipe: each edge has one crossing at its midpoint, and each strip matches a separate zigzag walk round the solid.
+
 **Every crossing number appears exactly twice, once over and once under.**
-- Proved: for a ball of n crossings, the pieces carry each number from 1 to n once over and once under, and no other. The sheets hold exactly those pieces.
+- Proved: for a ball of n crossings, the pieces carry each number from 1 to n once over and once under, and no other. The sheets hold exactly those pieces, and no sheet mixes two kinds of paper.
 
 **Over and under alternate along each strip.**
-- Proved, including where the strip closes. So is that a strip's pieces, in order, are that whole strip.
-- Both proofs start from crossings whose arms are joined in pairs, upper to lower. That's checked for each ball as it's built, and tested for all 1,295 recipes that the page allows. That the strips take the right route round the solid is only tested.
+- Proved, including where the strip closes. So is that a strip's pieces, in the order of their numbers, are that whole strip.
+- The proofs of both rules start from crossings whose arms are joined in pairs, upper to lower. That's checked at run time for each ball, and tested for every recipe.
+
+**The marks are as far apart as the ball's crossings.**
+- Proved: neighboring marks are placed as far apart as was measured on the ball, and a cut keeps that whole distance, as does the join where a strip closes.
+- Measuring those distances is only tested, for every recipe, to 0.05 mm of the center lines that are drawn. So are each mark's slant, to half a degree, and the strip that it names.
+- That no distance is over 240 mm, which fits any paper, is checked at run time. It's tested for every recipe at the largest size.
 
 **Strip width is capped by the tightest opening.**
 - Proved: the width is at most 85% of every measured opening. It's the width that was asked for if the cap allows that, and the cap is within 0.1 mm of 85% of the tightest.
 - Measuring the openings is only tested, against a second method for every recipe, and against figures worked out by hand for two.
 
 **Strips too long for the paper are split between crossings.**
-- Proved: each piece and its tab fit between the side margins, and a sheet's rows end above the bottom margin. A strip that fits isn't split, and a cut falls only between two crossings' marks.
-- The distances between marks, their slants, and the evenness of the pieces are only tested.
+- Proved: a strip that fits isn't split, and every cut is halfway between the centers of two crossings, to a micrometer.
+- The proofs know nothing of a mark's printed width or slant. That no cut reaches a mark on the strip's center line, or its number or words, is only tested, for every recipe at every size and width. That test assumes type no wider than Helvetica.
+- **A cut can take a corner off a slanted mark,** by a few millimeters at the strip's edge. That corner isn't printed on the next piece.
+- Proved, for the paper sizes in paper.stet: each piece and its tab fit between the side margins, and a sheet's rows don't overlap and end above the bottom margin. That those are the sizes of real A4, Letter and A3 is only tested.
 
-Everything that's drawn is only tested. Page tests read the numbers back from the sheets, measure them in millimeters, and compare the guide's list with the canvas's colors. The numbers painted on the ball were checked by eye.
+**The numbers on the ball are those of the sheets.**
+- Proved: each label has the number of one of the strip's crossings, and no two labels overlap. A crossing that faces the eye only goes without a label if another is in the way, and never if it's the chosen one.
+- Working out where a label goes, whether it faces the eye, and whether two overlap is only tested.
+
+### How the drawing is tested
+These use a few designs each, and not every recipe.
+- site/src/views/printout.tests reads the sheets back in full, glues the pieces together, and compares their numbers, shading, distances and slants with the ball. Its designs include uneven crossings, two-letter strip names, strips too narrow for words, and the marks that come nearest to a cut. It also measures the margins of all three papers.
+- test/print.mjs prints real PDFs on all three papers, and measures their pages, ruler, cutting lines and shading.
+- test/numbers.mjs follows the guide, and compares its lists and the text that's painted on the canvas with the sheets. Each number has to lie on the color of the strip that the sheets put on top.
 
 ## Other limits
 - A ball has at most 500 crossings. Choosing a larger solid takes off the last steps if they no longer fit, and says so.
@@ -43,6 +63,6 @@ Everything that's drawn is only tested. Page tests read the numbers back from th
 - A part of a link that can't be read gets its default.
 
 ## The code
-In site/src, rules/ has the geometry and the claims, picture/ paints the canvas, state/ has the vars, and views/ has the markup. The sheets are SVG, so that they print to scale.
+In site/src, rules/ has the geometry and the claims, picture/ paints the canvas, state/ has the vars, and views/ has the markup. The sheets are SVG, so that they print to scale. The scripts in test/ drive Chromium themselves, since a page test can't print a PDF or read a canvas's text.
 
 Of Stet's parts, it uses the look, icons, tabs, toasts, tooltips, shortcuts, sortable, data_table, gestures and undo. It leaves out zoomable, since the ball is turned and not panned, and the sheets have to flow onto printed pages.
