@@ -9,8 +9,7 @@ pub fn draw(pen: Pen, label: Label, radius: F64, is_chosen: Bool) {
   pen.save()
   pen.translate(label.point.x, label.point.y)
 
-  // Browsers won't set text at a fraction of a pixel, so this works at a radius of 15, with the
-  // rim.
+  // Browsers won't set text at a fraction of a pixel, so this works at an outer radius of 15.
   pen.scale(radius / 15.0, radius / 15.0)
   pen.fill_style = if is_chosen { light } else { dark }
   pen.stroke_style = dark

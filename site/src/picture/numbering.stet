@@ -11,6 +11,8 @@ const least_depth = 0.42
 pub data Label { number: Int, point: Point, depth: F64 }
 
 fn label_for(ball: Ball, number: Int, pose: Pose) -> Label {
+  claim result.number == number
+
   seen = pose.turn.rotate(ball.midpoint(number).mix(ball.place(number), pose.roundness))
   Label { number, point: camera.project(seen), depth: seen.z }
 }
