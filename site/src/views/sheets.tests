@@ -122,3 +122,15 @@ test "strips are printed at the capped width, and not the one that was asked for
   expect tab.texts(css(".heading text"))[0]
     == "Dodecahedron · 50 mm ball · 8.0 mm strips · sheet 1 of 1"
 }
+
+// Piece A4 ends with "16 under", whose upper corner reaches 1.6 mm past the cut.
+test "the corner that a cut takes off a shaded mark is printed on the next piece" {
+  tab = open_sheets("tetrahedron-trim-trim.300.40000")
+  tab.set_printing(true)
+  piece = ".sheet:first-child > :nth-child(5 of .piece)"
+  expect tab.texts(css("{piece} .name")) == ["A5"]
+  start = tab.bounding_box(css("{piece} .body")).x
+  corners = tab.bounding_boxes(css("{piece} .goes-under")).filter(box => box.x < start)
+  lengths = corners.map(box => (box.x + box.width - start) / pixels_per_millimeter)
+  expect lengths.map(length => length.to_fixed(1)) == ["1.6"]
+}
