@@ -14,8 +14,18 @@ const tolerance = 0.02
 // The pass's level is read from the shading. `lettering` has the number's box and any words'.
 data PrintedMark { pass: Pass, words: Text?, outline: BoundingBox, lettering: List<BoundingBox> }
 
+// Any outline, with or without a number. Its middle is at `place`, and only `kept` of its `length`
+// is between the ends of its piece.
+data Outline { place: F64, length: F64, kept: F64, is_shaded: Bool }
+
 // `cut` is the line to cut along, and `body` is what's left of that without the tab.
-data PrintedPiece { name: Text, cut: BoundingBox, body: BoundingBox, marks: List<PrintedMark> = [] }
+data PrintedPiece {
+  name: Text,
+  cut: BoundingBox,
+  body: BoundingBox,
+  marks: List<PrintedMark> = [],
+  outlines: List<Outline> = [],
+}
 
 fn right(box: BoundingBox) -> F64 { box.x + box.width }
 fn bottom(box: BoundingBox) -> F64 { box.y + box.height }
@@ -59,11 +69,28 @@ fn read_pieces(tab: BrowserTab) -> List<PrintedPiece> {
     at += 1
   }
 
+  polygons = boxes(tab, ".piece polygon")
+  for edit piece in pieces {
+    body = piece.body
+    piece.outlines = polygons.filter(box => box.overlaps(body)).map(box => Outline {
+      place: middle(box) - body.x,
+      length: box.width,
+      kept: min(right(box), right(body)) - max(box.x, body.x),
+      is_shaded: shaded.has(box),
+    })
+  }
+
   pieces
 }
 
 // A strip that has been glued together. `places` says how far along it each mark is.
-data Loop { name: Text, marks: List<PrintedMark> = [], places: List<F64> = [], length: F64 = 0.0 }
+data Loop {
+  name: Text,
+  marks: List<PrintedMark> = [],
+  places: List<F64> = [],
+  outlines: List<Outline> = [],
+  length: F64 = 0.0,
+}
 
 // Glues A1, A2 and so on into one strip, and likewise up to Z, and then from AA to ZZ.
 fn glue(pieces: [PrintedPiece]) -> List<Loop> {
@@ -76,6 +103,11 @@ fn glue(pieces: [PrintedPiece]) -> List<Loop> {
       while loose.swap_remove("{glued.name}{part}") is some(piece) {
         glued.marks += piece.marks
         glued.places += piece.marks.map(mark => glued.length + middle(mark.outline) - piece.body.x)
+        glued.outlines += piece.outlines.map(outline => Outline {
+          ..outline,
+          place: glued.length + outline.place,
+        })
+
         glued.length += piece.body.width
         part += 1
       }
@@ -121,6 +153,35 @@ test "glued together, the printed pieces have the ball's numbers, shading, dista
       expect mark.outline.height.is_near(width, tolerance)
       expect (2.0 * width.atan2(mark.outline.width)).to_degrees().is_near(angle, 0.55)
     }
+  }
+}
+
+// These have marks that overhang either end of a piece, and of a strip that's in one piece.
+test "glued into a loop, the pieces show the whole outline of each mark, and no other" {
+  set_time_limit(300s)
+  (paper, code) = each(
+    ("A3", "cube-split-fan.288.40000"),
+    ("A4", "prism-split-fan.300.40000"),
+    ("A4", "tetrahedron-split-fan.300.40000"),
+    ("A4", "tetrahedron-trim-split.100.40000"),
+    ("Letter", "tetrahedron-fan-trim-trim.300.40000"),
+  )
+
+  for glued in glue(read_pieces(print_on(paper, code))) {
+    var matched = 0
+    for i, mark in glued.marks {
+      parts = glued.outlines.filter(outline => {
+        apart = (outline.place - glued.places[i]).abs()
+        apart < tolerance or apart.is_near(glued.length, tolerance)
+      })
+
+      expect parts.sum(part => part.kept).is_near(mark.outline.width, tolerance)
+      expect parts.all(part => part.length.is_near(mark.outline.width, tolerance))
+      expect parts.all(part => part.is_shaded == (mark.pass.level == :under))
+      matched += parts.size
+    }
+
+    expect matched == glued.outlines.size
   }
 }
 
