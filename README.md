@@ -43,7 +43,7 @@ The proofs stop at the lists of pieces, sheets and labels. The geometry that fee
 **Strips too long for the paper are split between crossings.**
 - Proved: a strip that fits isn't split, and every cut is halfway between the centers of two crossings, to a micrometer.
 - The proofs know nothing of a mark's printed width or slant. That no cut reaches a mark on the strip's center line, or its number or words, is only tested, for every recipe at every size and width. That test assumes type no wider than Helvetica.
-- **A cut can take a corner off a slanted mark,** by a few millimeters at the strip's edge. That corner isn't printed on the next piece.
+- A cut can pass through the corner of a slanted mark, and that corner is then printed on the piece across the joint. That each piece knows the marks across its joints is proved. Drawing their corners is only tested.
 - Proved, for the paper sizes in paper.stet: each piece and its tab fit between the side margins, and a sheet's rows don't overlap and end above the bottom margin. That those are the sizes of real A4, Letter and A3 is only tested.
 
 **The numbers on the ball are those of the sheets.**

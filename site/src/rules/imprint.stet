@@ -21,3 +21,6 @@ pub fn Imprint.new(slant: Int, strip_width: F64) -> Imprint {
     words_size: min(2.6, 0.26 * strip_width),
   }
 }
+
+// How far the outline's farthest corners are from its middle, along the strip.
+pub fn Imprint.corner_reach(self) -> F64 { @reach + @lean.abs() }

@@ -7,8 +7,9 @@ import ./tracing { Pass, times_made }
 import ./weave
 import ./width { Micrometers }
 
-// `part` is the piece's place along its strip, from 0.
-pub data Piece { strip: Size, part: Size, marks: List<Mark> }
+// `part` is the piece's place along its strip, from 0. Once the strip is glued into a loop,
+// `previous` and `next` are the marks just beyond the piece's ends.
+pub data Piece { strip: Size, part: Size, marks: List<Mark>, previous: Mark, next: Mark }
 
 // A sheet has one piece on each row.
 pub type Sheet = List<Piece>
@@ -51,11 +52,16 @@ pub spec fn pieces_of(cut: [Piece], strip: Int) -> [Piece] {
   cut.filter(piece => piece.strip == strip)
 }
 
-// Whether these pieces are numbered in order, have exactly these marks, and weren't split without
-// need.
+pub spec fn Piece.leads_to(self, other: Piece) -> Bool {
+  other.marks.first() == @next and @marks.last() == other.previous
+}
+
+// Whether these pieces are numbered in order, have exactly these marks, know their neighbors, and
+// weren't split without need.
 pub spec fn make_up(own: [Piece], unrolled: [Mark], sheet: Paper) -> Bool {
   own.flat_map(piece => piece.marks) == unrolled
     and (every part, piece in own { piece.part == part and not piece.marks.is_empty() })
+    and (every part, piece in own { piece.leads_to(own[(part + 1) % own.size]) })
     and (own.size <= 1 or margin + tab_length + paper_for(unrolled) > sheet.across - margin)
 }
 
@@ -80,7 +86,17 @@ fn cut_strip(ball: Ball, strip: Size, diameter: Diameter, sheet: Paper) -> List<
         == runs[..part].flat_map(done => done).count(mark => mark.pass == pass)
     }
 
-    cut.push(Piece { strip, part, marks: run })
+    invariant identical(cut.flat_map(piece => piece.marks), runs[..part].flat_map(done => done))
+    invariant cut.size == part
+    invariant every i, piece in cut {
+      piece.marks == runs[i]
+        and runs[if i == 0 { runs.size - 1 } else { i - 1 }].last() == piece.previous
+        and runs[(i + 1) % runs.size].first() == piece.next
+    }
+
+    behind = runs[if part == 0 { runs.size - 1 } else { part - 1 }]
+    ahead = runs[(part + 1) % runs.size]
+    cut.push(Piece { strip, part, marks: run, previous: behind[behind.size - 1], next: ahead[0] })
   }
 
   prove every pass: Pass {

@@ -22,7 +22,7 @@ test "uneven crossings are placed by the paper that comes before each" {
     after,
   })
 
-  piece = Piece { strip: 0, part: 0, marks: uneven }
+  piece = Piece { strip: 0, part: 0, marks: uneven, previous: uneven[2], next: uneven[0] }
   expect piece.positions() == [3000, 13_000, 35_000] and piece.length() == 37_000
 }
 

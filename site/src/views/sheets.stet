@@ -90,6 +90,8 @@ view Strip(piece: Piece, height: F64) {
   // An inner svg clips the slanted marks at the ends of the piece.
   <svg x={tab_length} width={length} height={height} class.deep={tint.to_oklab().0 < 0.62}>
     <rect class="body" width={length} height={height} fill={tint}/>
+    <Overhang mark={piece.previous} joint={0} offset={-piece.previous.after} height={height}/>
+    <Overhang mark={piece.next} joint={piece.length()} offset={piece.next.before} height={height}/>
     for i, mark in piece.marks key i {
       <g class="mark" transform="translate({in_millimeters(positions[i])} {height / 2.0})">
         <Crossing mark={mark} height={height}/>
@@ -100,15 +102,30 @@ view Strip(piece: Piece, height: F64) {
   <rect class="cut" width={tab_length + length} height={height} fill="none"/>
 }
 
+// The corner that reaches onto this piece from a mark that's `offset` beyond one of its joints.
+view Overhang(mark: Mark, joint: Int, offset: Int, height: F64) {
+  if Imprint(mark.slant, height).corner_reach() > in_millimeters(offset.abs()) {
+    <g transform="translate({in_millimeters(joint + offset)} {height / 2.0})">
+      <Outline mark={mark} height={height}/>
+    </g>
+  }
+}
+
 // Outlines where the other strip lies across this one.
-view Crossing(mark: Mark, height: F64) {
-  Imprint { reach, lean, number_size, words_size } = Imprint(mark.slant, height)
+view Outline(mark: Mark, height: F64) {
+  Imprint { reach, lean, .. } = Imprint(mark.slant, height)
   half = height / 2.0
 
   <polygon
     class="goes-{mark.pass.level.name}"
     points="{lean - reach},{-half} {lean + reach},{-half} {reach - lean},{half} {-reach - lean},{half}"
   />
+}
+
+view Crossing(mark: Mark, height: F64) {
+  Imprint { number_size, words_size, .. } = Imprint(mark.slant, height)
+
+  <Outline mark={mark} height={height}/>
   if words_size is some(size) {
     <text class="crossing" dy="0.05em" font-size={number_size}>"{mark.pass.crossing}"</text>
     <text class="level" dy="1.15em" font-size={size}>
