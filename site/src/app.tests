@@ -140,6 +140,16 @@ test "a design outlasts a reload, and its link opens it for a friend" {
   expect caption(open_still("/?{copied.cut('?').1 else ""}")) == caption(tab)
 }
 
+test "a design outlasts going back to an address that differed only by a fragment" {
+  tab = open_still("/?ball=cube")
+  tab.visit("{tab.address()}#top")
+  tab.click("Prism")
+  tab.back()
+  expect caption(tab)[0] == "Prism"
+  tab.reload()
+  expect caption(tab)[0] == "Prism"
+}
+
 test "an idea replaces the design, and can be undone" {
   tab = open_still("/?ball=prism.90")
   tab.click("Takraw")
