@@ -32,9 +32,10 @@ pub live strip_width = design.strip_width(@woven, @chosen.diameter, @chosen.want
 pub live color_choices = @chosen.coloring.choose(@woven)
 pub live tints: List<Color> = @color_choices.map(choice => @chosen.scheme.colors()[choice])
 
-// The address is the only place where a design is kept.
+// The address is the only place where a design is kept. Back and Forward can put an older design
+// there without loading the page again.
 task keep_in_address {
-  restart on @chosen
+  restart on @chosen, router.query("ball")
 
   router.replace("?ball={link.write(@chosen)}")
 }
