@@ -127,6 +127,26 @@ test "each change is one step to undo, even a long drag, and a repeated choice i
   expect caption(tab)[0] == "Cube, trim"
 }
 
+// Drags a slider through points that are these shares of the way along it.
+fn drag_slider(tab: BrowserTab, label: Str, shares: [F64]) {
+  length = tab.bounding_box(label).width - 2.0
+  for i, share in shares {
+    tab.point_at(label, 1.0 + share * length, 8.0)
+    if i == 0 { tab.pointer_down() }
+  }
+
+  tab.pointer_up()
+}
+
+test "a slider that's dragged away and back leaves nothing to undo, and keeps what was undone" {
+  tab = open_still("/?ball=cube.50")
+  tab.click("Prism")
+  tab.click("Undo")
+  drag_slider(tab, "Ball size", [0.0, 0.5, 0.0])
+  expect tab.value("Ball size") == "50"
+  expect tab.is_disabled("Undo") and tab.is_enabled("Redo")
+}
+
 test "a design outlasts a reload, and its link opens it for a friend" {
   tab = open_still()
   tab.click("Prism")
