@@ -147,6 +147,39 @@ test "a slider that's dragged away and back leaves nothing to undo, and keeps wh
   expect tab.is_disabled("Undo") and tab.is_enabled("Redo")
 }
 
+type Gesture = seed | drag | undo | redo
+
+test "Undo and Redo go through the designs that a person's gestures ended on, and no others" {
+  set_time_limit(180s)
+  tab = open_still("/?ball=cube.50")
+  var rng = random.new(each(1, 2)), at = 0
+  var designs: List<List<Text>> = [caption(tab)]
+  for _ in 0..25 {
+    gesture = Gesture.all[rng.below(Gesture.all.size)]
+    match gesture {
+      :seed => tab.click(["Cube", "Prism"][rng.below(2)])
+      :drag => drag_slider(tab, "Ball size", [0.5, F64(rng.below(2))])
+      :undo => {
+        tab.press("ctrl+z")
+        at = max(at - 1, 0)
+      }
+      :redo => {
+        tab.press("ctrl+shift+z")
+        at = min(at + 1, designs.size - 1)
+      }
+    }
+
+    if gesture is :seed | :drag and caption(tab) != designs[at] {
+      at += 1
+      designs.truncate(at)
+      designs.push(caption(tab))
+    }
+
+    expect caption(tab) == designs[at]
+    expect (tab.is_enabled("Undo"), tab.is_enabled("Redo")) == (at > 0, at + 1 < designs.size)
+  }
+}
+
 test "a design outlasts a reload, and its link opens it for a friend" {
   tab = open_still()
   tab.click("Prism")
