@@ -16,10 +16,11 @@ pub var chosen = link.parse(router.query("ball") else "")
 
 var history = undo.History<Design>.new()
 
-// While a slider is held, its changes make one step to undo.
-var is_sliding = false
+// While a slider is held, this is the design from before it moved. Its changes make one step to
+// undo, or none if it ends where it began.
+var before_slide: Design? = none
 
-pub live can_undo = @history.can_undo()
+pub live can_undo = @history.can_undo() or (@before_slide is some(before) and before != @chosen)
 pub live can_redo = @history.can_redo()
 
 // The recipe has a live value of its own, so that other changes don't weave the ball again.
@@ -47,13 +48,13 @@ pub fn change(next: Design) {
 }
 
 pub fn slide(next: Design) {
-  if next == @chosen { return }
-  if not @is_sliding { @history.record(@chosen) }
-  @is_sliding = true
+  if @before_slide is none { @before_slide = @chosen }
   @chosen = next
 }
 
-pub fn end_slide() { @is_sliding = false }
+pub fn end_slide() {
+  if @before_slide.take() is some(before) and before != @chosen { @history.record(before) }
+}
 
 pub fn undo_change() {
   end_slide()
