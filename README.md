@@ -42,9 +42,10 @@ The proofs stop at the lists of pieces, sheets and labels. The geometry that fee
 
 **Strips too long for the paper are split between crossings.**
 - Proved: a strip that fits isn't split, and every cut is halfway between the centers of two crossings, to a micrometer.
+- That a strip is cut into the fewest pieces is only tested, on generated strips of up to nine crossings.
 - The proofs know nothing of a mark's printed width or slant. That no cut reaches a mark on the strip's center line, or its number or words, is only tested, for every recipe at every size and width. That test assumes type no wider than Helvetica.
 - A cut can pass through the corner of a slanted mark, and that corner is then printed on the piece across the joint. That each piece knows the marks across its joints is proved. Drawing their corners is only tested.
-- Proved, for the paper sizes in paper.stet: each piece and its tab fit between the side margins, and a sheet's rows don't overlap and end above the bottom margin. That those are the sizes of real A4, Letter and A3 is only tested.
+- Proved, for the paper sizes in paper.stet: each piece and its tab fit between the side margins, and a sheet's rows don't overlap and end above the bottom margin. A new sheet is only begun when no more rows fit, or the kind of paper changes. That those are the sizes of real A4, Letter and A3 is only tested.
 
 **The numbers on the ball are those of the sheets.**
 - Proved: each label has the number of one of the strip's crossings, and no two labels overlap. A crossing that faces the eye only goes without a label if another is in the way, and never if it's the chosen one.

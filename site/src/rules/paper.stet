@@ -36,6 +36,7 @@ pub proof fn rows_are_apart(upper: Size, lower: Size, strip_width: StripWidth) {
 pub fn Paper.rows(self, strip_width: StripWidth) -> Size {
   claim result >= 1
   claim every row in 0..result { row_top(row, strip_width) + strip_width <= @down - margin }
+  claim row_top(result, strip_width) + strip_width > @down - margin
 
   (@down - 2 * margin - heading_height + row_gap) / (strip_width + row_gap)
 }

@@ -147,6 +147,12 @@ pub fn deal(cut: [Piece], sheet: Paper, strip_width: StripWidth, stocks: [Int]) 
     every piece in rows { stocks.get(piece.strip) == stocks.get(rows[0].strip) }
   }
 
+  // A sheet only has rows to spare if it's the last, or the next is of another kind.
+  claim every i in 1..result.size {
+    result[i - 1].size == sheet.rows(strip_width)
+      or stocks.get(result[i - 1][0].strip) != stocks.get(result[i][0].strip)
+  }
+
   row_count = sheet.rows(strip_width)
   var sheets = List<Sheet>(), last = List<Piece>()
   sorted = cut.sorted_by(piece => stocks[piece.strip])

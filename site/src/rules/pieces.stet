@@ -7,8 +7,8 @@ pub fn length(marks: [Mark]) -> Int { marks.sum(mark => mark.length()) }
 // The same for claims, where it can't overflow.
 pub spec fn paper_for(marks: [Mark]) -> Int { marks.sum(mark => mark.before + mark.after) }
 
-// Returns as few runs as will fit in `room`, with lengths as even as the crossings allow, so that
-// nobody has to glue on a scrap.
+// Returns as few runs as will fit in `room`. The longest is as short as it can be, to a millimeter,
+// which usually evens them out, though the last may still be much shorter.
 pub fn split(marks: [Mark], room: Micrometers) -> List<List<Mark>> {
   proved require room >= 2 * max_reach
   claim result.flat_map(run => run) == marks
