@@ -38,7 +38,7 @@ The proofs stop at the lists of pieces, sheets and labels. The geometry that fee
 
 **Strip width is capped by the tightest opening.**
 - Proved: the width is at most 85% of every measured opening. It's the width that was asked for if the cap allows that, and the cap is within 0.1 mm of 85% of the tightest.
-- Measuring the openings is only tested, against a second method for every recipe, and against figures worked out by hand for two.
+- Measuring the openings is only tested, against a second method for every recipe, and against figures worked out by hand for two. So is that strips don't touch across an opening, for every recipe.
 
 **Strips too long for the paper are split between crossings.**
 - Proved: a strip that fits isn't split, and every cut is halfway between the centers of two crossings, to a micrometer.
@@ -49,7 +49,7 @@ The proofs stop at the lists of pieces, sheets and labels. The geometry that fee
 
 **The numbers on the ball are those of the sheets.**
 - Proved: each label has the number of one of the strip's crossings, and no two labels overlap. A crossing that faces the eye only goes without a label if another is in the way, and never if it's the chosen one.
-- Working out where a label goes, whether it faces the eye, and whether two overlap is only tested.
+- Working out where a label goes, whether it faces the eye, and whether two overlap is only tested. So is that a pressed crossing comes to face the eye, for every recipe.
 
 ### How the drawing is tested
 These use a few designs each, and not every recipe.

@@ -2,6 +2,8 @@ import vectors { vec3 }
 import extra/space
 import ../rules/ball { Ball }
 import ../rules/link
+import ../rules/recipe { every_recipe }
+import ../rules/seeds { Seed }
 import ./bands
 import ./camera
 import ./scene { Pose, Scene }
@@ -62,4 +64,20 @@ test "a great circle with ten crossings shows the nearest three, and none from t
   turn = space.Quat.rotation_between(ball.place(1), vec3(0.0, 0.0, 1.0)) else panic("no turn")
   shown = of_strip(ball, ball.weave.strips[0], 6, Pose { turn }, 0.05)
   expect shown.map(label => label.number).sorted() == [1, 2, 10]
+}
+
+// The claims only promise the chosen label if it faces the eye. The guide turns to a crossing's
+// place on the ball, which can be 32 degrees from its place on the solid.
+test "on every ball and solid, a crossing that's been turned to faces the eye" {
+  set_time_limit(300s)
+  for made in every_recipe(each(Seed.all)) {
+    ball = Ball(made.solid())
+    var turn = camera.first_turn()
+    for number in 1..=ball.crossing_count() {
+      turn = camera.facing(turn, ball.place(number))
+      for roundness in [0.0, 1.0] {
+        expect label_for(ball, number, Pose { turn, roundness }).faces_eye()
+      }
+    }
+  }
 }

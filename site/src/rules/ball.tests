@@ -56,3 +56,23 @@ test "on every ball, the widest strips leave daylight in each opening, but not m
     expect ball.openings.any(ring => searched_width(ball, ring, widest / 0.8) < widest / 0.8)
   }
 }
+
+// The cap only measures each side of an opening against the two beside it, so it would miss a
+// waist.
+test "on every ball, the widest strips don't touch across an opening" {
+  set_time_limit(300s)
+  for made in every_recipe(each(Seed.all)) {
+    ball = Ball(made.solid())
+    tightest = ball.opening_widths().min() else panic("a ball has openings")
+    nearness = tightest.cos()
+    for ring in ball.openings {
+      walls = solid.sides(ring).map(((from, to)) => ball.curve(from, to).points(12))
+      for i, wall in walls {
+        for apart in 2..=walls.size / 2 {
+          facing = walls[(i + apart) % walls.size]
+          expect wall.all(point => facing.all(other => point.dot(other) < nearness))
+        }
+      }
+    }
+  }
+}

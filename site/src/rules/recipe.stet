@@ -24,10 +24,16 @@ pub fn fits(seed: Seed, steps: [Operation]) -> Bool {
 pub fn Recipe.fitting(seed: Seed, steps: [Operation]) -> Recipe {
   claim result.seed == seed
   claim if fits(seed, steps) { result.steps == steps }
+  claim if not fits(seed, steps) {
+    count = result.steps.size
+    count < steps.size and result.steps == steps[..count] and not result.has_room_for(steps[count])
+  }
 
   if fits(seed, steps) { return Recipe { seed, steps } }
   var kept = Recipe { seed }
-  for step in steps {
+  for at, step in steps {
+    invariant kept.steps == steps[..at]
+
     if not kept.has_room_for(step) { break }
     kept = Recipe { seed, steps: kept.steps + [step] }
   }
