@@ -15,8 +15,11 @@ The design is kept in the page's address, so a bookmark or *Copy link* saves it.
 It's written in Stet, whose pages are experimental. It has only been tried in Chromium, and nobody has woven a ball from its sheets yet.
 
 ## Open questions
-- **Do crossings stay on the midpoints?** On the solid they do. On the sphere they slide until the openings are even, since otherwise some balls' strips would run into each other. A solid's faces are evened out after each step too.
-- **What about strips that curve sideways?** Straight paper can't do that without buckling. Such balls still print, with the right lengths along the center line, and the page says how hard they'll be. Its limits, of 20° and 35° at a crossing, are a guess.
+- **Do crossings stay on the midpoints?** On the solid they do. On the sphere they slide until the openings are even, since otherwise some balls' strips would run into each other. On a typical ball the farthest slides 3°, and on tetrahedron-fan-fan-fan-fan 32°. A solid's faces are evened out after each step too.
+- **What about strips that curve sideways?** Straight paper can't do that without buckling. Such balls still print, with the right lengths along the center line, and the page says how hard they'll be. Its limits, of 20° and 35° at a crossing, are a guess. By them only 29 recipes weave smoothly, and 873 are hard.
+- **Should strips that are too narrow to read be printed?** They are, with a warning on the page but none on the sheets. Ten recipes are under 3 mm at every size. The page could refuse them instead.
+- **Should the page remember how far someone has woven?** A reload puts the guide back at strip A, and the ink back to color. The paper is remembered by the browser and isn't in the link, so on another device the guide may divide a strip into other pieces than were printed.
+- **Should *Solid* hide what's behind a ridge?** About 170 recipes make a dented solid, such as tetrahedron-fan-fan. Their faces aren't sorted by depth, so hidden edges and strips show through. That doesn't affect the ball or the sheets.
 
 ## The rules
 The proofs stop at the lists of pieces, sheets and labels. The geometry that feeds those, and all that's drawn from them, is only tested. "Every recipe" means all 1,295 that the page allows.
@@ -53,7 +56,7 @@ The proofs stop at the lists of pieces, sheets and labels. The geometry that fee
 
 ### How the drawing is tested
 These use a few designs each, and not every recipe.
-- site/src/views/printout.tests reads the sheets back in full, glues the pieces together, and compares their numbers, shading, distances and slants with the ball. Its designs include uneven crossings, two-letter strip names, strips too narrow for words, and the marks that come nearest to a cut. It also measures the margins of all three papers.
+- site/src/views/printout.tests reads the sheets back in full, glues the pieces together, and compares their numbers, shading, distances and slants with the ball. Its designs include uneven crossings, two-letter strip names, strips too narrow for words, and the marks that come nearest to a cut or overhang one. It also measures the margins of all three papers.
 - test/print.mjs prints real PDFs on all three papers, and measures their pages, ruler, cutting lines and shading.
 - test/numbers.mjs follows the guide, and compares its lists and the text that's painted on the canvas with the sheets. Each number has to lie on the color of the strip that the sheets put on top.
 
@@ -61,7 +64,9 @@ These use a few designs each, and not every recipe.
 - A ball has at most 500 crossings. Choosing a larger solid takes off the last steps if they no longer fit, and says so.
 - A ball is 50 to 300 mm across. Strips are 3 to 40 mm wide, unless the cap is below 3 mm, and then the page warns of it. The width that was asked for comes back when there's room.
 - Each piece starts with a 10 mm glue tab, which isn't part of the strip's length.
-- A part of a link that can't be read gets its default.
+- A mark is outlined as if both strips ran straight. So on some 30 recipes, near the cap, neighboring outlines overlap by up to 2.6 mm at the strip's edge.
+- A part of a link that can't be read gets its default. An unknown step is skipped, and steps past 500 crossings are taken off, with no notice.
+- After a long drag of a slider the address can be half a second behind, so a reload just then loses the end of the drag. *Copy link* doesn't lag.
 
 ## The code
 In site/src, rules/ has the geometry and the claims, picture/ paints the canvas, state/ has the vars, and views/ has the markup. The sheets are SVG, so that they print to scale. The scripts in test/ drive Chromium themselves, since a page test can't print a PDF or read a canvas's text.
