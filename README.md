@@ -14,18 +14,12 @@ The design is kept in the page's address, so a bookmark or *Copy link* saves it.
 
 It's written in Stet, whose pages are experimental. It has only been tried in Chromium, and nobody has woven a ball from its sheets yet.
 
-## Open questions
-- **Do crossings stay on the midpoints?** On the solid they do. On the sphere they slide until the openings are even, since otherwise some balls' strips would run into each other. On a typical ball the farthest slides 3°, and on tetrahedron-fan-fan-fan-fan 32°. A solid's faces are evened out after each step too.
-- **What about strips that curve sideways?** Straight paper can't do that without buckling. Such balls still print, with the right lengths along the center line, and the page says how hard they'll be. Its limits, of 20° and 35° at a crossing, are a guess. By them only 29 recipes weave smoothly, and 873 are hard.
-- **Should strips that are too narrow to read be printed?** They are, with a warning on the page but none on the sheets. Ten recipes are under 3 mm at every size. The page could refuse them instead.
-- **Should the page remember how far someone has woven?** A reload puts the guide back at strip A, and the ink back to color. The paper is remembered by the browser and isn't in the link, so on another device the guide may divide a strip into other pieces than were printed.
-- **Should *Solid* hide what's behind a ridge?** About 170 recipes make a dented solid, such as tetrahedron-fan-fan. Their faces aren't sorted by depth, so hidden edges and strips show through. That doesn't affect the ball or the sheets.
-
 ## The rules
 The proofs stop at the lists of pieces, sheets and labels. The geometry that feeds those, and all that's drawn from them, is only tested. "Every recipe" means all 1,295 that the page allows.
 
 **Strips run across the midpoints of the edges until they close.**
 - Only tested, for every recipe: each edge has one crossing at its midpoint, and each strip matches a separate zigzag walk round the solid.
+- On the sphere the crossings slide until the openings are even, since otherwise some balls' strips would run into each other. On a typical ball the farthest slides 3°, and on tetrahedron-fan-fan-fan-fan 32°. A solid's faces are evened out after each step too.
 
 **Every crossing number appears exactly twice, once over and once under.**
 - Proved: for a ball of n crossings, the pieces carry each number from 1 to n once over and once under, and no other. The sheets hold exactly those pieces, and no sheet mixes two kinds of paper.
@@ -54,6 +48,13 @@ The proofs stop at the lists of pieces, sheets and labels. The geometry that fee
 - Proved: each label has the number of one of the strip's crossings, and no two labels overlap. A crossing that faces the eye only goes without a label if another is in the way, and never if it's the chosen one.
 - Working out where a label goes, whether it faces the eye, and whether two overlap is only tested. So is that a pressed crossing comes to face the eye, for every recipe.
 
+**The browser remembers the guide's strip and pressed crossing, for each recipe.**
+- Weave opens there, with that crossing facing the eye. The size, width, colors, paper and ink make no difference, and the place isn't in the link. *Start over* goes back to the first crossing of strip A, for that recipe alone.
+- The guide only opens at a strip of the ball that's shown, and at a crossing on that strip. A place that can't be read, or that the ball doesn't have, counts as the start. Where the browser won't store anything, the guide still works.
+
+**Strips under 3 mm still print, and every such sheet says "Too narrow to cut and read."**
+- The words are in the heading, and no piece moves for them.
+
 ### How the drawing is tested
 These use a few designs each, and not every recipe.
 - site/src/views/printout.tests reads the sheets back in full, glues the pieces together, and compares their numbers, shading, distances and slants with the ball. Its designs include uneven crossings, two-letter strip names, strips too narrow for words, and the marks that come nearest to a cut or overhang one. It also measures the margins of all three papers.
@@ -62,7 +63,8 @@ These use a few designs each, and not every recipe.
 
 ## Other limits
 - A ball has at most 500 crossings. Choosing a larger solid takes off the last steps if they no longer fit, and says so.
-- A ball is 50 to 300 mm across. Strips are 3 to 40 mm wide, unless the cap is below 3 mm, and then the page warns of it. The width that was asked for comes back when there's room.
+- A ball is 50 to 300 mm across. Strips are 3 to 40 mm wide, unless the cap is below 3 mm, and then the page and the sheets warn of it. Ten recipes are under 3 mm at every size. The width that was asked for comes back when there's room.
+- Straight paper can't curve sideways without buckling. Balls whose strips do are still offered, with the right lengths along the center line, and the page rates how hard they'll be. That rating is a guess, with limits of 20° and 35° at a crossing. By it only 29 recipes weave smoothly, and 873 are hard.
 - Each piece starts with a 10 mm glue tab, which isn't part of the strip's length.
 - A mark is outlined as if both strips ran straight. So on some 30 recipes, near the cap, neighboring outlines overlap by up to 2.6 mm at the strip's edge.
 - A part of a link that can't be read gets its default. An unknown step is skipped, and steps past 500 crossings are taken off, with no notice.
