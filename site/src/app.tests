@@ -4,8 +4,8 @@ import test_tabs { BrowserTab, css, open_blank_tab, open_tab, wait }
 with test_tabs
 
 // With reduced motion, the ball is whole at once and doesn't spin.
-pub fn open_still(address: Str = "/") -> BrowserTab {
-  tab = open_blank_tab()
+pub fn open_still(address: Str = "/", browser: Str = "tab") -> BrowserTab {
+  tab = open_blank_tab(browser: browser)
   tab.set_reduced_motion(true)
   tab.visit(address)
   tab
