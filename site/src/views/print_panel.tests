@@ -1,3 +1,4 @@
+import random
 import test_tabs { BrowserTab, css }
 import ../app { open_still }
 
@@ -26,4 +27,49 @@ test "a link's guide lists the pieces that were printed, in a browser that remem
   expect phone.texts(css(".run strong")) == ["A1", "A2", "A3", "A4"]
   expect [1, 2, 3, 4].map(n => phone.count(css(":nth-child({n} of .run) button"))) == [8, 8, 8, 6]
   expect setup(phone) == ["Letter", "For colored paper"] and phone.is_visible("60 pieces to cut")
+}
+
+const papers = ["A4", "Letter", "A3"]
+
+// Returns the guide's pieces, and each sheet's words, with its size and whether it takes ink.
+fn handout(tab: BrowserTab) -> List<Text> {
+  tab.click("Weave")
+  listed = tab.texts(css(".run"))
+  tab.click("Print")
+  size = tab.attribute(css(".sheet:first-child"), "viewBox") else ""
+  listed + tab.texts(css(".sheet text")) + [size, "{tab.count(css(".body[fill='#ffffffff']"))}"]
+}
+
+type Move = paper | ink | seed | undo | reload | paper_and_back | paper_in_other_tab
+
+test "whatever was done or is remembered, a link and a reload give the same sheets and pieces" {
+  set_time_limit(300s)
+  tab = open_still("/?ball=cube.165")
+  (other_tab, phone) = (open_still("/?ball=cube"), open_still("/?ball=cube", browser: "phone"))
+  for opened in [tab, other_tab, phone] { opened.click("Print") }
+  var rng = random.new(each(1, 2)), moves: List<Move> = Move.all[..] + Move.all
+  rng.shuffle(edit moves)
+  for step, move in moves {
+    match move {
+      :paper => tab.click(papers[rng.below(3)])
+      :ink => tab.click(css("[aria-label='Ink'] [aria-pressed='false']"))
+      :seed => for label in ["Design", ["Tetrahedron", "Prism"][rng.below(2)]] { tab.click(label) }
+      :undo => tab.press("ctrl+z")
+      :reload => {
+        before = handout(tab)
+        tab.reload()
+        expect handout(tab) == before
+      }
+      :paper_and_back => {
+        tab.visit("{tab.address().cut('#').0}#{step}")
+        tab.click(papers[rng.below(3)])
+        tab.back()
+      }
+      :paper_in_other_tab => other_tab.click(papers[rng.below(3)])
+    }
+
+    phone.click(papers[rng.below(3)])
+    phone.visit(copy_link(tab))
+    expect handout(phone) == handout(tab)
+  }
 }
