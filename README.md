@@ -6,7 +6,7 @@ Shape a solid, watch it regrow as a ball of woven strips, and print the strips t
 - **Print.** Choose A4, Letter or A3, and print at 100%. Each crossing has a number, and is shaded where the strip goes under.
 - **Weave.** Follow the guide a strip at a time, and press a crossing to find it on the ball. Where crossings are crowded, some numbers only show when they're pressed.
 
-The design is kept in the page's address, so a bookmark or *Copy link* saves it.
+The design, the paper and the ink are kept in the page's address, so a bookmark or *Copy link* saves them.
 
     stet run --watch       # serves the page, and needs Node 22.15 or later
     stet test --scripts    # the page tests and the scripts also need Chromium
@@ -47,6 +47,11 @@ The proofs stop at the lists of pieces, sheets and labels. The geometry that fee
 **The numbers on the ball are those of the sheets.**
 - Proved: each label has the number of one of the strip's crossings, and no two labels overlap. A crossing that faces the eye only goes without a label if another is in the way, and never if it's the chosen one.
 - Working out where a label goes, whether it faces the eye, and whether two overlap is only tested. So is that a pressed crossing comes to face the eye, for every recipe.
+
+**A link gives the same sheets, and the same pieces in the guide, whatever a browser remembers.**
+- A link's paper wins over the remembered one, which only changes when a paper's button is pressed. Where a link's paper is missing or can't be read, it's the remembered one, or else A4. Where its ink is, it's color.
+- The ideas, Undo and Redo leave the paper and ink alone, and so does choosing others in another tab.
+- Only tested, on random runs of choices, in two profiles of Chromium.
 
 **The browser remembers the guide's strip and pressed crossing, for each recipe.**
 - Weave opens there, with that crossing facing the eye. The size, width, colors, paper and ink make no difference, and the place isn't in the link. *Start over* goes back to the first crossing of strip A, for that recipe alone.

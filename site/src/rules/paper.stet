@@ -7,6 +7,12 @@ pub table Paper | label: Str | across: Int | down: Int {
   a3            | "A3"       | 420_000     | 297_000
 }
 
+// Without color, the strips are outlines for colored paper, so each color needs its own sheets.
+pub table Ink | label: Str {
+  color | "In color"
+  outline | "For colored paper"
+}
+
 // Few printers can reach the edge of a sheet.
 pub const margin = 10 * millimeter
 

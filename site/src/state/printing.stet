@@ -1,19 +1,36 @@
-// The paper that's chosen, and the sheets that the design makes on it.
+// The paper and ink that are chosen, and the sheets that the design makes with them.
+import router
 import storage
-import ../rules/paper { Paper }
+import ../rules/link
+import ../rules/paper { Ink, Paper }
 import ../rules/pattern
 import ./studio
 
+// This is the paper that was last pressed, and is only for a link that names none.
 live saved_paper = storage.slot("paper", "a4")
-pub live paper_size = Paper.from_name(@saved_paper.value) else Paper.a4
 
-// Without color, the strips are outlines for colored paper, so each color needs its own sheets.
-pub var is_in_color = true
+pub var paper_size = Paper.from_name(router.query("paper") else "")
+  else Paper.from_name(@saved_paper.value)
+  else Paper.a4
 
-live stocks = studio.color_choices.map(choice => if @is_in_color { 0 } else { choice })
+pub var ink = Ink.from_name(router.query("ink") else "") else Ink.color
+
+live stocks = studio.color_choices.map(choice => if @ink == :color { 0 } else { choice })
 
 pub live pieces = pattern.cut_ball(studio.woven, studio.chosen.diameter, @paper_size)
 pub live sheets = pattern.deal(@pieces, @paper_size, studio.strip_width, @stocks)
 
-pub fn choose_paper(size: Paper) { @saved_paper.set(size.name) }
-pub fn print_in_color(is_on: Bool) { @is_in_color = is_on }
+// The address holds all that the sheets depend on. Back and Forward can put older choices there
+// without loading the page again.
+task keep_in_address {
+  restart on studio.chosen, @paper_size, @ink, router.query("ball"), router.query("paper"), router.query("ink")
+
+  router.replace("?ball={link.write(studio.chosen)}&paper={@paper_size.name}&ink={@ink.name}")
+}
+
+pub fn choose_paper(size: Paper) {
+  @paper_size = size
+  @saved_paper.set(size.name)
+}
+
+pub fn choose_ink(chosen: Ink) { @ink = chosen }

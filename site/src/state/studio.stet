@@ -12,6 +12,7 @@ import ../rules/recipe { Recipe, max_crossings }
 import ../rules/seeds { Seed }
 import ../rules/width
 
+// printing.stet keeps this in the address, along with the paper and the ink.
 pub var chosen = link.parse(router.query("ball") else "")
 
 var history = undo.History<Design>.new()
@@ -32,14 +33,6 @@ pub live strip_width = design.strip_width(@woven, @chosen.diameter, @chosen.want
 
 pub live color_choices = @chosen.coloring.choose(@woven)
 pub live tints: List<Color> = @color_choices.map(choice => @chosen.scheme.colors()[choice])
-
-// The address is the only place where a design is kept. Back and Forward can put an older design
-// there without loading the page again.
-task keep_in_address {
-  restart on @chosen, router.query("ball")
-
-  router.replace("?ball={link.write(@chosen)}")
-}
 
 pub fn change(next: Design) {
   end_slide()

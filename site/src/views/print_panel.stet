@@ -2,7 +2,7 @@
 import fields
 import icons { Icon }
 import extra/data_table
-import ../rules/paper { Paper }
+import ../rules/paper { Ink, Paper }
 import ../rules/pattern { Piece }
 import ../rules/weave { strip_name }
 import ../rules/width
@@ -20,12 +20,11 @@ pub view Setup() {
       }
     </div>
     <div class="segmented" role="group" aria-label="Ink">
-      <button aria-pressed={printing.is_in_color} on.click={printing.print_in_color(true)}>
-        "In color"
-      </button>
-      <button aria-pressed={not printing.is_in_color} on.click={printing.print_in_color(false)}>
-        "For colored paper"
-      </button>
+      for ink in Ink.all {
+        <button aria-pressed={ink == printing.ink} on.click={printing.choose_ink(ink)}>
+          {ink.label}
+        </button>
+      }
     </div>
     <button class="primary" on.click={Window.print()}>
       <Icon name={icons.printer}/>"Print {printing.sheets.size.with_noun("sheet", "sheets")}"

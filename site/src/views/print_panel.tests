@@ -1,6 +1,6 @@
 import random
 import test_tabs { BrowserTab, css }
-import ../app { open_still }
+import ../app { caption, open_still }
 
 with test_tabs
 
@@ -72,4 +72,37 @@ test "whatever was done or is remembered, a link and a reload give the same shee
     phone.visit(copy_link(tab))
     expect handout(phone) == handout(tab)
   }
+}
+
+test "a link with no paper that can be read gets the one last pressed, or else A4, and color" {
+  set_time_limit(120s)
+  address = "/?ball=icosahedron-trim.120.10000.festival.strip{each("", "&paper=a9&ink=gold")}"
+  tab = open_still(address)
+  expect setup(tab) == ["A4", "In color"] and tab.is_visible("20 pieces to cut")
+  tab.click("A3")
+  tab.visit("/?ball=cube&paper=letter&ink=outline")
+  expect setup(tab) == ["Letter", "For colored paper"]
+  tab.click("For colored paper")
+  tab.visit(address)
+  expect setup(tab) == ["A3", "In color"] and tab.is_visible("10 pieces to cut")
+}
+
+test "pressing the paper that a link chose remembers it" {
+  tab = open_still("/?ball=cube&paper=letter")
+  for label in ["Print", "Letter"] { tab.click(label) }
+  tab.visit("/?ball=prism")
+  expect setup(tab) == ["Letter", "In color"]
+}
+
+test "the paper and ink are no steps to undo, and outlast an idea, Undo, Redo and a reload" {
+  tab = open_still()
+  for label in ["Print", "A3", "For colored paper", "Design"] { tab.click(label) }
+  expect tab.is_disabled("Undo")
+  for label in ["Takraw", "Undo", "Redo", "Undo"] {
+    tab.click(label)
+    expect setup(tab) == ["A3", "For colored paper"]
+  }
+
+  tab.reload()
+  expect caption(tab)[0] == "Icosahedron, trim" and setup(tab) == ["A3", "For colored paper"]
 }

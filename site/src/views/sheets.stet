@@ -37,7 +37,7 @@ view Sheet(number: Int, rows: [Piece]) {
   >
     <Heading number={number}/>
     <g transform="translate({across - margin - 50.0} {margin})"><Ruler/></g>
-    if not printing.is_in_color and rows.first() is some(piece) {
+    if printing.ink == :outline and rows.first() is some(piece) {
       <g transform="translate({across - margin - 72.0} {margin})">
         <rect class="stock" width="16" height="4" fill={studio.tints[piece.strip]}/>
         <text x="8" y="8.5" font-size="2.8">"Paper color"</text>
@@ -73,7 +73,7 @@ view Ruler() {
 }
 
 view Strip(piece: Piece, height: F64) {
-  tint = if printing.is_in_color { studio.tints[piece.strip] } else { white }
+  tint = if printing.ink == :color { studio.tints[piece.strip] } else { white }
   length = in_millimeters(piece.length())
   positions = piece.positions()
 
