@@ -9,8 +9,8 @@ pub table Paper | label: Str | across: Int | down: Int {
 
 // Without color, the strips are outlines for colored paper, so each color needs its own sheets.
 pub table Ink | label: Str {
-  color | "In color"
-  outline | "For colored paper"
+  color       | "In color"
+  outline     | "For colored paper"
 }
 
 // Few printers can reach the edge of a sheet.

@@ -23,7 +23,12 @@ pub live sheets = pattern.deal(@pieces, @paper_size, studio.strip_width, @stocks
 // The address holds all that the sheets depend on. Back and Forward can put older choices there
 // without loading the page again.
 task keep_in_address {
-  restart on studio.chosen, @paper_size, @ink, router.query("ball"), router.query("paper"), router.query("ink")
+  restart on studio.chosen,
+    @paper_size,
+    @ink,
+    router.query("ball"),
+    router.query("paper"),
+    router.query("ink")
 
   router.replace("?ball={link.write(studio.chosen)}&paper={@paper_size.name}&ink={@ink.name}")
 }
