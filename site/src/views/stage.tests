@@ -1,5 +1,14 @@
+import random
 import test_tabs { BrowserTab, TestColor, css }
+import vectors { Vec3, vec2 }
+import extra/space/shapes
 import ../app { open_still }
+import ../picture/camera { Point, Turn }
+import ../picture/rays { Target }
+import ../rules/ball { Ball }
+import ../rules/link
+import ../rules/solid
+import ../rules/sphere { Vector }
 
 with test_tabs
 
@@ -18,4 +27,87 @@ test "a strip that's behind a ridge doesn't show through the face in front" {
   tab = open_solid("tetrahedron-fan-fan.120.10000")
   side = tab.bounding_box(css("#ball")).width
   expect is_bare(tab.color_at(css("#ball"), 0.245 * side, 0.372 * side))
+}
+
+// The solid as it should look. A strip and its shadow stay within `reach` of its center line.
+data Model { ball: Ball, target: Target, turn: Turn, reach: F64 }
+
+fn Model.project(self, spot: Vector) -> Point { camera.project(@turn.rotate(spot)) }
+
+fn Model.face_at(self, point: Point) -> Size? { @target.hits(@turn, point).first()?.face }
+
+fn Model.strips_on(self, face: Size) -> List<(Vector, Vector)> {
+  solid.sides(@ball.openings[face]).map(((a, b)) => (@ball.midpoint(a), @ball.midpoint(b)))
+}
+
+// These are some two pixels away, which is as far as a line's blur goes.
+fn around(point: Point) -> List<Point> {
+  List.filled_by(8, i => point + vec2((0.8 * F64(i)).cos(), (0.8 * F64(i)).sin()) * 0.008)
+}
+
+// Returns the nearest face at a point, unless one of its own edges or strips is close by.
+fn Model.bare_face_at(self, point: Point) -> Size? {
+  face = try @face_at(point)
+  if around(point).any(other => @face_at(other) != face) { return none }
+  for (from, to) in @strips_on(face) {
+    (here, a, b) = (Vec3.of(point, 0.0), Vec3.of(@project(from), 0.0), Vec3.of(@project(to), 0.0))
+    if (shapes.closest_point_on_segment(here, a, b) - here).length() < @reach { return none }
+  }
+
+  // A strip's corners stick out a little where it folds over an edge.
+  for crossing in 1..=@ball.crossing_count() {
+    spot = @ball.midpoint(crossing)
+    if (@project(spot) - point).length() < @reach and @target.shows(@turn, spot) { return none }
+  }
+
+  face
+}
+
+fn Model.is_in_plain_sight(self, spot: Vector) -> Bool {
+  @target.shows(@turn, spot) and around(@project(spot)).all(point => {
+    @target.hits(@turn, point).first() is some(hit) and (hit.spot - spot).length() < 0.02
+  })
+}
+
+test "however a solid is turned, a point shows the nearest face, or an edge or a strip on it" {
+  set_time_limit(300s)
+
+  // The second has faces that aren't flat.
+  (code, reach) =
+    each(("tetrahedron-fan-fan.120.10000", 0.06), ("tetrahedron-trim-swirl.120.5000", 0.04))
+  tab = open_solid(code)
+  side = tab.bounding_box(css("#ball")).width
+  ball = Ball(link.parse(code).recipe.solid())
+  var model = Model { target: Target(ball.solid), ball, turn: camera.first_turn(), reach }
+  var lines =
+    ball.solid.edges().ends.map(((a, b)) => (ball.solid.corners[a], ball.solid.corners[b]))
+  for face in 0..ball.solid.faces.size { lines += model.strips_on(face) }
+
+  var rng = random.new(1), bare_count = 0, line_count = 0
+  for press in 0..84 {
+    (key, right, down) = if press < 42 { ("right", key_roll, 0.0) } else { ("up", 0.0, -key_roll) }
+    tab.press_in(css("#ball"), key)
+    model.turn = camera.rolled(model.turn, right, down)
+
+    // Each of these points has an edge or a strip at it, which may be hidden.
+    for _ in 0..40 {
+      (from, to) = lines[rng.below(lines.size)]
+      spot = from.mix(to, rng.float())
+      point = model.project(spot)
+      (x, y) = (side * (0.5 + radius * point.x), side * (0.5 + radius * point.y))
+      if model.is_in_plain_sight(spot) {
+        color = tab.color_at(css("#ball"), x, y)
+        expect color.a > 200 and not is_bare(color)
+        line_count += 1
+      } else if model.bare_face_at(point) is some(face) {
+        color = tab.color_at(css("#ball"), x, y)
+        light = camera.light_on(model.turn.rotate(ball.solid.center(ball.solid.faces[face])))
+        expect is_bare(color)
+        expect (F64(color.r + color.b) / 510.0).is_near(0.14 + 0.3 * light * light, 0.004)
+        bare_count += 1
+      }
+    }
+  }
+
+  expect bare_count > 400 and line_count > 400
 }
