@@ -15,8 +15,9 @@ pub data Rib { left: Vector, right: Vector, normal: Vector }
 pub data Station { flat: Rib, round: Rib, height: F64, along: F64 = 0.0 }
 
 // The part of a strip that goes through one crossing. Drawing all the lower bands and then all the
-// upper ones weaves them.
-pub data Band { strip: Size, level: Level, stations: List<Station> }
+// upper ones weaves them. On the solid it comes from the first of its `edges`, folds over the
+// second at its middle station, and heads for the third.
+pub data Band { strip: Size, level: Level, stations: List<Station>, edges: (Int, Int, Int) }
 
 pub fn Rib.mix(self, other: Rib, share: F64) -> Rib {
   Rib {
@@ -45,13 +46,14 @@ pub fn of_ball(ball: Ball, width: F64) -> List<Band> {
 
   var bands = List<Band>()
   for index, strip in ball.weave.strips {
-    for i, (before, _, after) in solid.bends(strip.map(pass => pass.crossing)) {
+    for i, (before, here, after) in solid.bends(strip.map(pass => pass.crossing)) {
       var stations = loom.through(ball, before, strip[i], after)
       for step, edit station in stations {
         station.along = (F64(i) + F64(step) / F64(2 * loom.steps)) / F64(strip.size)
       }
 
-      bands.push(Band { strip: index, level: strip[i].level, stations })
+      edges = (ball.edge(before), ball.edge(here), ball.edge(after))
+      bands.push(Band { strip: index, level: strip[i].level, stations, edges })
     }
   }
 

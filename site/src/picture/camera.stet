@@ -15,6 +15,12 @@ pub fn project(seen: Vector) -> Point {
   vec2(seen.x, -seen.y) * (eye_distance / (eye_distance - seen.z))
 }
 
+// Returns how far ahead of the eye the plane through `spot` is, at a point of the picture.
+pub fn depth_of_plane(spot: Vector, normal: Vector, point: Point) -> F64 {
+  eye = vec3(0.0, 0.0, eye_distance)
+  eye_distance * normal.dot(spot - eye) / normal.dot(vec3(point.x, -point.y, 0.0) - eye)
+}
+
 // Returns how squarely the lamp falls on a surface, from 0 to 1.
 pub fn light_on(normal: Vector) -> F64 { 0.5 + 0.5 * normal.dot(vec3(-0.42, 0.56, 0.71)) }
 

@@ -2,6 +2,7 @@
 import browser
 import colors { Color }
 import ./camera { Point }
+import ./outlines { Outline }
 import ./scene { Patch, Scene }
 
 pub type Pen = CanvasRenderingContext2D
@@ -64,8 +65,7 @@ fn lit_patch(pen: Pen, patch: Patch, tint: Color) {
   }
 
   pen.fill_style = gradient
-  pen.begin_path()
-  follow(pen, patch.outline())
+  trace(pen, outlines.uncovered(patch.outline(), patch.ridges))
   pen.fill()
 }
 
@@ -75,9 +75,16 @@ fn edges(pen: Pen, patches: [Patch]) {
   pen.line_width = 0.003
   for patch in patches {
     pen.begin_path()
-    follow(pen, patch.slices.map(slice => slice.left))
-    follow(pen, patch.slices.map(slice => slice.right))
+    follow_behind(pen, patch.slices.map(slice => slice.left), patch.ridges)
+    follow_behind(pen, patch.slices.map(slice => slice.right), patch.ridges)
     pen.stroke()
+  }
+}
+
+fn follow_behind(pen: Pen, points: [Point], ridges: [Outline]) {
+  if ridges.is_empty() { return follow(pen, points) }
+  for i in 1..points.size {
+    for part in outlines.uncovered([points[i - 1], points[i]], ridges) { follow(pen, part) }
   }
 }
 
@@ -88,8 +95,7 @@ fn shadows(pen: Pen, patches: [Patch]) {
   pen.fill_style = "rgb(20 8 0 / {0.4 / F64(layers)})"
   for patch in patches {
     for layer in 1..=layers {
-      pen.begin_path()
-      follow(pen, fringes(patch, 0.26 * F64(layer) / F64(layers)))
+      trace(pen, outlines.uncovered(fringes(patch, 0.26 * F64(layer) / F64(layers)), patch.ridges))
       pen.fill()
     }
   }
@@ -100,7 +106,7 @@ fn shadows(pen: Pen, patches: [Patch]) {
 // Returns the outline of a patch that's widened by `reach` of its width where it's highest. Its
 // ends are left off, or they'd darken the seams with the next bands.
 fn fringes(patch: Patch, reach: F64) -> List<Point> {
-  var wider = Patch { ..patch, slices: patch.slices.filter(slice => slice.height > 0.1) }
+  var wider = Patch { strip: patch.strip, slices: patch.slices.filter(slice => slice.height > 0.1) }
   for edit slice in wider.slices {
     across = slice.left - slice.right
     spread = across * (reach * slice.height.sqrt() / max(1.0, 4.0 * across.length()))
@@ -111,7 +117,13 @@ fn fringes(patch: Patch, reach: F64) -> List<Point> {
   wider.outline()
 }
 
-pub fn follow(pen: Pen, points: [Point]) {
+// Begins a path that follows each of the outlines.
+pub fn trace(pen: Pen, parts: [Outline]) {
+  pen.begin_path()
+  for part in parts { follow(pen, part) }
+}
+
+fn follow(pen: Pen, points: [Point]) {
   for i, point in points {
     if i == 0 { pen.move_to(point.x, point.y) } else { pen.line_to(point.x, point.y) }
   }

@@ -1,12 +1,14 @@
 // Flattens the bands into patches of the picture, in the order that they're painted.
 import ./bands { Band }
 import ./camera { Point, Turn }
+import ./outlines { Outline }
+import ./sight { Sight }
 
 // A rib as it's seen. `light` is 1 where the strip shows its own color.
 pub data Slice { left: Point, right: Point, light: F64, height: F64 }
 
-// A run of one band that all faces the same way.
-pub data Patch { strip: Size, slices: List<Slice> }
+// A run of one band that all faces the same way. `ridges` are parts of the solid in front of it.
+pub data Patch { strip: Size, slices: List<Slice>, ridges: List<Outline> = [] }
 
 // From back to front. The far side is seen from within, so there the lower bands are nearer.
 pub data Scene {
@@ -44,8 +46,36 @@ pub fn Scene.new(shown: [Band], pose: Pose) -> Scene {
   scene
 }
 
-fn Scene.add(edit self, band: Band, is_near: Bool, slices: [Slice]) {
-  patch = Patch { strip: band.strip, slices }
+// On the solid, a strip is on the near side wherever the surface under it shows. A band that's
+// wholly out of sight is left out.
+pub fn Scene.on_solid(shown: [Band], pose: Pose, solid: Sight) -> Scene {
+  var scene = Scene {}
+  for band in shown {
+    (before, edge, after) = band.edges
+    (behind, ahead) = (solid.over_strip(edge, before), solid.over_strip(edge, after))
+    if behind is none and ahead is none { continue }
+    slices = slices_of(band, pose)
+    if slices.size < 2 { continue }
+    fold = band.stations.size / 2
+    if behind == ahead or slices.size <= fold + 1 {
+      scene.add(band, behind is not none, slices, ridges: behind else [])
+    } else {
+      scene.add(band, behind is not none, slices[..fold + 1], ridges: behind else [])
+      scene.add(band, ahead is not none, slices[fold..], ridges: ahead else [])
+    }
+  }
+
+  scene
+}
+
+fn Scene.add(
+  edit self,
+  band: Band,
+  is_near: Bool,
+  slices: [Slice],
+  take ridges: List<Outline> = [],
+) {
+  patch = Patch { strip: band.strip, slices, ridges }
   match (is_near, band.level) {
     (false, :over) => @far_over.push(patch)
     (false, :under) => @far_under.push(patch)
@@ -81,9 +111,12 @@ pub fn Scene.strip_at(self, point: Point) -> Size? {
   @near_under.last_where(patch => patch.covers(point))?.strip
 }
 
-// A point is inside if a ray from it crosses the outline an odd number of times.
 fn Patch.covers(self, point: Point) -> Bool {
-  outline = @outline()
+  encloses(@outline(), point) and not @ridges.any(ridge => encloses(ridge, point))
+}
+
+// A point is inside if a ray from it crosses the outline an odd number of times.
+fn encloses(outline: [Point], point: Point) -> Bool {
   var is_inside = false
   for i, from in outline {
     to = outline[(i + 1) % outline.size]

@@ -80,6 +80,8 @@ fn Ball.measure_openings(edit self) {
 
 pub fn Ball.crossing_count(self) -> Size { @weave.edges.size }
 
+pub fn Ball.edge(self, crossing: Int) -> Int { @weave.edges[crossing - 1] }
+
 // The midpoint of the crossing's edge, and where it has settled on the sphere.
 pub fn Ball.midpoint(self, crossing: Int) -> Vector { @midpoints[crossing - 1] }
 pub fn Ball.place(self, crossing: Int) -> Vector { @places[crossing - 1] }

@@ -5,6 +5,8 @@ import extra/sortable { Sortable }
 import ../picture/camera
 import ../picture/faces
 import ../picture/paint
+import ../picture/sight { Sight }
+import ../picture/surface { Surface }
 import ../rules/operations { Operation }
 import ../rules/recipe { Recipe, max_crossings }
 import ../rules/seeds { Seed }
@@ -102,7 +104,8 @@ view Stack() {
 view SolidIcon(shown: Recipe) {
   fn draw(canvas: HTMLCanvasElement) {
     pen = paint.start(canvas, 120, 0.47) else return
-    faces.draw(pen, shown.solid(), camera.first_turn(), 0.045)
+    shape = shown.solid()
+    faces.draw(pen, shape, Sight(Frozen.of(Surface(shape)), camera.first_turn()), 0.045)
   }
 
   <canvas aria-hidden="true" on.mount={draw(element)}></canvas>

@@ -9,6 +9,8 @@ import ../picture/labels
 import ../picture/numbering
 import ../picture/paint { Pen }
 import ../picture/scene { Scene }
+import ../picture/sight { Sight }
+import ../picture/surface { Surface }
 import ../rules/marks
 import ../state/guide
 import ../state/studio
@@ -24,6 +26,7 @@ var pixels = 0
 
 live strip_angle = marks.on_sphere(studio.strip_width, studio.chosen.diameter)
 live all_bands = bands.of_ball(studio.woven, @strip_angle)
+live solid_surface = Frozen.of(Surface(studio.woven.solid))
 
 live guide_tints = List.filled_by(studio.tints.size, strip => if strip == guide.strip {
   studio.tints[strip]
@@ -35,19 +38,30 @@ fn measure(canvas: HTMLCanvasElement) {
   @pixels = (F64(canvas.client_width) * window.device_pixel_ratio).to_int_clamped(1, 2000)
 }
 
-fn current_scene(is_guiding: Bool) -> Scene {
-  if not is_guiding or guide.shows_later_strips { return Scene(@all_bands, viewer.pose) }
-  Scene(@all_bands[..@all_bands.partition_point(band => band.strip <= guide.strip)], viewer.pose)
+// Returns none once the solid has faded away.
+fn current_sight() -> Sight? {
+  if viewer.pose.roundness < 1.0 { Sight(@solid_surface, viewer.pose.turn) } else { none }
+}
+
+fn current_scene(is_guiding: Bool, solid: Sight?) -> Scene {
+  shows_all = not is_guiding or guide.shows_later_strips
+  shown = @all_bands[..@all_bands.partition_point(band => shows_all or band.strip <= guide.strip)]
+  if viewer.pose.roundness == 0.0 and solid is some(in_sight) {
+    Scene.on_solid(shown, viewer.pose, in_sight)
+  } else {
+    Scene(shown, viewer.pose)
+  }
 }
 
 fn draw(canvas: HTMLCanvasElement, is_guiding: Bool) {
   pen = paint.start(canvas, @pixels, radius) else return
-  seen = current_scene(is_guiding)
+  solid = current_sight()
+  seen = current_scene(is_guiding, solid)
   tints = if is_guiding { @guide_tints } else { studio.tints }
   paint.far_side(pen, seen, tints)
-  if viewer.pose.roundness < 1.0 {
+  if solid is some(in_sight) {
     pen.global_alpha = 1.0 - viewer.pose.roundness
-    faces.draw(pen, studio.woven.solid, viewer.pose.turn, 0.005)
+    faces.draw(pen, studio.woven.solid, in_sight, 0.005)
     pen.global_alpha = 1
   }
 
@@ -74,7 +88,8 @@ pub view Stage(is_guiding: Bool) {
 
   fn pick(event: PointerEvent) {
     point = vec2(event.x / event.width - 0.5, event.y / event.height - 0.5) / radius
-    if current_scene(true).strip_at(point) is some(strip) and strip != guide.strip {
+    if current_scene(true, current_sight()).strip_at(point) is some(strip)
+        and strip != guide.strip {
       guide.choose_strip(strip)
     }
   }

@@ -1,7 +1,6 @@
 import random
 import test_tabs { BrowserTab, TestColor, css }
-import vectors { Vec3, vec2 }
-import extra/space/shapes
+import vectors { vec2 }
 import ../app { open_still }
 import ../picture/camera { Point, Turn }
 import ../picture/rays { Target }
@@ -20,13 +19,13 @@ fn open_solid(code: Str) -> BrowserTab {
 
 // A face is a dull brown, which no strip or edge is.
 fn is_bare(color: TestColor) -> Bool {
-  color.a == 255 and 140 > color.r > color.g > color.b > color.r / 2
+  color.a == 255 and 140 > color.r > color.g > color.b and 0.5 < F64(color.b) / F64(color.r) < 0.7
 }
 
 test "a strip that's behind a ridge doesn't show through the face in front" {
   tab = open_solid("tetrahedron-fan-fan.120.10000")
   side = tab.bounding_box(css("#ball")).width
-  expect is_bare(tab.color_at(css("#ball"), 0.245 * side, 0.372 * side))
+  expect is_bare(tab.color_at(css("#ball"), 0.297 * side, 0.735 * side))
 }
 
 // The solid as it should look. A strip and its shadow stay within `reach` of its center line.
@@ -45,13 +44,20 @@ fn around(point: Point) -> List<Point> {
   List.filled_by(8, i => point + vec2((0.8 * F64(i)).cos(), (0.8 * F64(i)).sin()) * 0.008)
 }
 
-// Returns the nearest face at a point, unless one of its own edges or strips is close by.
+// Returns the nearest face at a point, unless an edge or a strip that shows is close by.
 fn Model.bare_face_at(self, point: Point) -> Size? {
   face = try @face_at(point)
   if around(point).any(other => @face_at(other) != face) { return none }
-  for (from, to) in @strips_on(face) {
-    (here, a, b) = (Vec3.of(point, 0.0), Vec3.of(@project(from), 0.0), Vec3.of(@project(to), 0.0))
-    if (shapes.closest_point_on_segment(here, a, b) - here).length() < @reach { return none }
+  for owner in 0..@ball.solid.faces.size {
+    for (from, to) in @strips_on(owner) {
+      (a, b) = (@project(from), @project(to))
+      share = ((point - a).dot(b - a) / (b - a).length_squared()).clamp(0.0, 1.0)
+      gap = (a.mix(b, share) - point).length()
+      if owner == face and gap < @reach { return none }
+
+      // A strip that's seen close beside an edge spills over it.
+      if gap < @reach / 2.0 and @target.shows(@turn, from.mix(to, share)) { return none }
+    }
   }
 
   // A strip's corners stick out a little where it folds over an edge.
