@@ -48,6 +48,10 @@ The proofs stop at the lists of pieces, sheets and labels. The geometry that fee
 - Proved: each label has the number of one of the strip's crossings, and no two labels overlap. A crossing that faces the eye only goes without a label if another is in the way, and never if it's the chosen one.
 - Working out where a label goes, whether it faces the eye, and whether two overlap is only tested. So is that a pressed crossing comes to face the eye, for every recipe.
 
+**On *Solid*, nearer faces hide the faces, edges and strips behind them, and nothing else.**
+- Only tested, against rays cast from the eye: what's found to show, for every recipe from one random side, and the painted canvas, for two dented solids through two full turns. It isn't exact while the picture changes between *Solid* and *Ball*.
+- Most faces with more than three sides aren't flat. They're taken as creased where their strips run, and from there to their middles. On 32 recipes a strip passes just outside a corner that points inward, and it's shown or hidden with that corner's face.
+
 **A link gives the same sheets, and the same pieces in the guide, whatever a browser remembers.**
 - A link's paper wins over the remembered one, which only changes when a paper's button is pressed. Where a link's paper is missing or can't be read, it's the remembered one, or else A4. Where its ink is, it's color.
 - The ideas, Undo and Redo leave the paper and ink alone, and so does choosing others in another tab.

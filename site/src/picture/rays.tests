@@ -12,6 +12,11 @@ data Triangle { face: Size, a: Vector, b: Vector, c: Vector }
 pub type Target { triangles: List<Triangle>, tree: bvh.Tree }
 pub data Hit { face: Size, spot: Vector }
 
+pub fn points_inward(shape: Solid, before: Int, corner: Int, after: Int) -> Bool {
+  tip = shape.corners[corner]
+  (tip - shape.corners[before]).cross(shape.corners[after] - tip).dot(tip) < 0.0
+}
+
 // A face that isn't flat is creased where its strips run, and from there to its middle.
 pub fn Target.new(shape: Solid) -> Target {
   var triangles = List<Triangle>()
@@ -22,7 +27,11 @@ pub fn Target.new(shape: Solid) -> Target {
     for (before, corner, after) in solid.bends(ring) {
       tip = shape.corners[corner]
       (a, b) = ((tip + shape.corners[before]) / 2.0, (tip + shape.corners[after]) / 2.0)
-      triangles.extend([Triangle { face, a, b, c: tip }, Triangle { face, a, b, c: middle }])
+      if points_inward(shape, before, corner, after) {
+        for c in [a, b] { triangles.push(Triangle { face, a: tip, b: middle, c }) }
+      } else {
+        for c in [tip, middle] { triangles.push(Triangle { face, a, b, c }) }
+      }
     }
   }
 

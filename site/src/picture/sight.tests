@@ -1,0 +1,64 @@
+import random
+import vectors { Vec3, vec2 }
+import extra/space/shapes
+import ../rules/recipe { every_recipe }
+import ../rules/seeds { Seed }
+import ../rules/solid { Solid }
+import ./rays { Target }
+
+fn encloses(part: [Point], point: Point) -> Bool {
+  List
+    .filled_by(part.size, i => (part[(i + 1) % part.size] - part[i]).cross(point - part[i]))
+    .all(side => side <= 0.0)
+}
+
+fn runs_through(line: [Point], point: Point) -> Bool {
+  (spot, ends) = (Vec3.of(point, 0.0), line.map(end => Vec3.of(end, 0.0)))
+  ends.any(end => (shapes.closest_point_on_segment(spot, ends[0], end) - spot).length() < 1e-9)
+}
+
+// Returns the pairs of edges that a strip runs between. At a corner that points inward, the strip
+// leaves the surface, so a ray can't tell whether it should show.
+fn stretches_on(shape: Solid) -> List<(Int, Int)> {
+  edges = shape.edges()
+  var stretches = List<(Int, Int)>()
+  for (before, corner, after) in shape.faces.flat_map(face => solid.bends(face)) {
+    if rays.points_inward(shape, before, corner, after) { continue }
+    (from, to) = (edges.between(before, corner), edges.between(corner, after))
+    stretches.extend([(from, to), (to, from)])
+  }
+
+  stretches
+}
+
+test "on every solid, just those faces, edges and strips show that a ray from the eye meets first" {
+  set_time_limit(300s)
+  var rng = random.new(1)
+  for made in every_recipe(each(Seed.all)) {
+    shape = made.solid()
+    target = Target(shape)
+    turn = camera.rolled(camera.first_turn(), 6.0 * rng.float(), 6.0 * rng.float())
+    seen = Sight(Frozen.of(Surface(shape)), turn)
+    faces = List.filled_by(shape.faces.size, face => face)
+    (parts, lines) =
+      (faces.map(face => seen.parts_of(face)), faces.flat_map(face => seen.lines_of(face)))
+    (edges, midpoints) = (shape.edges().ends, shape.midpoints())
+    stretches = stretches_on(shape)
+    for _ in 0..60 {
+      point = vec2(2.0 * rng.float() - 1.0, 2.0 * rng.float() - 1.0)
+      painted = faces.filter(face => parts[face].any(part => encloses(part, point)))
+      expect painted.size <= 1 and painted.first() == target.hits(turn, point).first()?.face
+
+      (a, b) = edges[rng.below(edges.size)]
+      on_edge = shape.corners[a].mix(shape.corners[b], rng.float())
+      is_drawn = lines.any(line => runs_through(line, camera.project(turn.rotate(on_edge))))
+      expect is_drawn == target.shows(turn, on_edge)
+
+      (from, to) = stretches[rng.below(stretches.size)]
+      on_strip = midpoints[from].mix(midpoints[to], rng.float())
+      is_clear = seen.over_strip(from, to) is some(ridges)
+        and not ridges.any(ridge => encloses(ridge, camera.project(turn.rotate(on_strip))))
+      expect is_clear == target.shows(turn, on_strip)
+    }
+  }
+}
