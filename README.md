@@ -46,6 +46,7 @@ The proofs stop at the lists of pieces, sheets and labels. The geometry that fee
 
 **The numbers on the ball are those of the sheets.**
 - Proved: each label has the number of one of the strip's crossings, and no two labels overlap. A crossing that faces the eye only goes without a label if another is in the way, and never if it's the chosen one.
+- On *Solid*, crossings behind a ridge are left out before that, apart from the chosen one. That's only tested.
 - Working out where a label goes, whether it faces the eye, and whether two overlap is only tested. So is that a pressed crossing comes to face the eye, for every recipe.
 
 **On *Solid*, nearer faces hide the faces, edges and strips behind them, and nothing else.**

@@ -99,6 +99,15 @@ pub fn Sight.lines_of(self, face: Size) -> List<Outline> {
   lines
 }
 
+pub fn Sight.shows_midpoint(self, edge: Int) -> Bool {
+  midpoint: Int = @surface.corner_count + edge
+  @surface.at_edge[edge].any(facet => {
+    @surface.facets[facet].corners.has(midpoint)
+      and @shows(facet)
+      and not @uncovered(facet, [@points[midpoint]]).is_empty()
+  })
+}
+
 // Returns what's in front of a strip as it leaves one edge's midpoint for another's, or none if the
 // surface under it is out of sight. The outlines don't overlap.
 pub fn Sight.over_strip(self, from: Int, to: Int) -> List<Outline>? {

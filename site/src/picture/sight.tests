@@ -59,6 +59,7 @@ test "on every solid, just those faces, edges and strips show that a ray from th
       is_clear = seen.over_strip(from, to) is some(ridges)
         and not ridges.any(ridge => encloses(ridge, camera.project(turn.rotate(on_strip))))
       expect is_clear == target.shows(turn, on_strip)
+      expect seen.shows_midpoint(from) == target.shows(turn, midpoints[from])
     }
   }
 }

@@ -9,8 +9,9 @@ pub data Facet { corners: [Int; 3], lines: List<(Int, Int)> = [] }
 pub type Surface {
   // The solid's corners, then the midpoints of its edges, and then the middles of its faces.
   pub readonly points: List<Vector>,
+  pub readonly corner_count: Size,
   pub readonly facets: List<Facet> = [],
-  // The facets of each face, and those that meet at the midpoint of each edge.
+  // The facets of each face, and those under the strips that cross each edge.
   pub readonly of_face: List<List<Int>>,
   pub readonly at_edge: List<List<Int>>,
 }
@@ -19,6 +20,7 @@ pub fn Surface.new(shape: Solid) -> Surface {
   edges = shape.edges()
   var surface = Surface {
     points: copy shape.corners + shape.midpoints(),
+    corner_count: shape.corners.size,
     of_face: List.filled(shape.faces.size, List<Int>()),
     at_edge: List.filled(edges.ends.size, List<Int>()),
   }

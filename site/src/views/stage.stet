@@ -66,13 +66,20 @@ fn draw(canvas: HTMLCanvasElement, is_guiding: Bool) {
   }
 
   paint.near_side(pen, seen, tints)
-  if is_guiding { draw_numbers(pen, F64(canvas.client_width)) }
+  if is_guiding { draw_numbers(pen, F64(canvas.client_width), solid) }
 }
 
-fn draw_numbers(pen: Pen, side: F64) {
+fn draw_numbers(pen: Pen, side: F64, solid: Sight?) {
   // A label's radius is 15 pixels, unless the crossings are too close together for that.
   size = min(15.0 / (radius * side), 1.4 / F64(studio.woven.crossing_count()).sqrt())
-  for label in numbering.of_strip(studio.woven, guide.passes, guide.crossing, viewer.pose, size) {
+
+  // A number on the face in front of its crossing would mark a crossing that isn't there.
+  passes = guide.passes.filter(pass => {
+    in_sight = solid else return true
+    pass.crossing == guide.crossing or in_sight.shows_midpoint(studio.woven.edge(pass.crossing))
+  })
+
+  for label in numbering.of_strip(studio.woven, passes, guide.crossing, viewer.pose, size) {
     labels.draw(pen, label, size, label.number == guide.crossing)
   }
 }

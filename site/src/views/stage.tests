@@ -75,6 +75,19 @@ fn Model.is_in_plain_sight(self, spot: Vector) -> Bool {
   })
 }
 
+// The first 42 presses go right round across, and the next 42 go up.
+fn Model.roll(edit self, tab: BrowserTab, press: Int) {
+  (key, right, down) = if press < 42 { ("right", key_roll, 0.0) } else { ("up", 0.0, -key_roll) }
+  tab.press_in(css("#ball"), key)
+  @turn = camera.rolled(@turn, right, down)
+}
+
+fn Model.expect_face(self, face: Size, color: TestColor) {
+  light = camera.light_on(@turn.rotate(@ball.solid.center(@ball.solid.faces[face])))
+  expect is_bare(color)
+  expect (F64(color.r + color.b) / 510.0).is_near(0.14 + 0.3 * light * light, 0.004)
+}
+
 test "however a solid is turned, a point shows the nearest face, or an edge or a strip on it" {
   set_time_limit(300s)
 
@@ -91,9 +104,7 @@ test "however a solid is turned, a point shows the nearest face, or an edge or a
 
   var rng = random.new(1), bare_count = 0, line_count = 0
   for press in 0..84 {
-    (key, right, down) = if press < 42 { ("right", key_roll, 0.0) } else { ("up", 0.0, -key_roll) }
-    tab.press_in(css("#ball"), key)
-    model.turn = camera.rolled(model.turn, right, down)
+    model.roll(tab, press)
 
     // Each of these points has an edge or a strip at it, which may be hidden.
     for _ in 0..40 {
@@ -106,14 +117,40 @@ test "however a solid is turned, a point shows the nearest face, or an edge or a
         expect color.a > 200 and not is_bare(color)
         line_count += 1
       } else if model.bare_face_at(point) is some(face) {
-        color = tab.color_at(css("#ball"), x, y)
-        light = camera.light_on(model.turn.rotate(ball.solid.center(ball.solid.faces[face])))
-        expect is_bare(color)
-        expect (F64(color.r + color.b) / 510.0).is_near(0.14 + 0.3 * light * light, 0.004)
+        model.expect_face(face, tab.color_at(css("#ball"), x, y))
         bare_count += 1
       }
     }
   }
 
   expect bare_count > 400 and line_count > 400
+}
+
+test "in the guide, a crossing that's behind a ridge has no number, and can't be clicked" {
+  set_time_limit(120s)
+  tab = open_solid("octahedron-fan-fan.120.3000")
+  for label in ["Weave", "Show the later strips too"] { tab.click(label) }
+  side = tab.bounding_box(css("#ball")).width
+  ball = Ball(link.parse("octahedron-fan-fan").recipe.solid())
+  turn = camera.facing(camera.first_turn(), ball.place(1))
+  var model = Model { target: Target(ball.solid), ball, turn, reach: 0.03 }, hidden_count = 0
+  for press in 0..84 {
+    model.roll(tab, press)
+
+    // Crossing 1 is the pressed one, which keeps its number.
+    for crossing in 2..=ball.crossing_count() {
+      if model.turn.rotate(ball.midpoint(crossing)).z < 0.42 { continue }
+      point = model.project(ball.midpoint(crossing))
+      face = model.bare_face_at(point) else continue
+      (x, y) = (side * (0.5 + radius * point.x), side * (0.5 + radius * point.y))
+      model.expect_face(face, tab.color_at(css("#ball"), x, y))
+      tab.point_at(css("#ball"), x, y)
+      tab.pointer_down()
+      tab.pointer_up()
+      expect tab.texts(css(".panel h2"))[0] == "Strip A 1 of 4"
+      hidden_count += 1
+    }
+  }
+
+  expect hidden_count > 5
 }
