@@ -60,7 +60,9 @@ The proofs stop at the lists of pieces, sheets and labels. The geometry that fee
 
 **The browser remembers the guide's strip and pressed crossing, for each recipe.**
 - Weave opens there, with that crossing facing the eye. The size, width, colors, paper and ink make no difference, and the place isn't in the link. *Start over* goes back to the first crossing of strip A, for that recipe alone.
-- The guide only opens at a strip of the ball that's shown, and at a crossing on that strip. A place that can't be read, or that the ball doesn't have, counts as the start. Where the browser won't store anything, the guide still works.
+- The guide only opens at a strip of the ball that's shown, and at a crossing on that strip. A place that can't be read, or that the ball doesn't have, counts as the start. Where the browser won't store anything, the guide still works, and keeps its places until a reload. Tabs that show the same recipe share its place.
+- Proved: whatever text is remembered, the place that's read from it is on the ball, and is either the one that it names or the start. Any place on the ball is read back from its own text.
+- Storing that text under the right recipe, and showing the place, are only tested.
 
 **Strips under 3 mm still print, and every such sheet says "Too narrow to cut and read."**
 - The words are in the heading, and no piece moves for them.

@@ -8,10 +8,15 @@ import ./seeds { Seed }
 
 // An example is "cube-trim.120.10000.festival.strip".
 pub fn write(chosen: Design) -> Text {
-  var shape: Text = chosen.recipe.seed.name
-  for step in chosen.recipe.steps { shape += "-{step.name}" }
-
+  shape = write_recipe(chosen.recipe)
   "{shape}.{chosen.diameter}.{chosen.wanted_width}.{chosen.scheme.name}.{chosen.coloring.name}"
+}
+
+pub fn write_recipe(shape: Recipe) -> Text {
+  var code: Text = shape.seed.name
+  for step in shape.steps { code += "-{step.name}" }
+
+  code
 }
 
 // A part that's missing or makes no sense keeps its default.

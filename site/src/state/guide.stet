@@ -1,33 +1,52 @@
 // How far a person has got with weaving a real ball.
-import ../rules/recipe { Recipe }
+import storage
+import ../rules/link
+import ../rules/place { Place }
 import ./studio
 import ./viewer
 
-// A place only makes sense on the ball that it was chosen on.
-data Place { shape: Recipe, strip: Size = 0, crossing: Int = 1 }
+// Each recipe's place has a key of its own, so that saving or spoiling one leaves the others alone.
+const key_prefix = "place/"
 
-var last_place: Place? = none
+var saved = read_saved()
+live other_tabs = storage.watch(key_prefix, on.outside_change: @saved = read_saved())
+
+// The places that the browser wouldn't store last until a reload.
+var unsaved = Map<Text, Text>()
+
 pub var shows_later_strips = false
 
-live place = if @last_place is some(last) and last.shape == studio.shape {
-  last
-} else {
-  Place { shape: studio.shape }
-}
+live key = "{key_prefix}{link.write_recipe(studio.shape)}"
+live current = Place.resume(studio.woven.weave, @unsaved.get(@key) else @saved.get(@key) else "")
 
-pub live strip = @place.strip
-pub live crossing = @place.crossing
+pub live strip = @current.strip
+pub live crossing = @current.crossing
 pub live passes = studio.woven.weave.strips[@strip]
+
+fn read_saved() -> Map<Text, Text> {
+  names = Storage.keys(:local).filter(name => name.starts_with(key_prefix))
+  Map.of(names, name => (name, Storage.get(:local, name) else ""))
+}
 
 pub fn show_later_strips(is_on: Bool) { @shows_later_strips = is_on }
 
 pub fn choose_strip(index: Int) {
   chosen = studio.woven.weave.strips.get(index) else return
-  @last_place = Place { shape: studio.shape, strip: index }
-  choose_crossing(chosen[0].crossing)
+  go_to(Place { strip: index, crossing: chosen[0].crossing })
 }
 
-pub fn choose_crossing(number: Int) {
-  @last_place = Place { ..@place, crossing: number }
-  viewer.face(studio.woven.place(number))
+pub fn choose_crossing(number: Int) { go_to(Place { strip: @strip, crossing: number }) }
+
+fn go_to(next: Place) {
+  text = next.written()
+  if Storage.set(:local, @key, text) {
+    @saved[@key] = text
+    _ = @unsaved.swap_remove(@key)
+  } else {
+    @unsaved[@key] = text
+  }
+
+  face_crossing()
 }
+
+pub fn face_crossing() { viewer.face(studio.woven.place(@crossing)) }

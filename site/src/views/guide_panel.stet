@@ -9,7 +9,14 @@ import ../state/studio
 pub view CurrentStrip() {
   live count = studio.woven.weave.strips.size
 
-  <section on.mount={guide.choose_crossing(guide.crossing)}>
+  // Undo can change the ball while the guide is open, and another tab can move its place.
+  task keep_facing {
+    restart on studio.shape, guide.crossing
+
+    guide.face_crossing()
+  }
+
+  <section>
     <div class="row">
       <h2>
         <span class="dot" style.background-color={studio.tints[guide.strip]}></span>
@@ -51,15 +58,18 @@ pub view CurrentStrip() {
     <p class="hint">
       "Press a crossing to find it on the ball. Dashed ones wait for a later strip."
     </p>
-    <label>
-      <input
-        type="checkbox"
-        role="switch"
-        checked={guide.shows_later_strips}
-        on.change={guide.show_later_strips(checked)}
-      />
-      "Show the later strips too"
-    </label>
+    <div class="row">
+      <label>
+        <input
+          type="checkbox"
+          role="switch"
+          checked={guide.shows_later_strips}
+          on.change={guide.show_later_strips(checked)}
+        />
+        "Show the later strips too"
+      </label>
+      <button class="end" on.click={guide.choose_strip(0)}>"Start over"</button>
+    </div>
   </section>
 }
 

@@ -1,5 +1,6 @@
+import random
 import test_tabs { BrowserTab, css }
-import ../app { open_still }
+import ../app { caption, open_still }
 
 with test_tabs
 
@@ -56,4 +57,129 @@ test "the guide starts again if Undo brings back a ball with fewer strips" {
   expect tab.texts(css(".panel h2"))[0] == "Strip F 6 of 6"
   tab.click("Undo")
   expect tab.texts(css(".panel h2"))[0] == "Strip A 1 of 3"
+}
+
+// Returns the guide's heading, and how far along the strip the pressed crossing is, from 1.
+fn place(tab: BrowserTab) -> (Text, Int) {
+  tab.click("Weave")
+  pressed = tab.texts(css(".marks [aria-pressed='true']"))[0]
+  index = tab.texts(css(".marks button")).find(pressed) else panic("it's one of them")
+  (tab.texts(css(".panel h2"))[0], index + 1)
+}
+
+fn press_crossing(tab: BrowserTab, position: Int) {
+  tab.click(tab.texts(css(".marks button"))[position - 1])
+}
+
+test "each recipe's place outlasts a reload and other choices, until it alone is started over" {
+  set_time_limit(180s)
+  tab = open_still()
+  for label in ["Weave", "Next strip", "Next strip", "Next strip"] { tab.click(label) }
+  press_crossing(tab, 5)
+  for label in ["Design", "Takraw", "Weave", "Next strip"] { tab.click(label) }
+  tab.reload()
+  expect place(tab) == ("Strip B 2 of 6", 1)
+  for label in ["Design", "Carnival", "Winter", "By length", "Print", "A3", "For colored paper"] {
+    tab.click(label)
+  }
+
+  tab.type("Ball size", "200")
+  tab.type("Strip width", "6000")
+  expect place(tab) == ("Strip D 4 of 10", 5)
+  expect place(open_still(tab.address(), browser: "friend")) == ("Strip A 1 of 10", 1)
+  tab.click("Start over")
+  expect place(tab) == ("Strip A 1 of 10", 1)
+  tab.reload()
+  expect place(tab) == ("Strip A 1 of 10", 1)
+  for label in ["Design", "Takraw"] { tab.click(label) }
+  expect place(tab) == ("Strip B 2 of 6", 1)
+}
+
+// Only the pressed crossing's label is this light, and it's here when it faces the eye.
+fn faces_pressed_crossing(tab: BrowserTab) -> Bool {
+  side = tab.bounding_box(css("#ball")).width
+  color = tab.color_at(css("#ball"), 0.606 * side, 0.368 * side - 9.0)
+  (color.r, color.g, color.b) == (0xff, 0xf8, 0xea)
+}
+
+test "the remembered crossing faces the eye after a reload, and when Undo brings its ball back" {
+  set_time_limit(120s)
+  tab = open_guide()
+  for label in ["Next strip", "3 under A"] { tab.click(label) }
+  tab.reload()
+  expect place(tab) == ("Strip B 2 of 3", 3) and faces_pressed_crossing(tab)
+  for label in ["Design", "Cube", "Weave"] { tab.click(label) }
+  tab.press_in(css("#ball"), "left")
+  expect not faces_pressed_crossing(tab)
+  tab.click("Undo")
+  expect faces_pressed_crossing(tab) and place(tab) == ("Strip B 2 of 3", 3)
+}
+
+// Takraw has six strips, and its crossing 2 isn't on strip B.
+test "a place that can't be read, or that the ball doesn't have, is the start, and spoils no other" {
+  set_time_limit(120s)
+  tab = open_still("/?ball=dodecahedron")
+  tab.store(:local, "place/tetrahedron", "1.3")
+  for spoiled in ["6.1", "1.2", "1.31", "-1.1", "1", "", `{"strip":`, "{"9".repeat(30)}.1"] {
+    tab.store(:local, "place/dodecahedron", "1.1")
+    expect place(tab) == ("Strip B 2 of 6", 1)
+    tab.store(:local, "place/dodecahedron", spoiled)
+    tab.reload()
+    expect place(tab) == ("Strip A 1 of 6", 1)
+  }
+
+  tab.visit("/?ball=tetrahedron")
+  expect place(tab) == ("Strip B 2 of 3", 3)
+}
+
+test "where nothing can be stored, the guide works and keeps each ball's place, with no complaint" {
+  set_time_limit(120s)
+  (tab, usual) = (open_guide(), open_still("/?ball=tetrahedron.100.25000", browser: "other"))
+  tab.set_storage_full(true)
+  for label in [
+    "Weave", "Next strip", "3 under A", "Design", "Cube", "Weave", "Next strip", "Undo",
+  ] {
+    for opened in [tab, usual] { opened.click(label) }
+  }
+
+  expect place(tab) == ("Strip B 2 of 3", 3) and tab.screen() == usual.screen()
+  expect tab.stored_keys(:local).is_empty()
+  tab.set_storage_full(false)
+  tab.click("Start over")
+  expect place(tab) == ("Strip A 1 of 3", 1)
+}
+
+type Move = solid | undo | strip | crossing | start_over | reload
+
+test "whatever is done in two tabs, each shows the place where its recipe was last left" {
+  set_time_limit(300s)
+  tabs = [open_still("/?ball=cube"), open_still("/?ball=cube")]
+  var rng = random.new(each(1, 2)), model = Map<Text, (Int, Int)>()
+  for _ in 0..30 {
+    tab = tabs[rng.below(2)]
+    tab.click("Weave")
+    edit left = model.get_or_insert(caption(tab)[0], (0, 1))
+    match Move.all[rng.below(Move.all.size)] {
+      :solid => for label in ["Design", ["Cube", "Octahedron"][rng.below(2)]] { tab.click(label) }
+      :undo => tab.press("ctrl+z")
+      :reload => tab.reload()
+      :strip => {
+        tab.click(if left.0 < 3 { "Next strip" } else { "Previous strip" })
+        left = (if left.0 < 3 { left.0 + 1 } else { 2 }, 1)
+      }
+      :crossing => {
+        left.1 = 1 + rng.below(6)
+        press_crossing(tab, left.1)
+      }
+      :start_over => {
+        tab.click("Start over")
+        left = (0, 1)
+      }
+    }
+
+    for shown in tabs {
+      (strip, position) = model.get(caption(shown)[0]) else (0, 1)
+      expect place(shown) == ("Strip {strip_name(strip)} {strip + 1} of 4", position)
+    }
+  }
 }
