@@ -4,7 +4,7 @@ Shape a solid, watch it regrow as a ball of woven strips, and print the strips t
 
 - **Design.** Pick a solid or one of the ideas, and stack steps that trim its corners or divide its faces. Drag the steps to reorder them, and the ball to turn it. *Solid* shows the strips running through the midpoints of the edges.
 - **Print.** Choose A4, Letter or A3, and print at 100%. Each crossing has a number, and is shaded where the strip goes under.
-- **Weave.** Follow the guide a strip at a time, and press a crossing to find it on the ball. Where crossings are crowded, some numbers only show when they're pressed.
+- **Weave.** Follow the guide a strip at a time, and press a crossing to find it on the ball. The browser remembers where you stopped. Where crossings are crowded, some numbers only show when they're pressed.
 
 The design, the paper and the ink are kept in the page's address, so a bookmark or *Copy link* saves them.
 
@@ -65,7 +65,7 @@ The proofs stop at the lists of pieces, sheets and labels. The geometry that fee
 - Storing that text under the right recipe, and showing the place, are only tested.
 
 **Strips under 3 mm still print, and every such sheet says "Too narrow to cut and read."**
-- The words are in the heading, and no piece moves for them.
+- The words are in the heading, and no piece moves for them. That they're inside the margins and clear of everything else is only tested, on all three papers.
 
 ### How the drawing is tested
 These use a few designs each, and not every recipe.

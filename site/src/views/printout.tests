@@ -212,15 +212,17 @@ test "each paper has its true size, and everything is inside its margins with no
   (paper, across, down) =
     each(("A4", 297.0, 210.0), ("Letter", 11.0 * 25.4, 8.5 * 25.4), ("A3", 420.0, 297.0))
 
-  // These have the widest strips, and the longest heading.
+  // These have the widest strips, the longest heading, and that heading with a warning.
   (code, ink) = each(
     ("dodecahedron.300.40000", "In color"),
     ("tetrahedron-carve-carve-carve-carve-carve-carve.300.40000", "For colored paper"),
+    ("tetrahedron-carve-carve-carve-carve-carve-carve.50", "For colored paper"),
   )
 
   tab = print_on(paper, code, ink: ink)
   sheets = boxes(tab, ".sheet")
   expect sheets.size > 1
+  expect tab.count(css(".too-narrow")) == if code.ends_with(".50") { sheets.size } else { 0 }
   for i, sheet in sheets {
     expect sheet.width.is_near(across, tolerance) and sheet.height.is_near(down, tolerance)
     expect boxes(tab, ".sheet:nth-child({i + 1}) .ruler")[0].width.is_near(50.0, tolerance)

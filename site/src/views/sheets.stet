@@ -1,5 +1,6 @@
 // The sheets to print. They're SVG and measured in millimeters, so they print sharp and to scale.
 import colors { Color }
+import ../rules/design { narrowest }
 import ../rules/imprint { Imprint }
 import ../rules/marks { Mark }
 import ../rules/paper
@@ -64,6 +65,11 @@ view Heading(number: Int) {
       "Match equal numbers: plain goes over, shaded goes under. "
       "Glue each piece's end onto the next tab of its letter, and the last onto the first."
     </text>
+    if studio.strip_width < narrowest {
+      <text class="too-narrow" y="12.5" font-size="3" font-weight="bold">
+        "Too narrow to cut and read."
+      </text>
+    }
   </g>
 }
 

@@ -134,3 +134,24 @@ test "the corner that a cut takes off a shaded mark is printed on the next piece
   lengths = corners.map(box => (box.x + box.width - start) / pixels_per_millimeter)
   expect lengths.map(length => length.to_fixed(1)) == ["1.6"]
 }
+
+fn type_size(tab: BrowserTab, line: Str) -> F64 {
+  size = tab.attribute(css(".sheet:first-child .heading {line}"), "font-size")
+  size?.to_float() else panic("each line of a heading has a size")
+}
+
+test "every sheet warns of strips under 3 mm, with no piece moved, and none does at 3 mm" {
+  set_time_limit(120s)
+  tab = open_sheets("dodecahedron-fan-trim.50.10000")
+  tab.click(each("In color", "For colored paper"))
+  expect tab.texts(css("output")) == ["50 mm", "2.3 mm"]
+  tab.set_printing(true)
+  warnings = tab.texts(css(".heading text")).count(text => text == "Too narrow to cut and read.")
+  expect warnings == tab.count(css(".sheet"))
+  expect type_size(tab, ".too-narrow") >= type_size(tab, "text:nth-child(2)")
+  expect measured(tab, ".body")[0].starts_with("20.0 24.0 ")
+  tab.set_printing(false)
+  tab.click("Enlarge the ball to 64 mm")
+  expect tab.texts(css("output")) == ["64 mm", "3.0 mm"]
+  expect not tab.has_text(css(".sheet"), "Too narrow")
+}
