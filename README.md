@@ -15,7 +15,7 @@ The design, the paper and the ink are kept in the page's address, so a bookmark 
 It's written in Stet, whose pages are experimental. It has only been tried in Chromium, and nobody has woven a ball from its sheets yet.
 
 ## The rules
-The proofs stop at the lists of pieces, sheets and labels. The geometry that feeds those, and all that's drawn from them, is only tested. "Every recipe" means all 1,295 that the page allows.
+The proofs stop at the lists of pieces, sheets and labels, and the guide's place. The geometry that feeds those, and all that's drawn from them, is only tested. "Every recipe" means all 1,295 that the page allows.
 
 **Strips run across the midpoints of the edges until they close.**
 - Only tested, for every recipe: each edge has one crossing at its midpoint, and each strip matches a separate zigzag walk round the solid.
@@ -46,7 +46,7 @@ The proofs stop at the lists of pieces, sheets and labels. The geometry that fee
 
 **The numbers on the ball are those of the sheets.**
 - Proved: each label has the number of one of the strip's crossings, and no two labels overlap. A crossing that faces the eye only goes without a label if another is in the way, and never if it's the chosen one.
-- On *Solid*, crossings behind a ridge are left out before that, apart from the chosen one. That's only tested.
+- On *Solid*, a crossing that's hidden behind a ridge has no label either, unless it's the chosen one. Finding those crossings is only tested.
 - Working out where a label goes, whether it faces the eye, and whether two overlap is only tested. So is that a pressed crossing comes to face the eye, for every recipe.
 
 **On *Solid*, nearer faces hide the faces, edges and strips behind them, and nothing else.**

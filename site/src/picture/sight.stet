@@ -1,10 +1,10 @@
 // Works out which parts of a solid show. It cuts the hidden parts away, since on a dented solid
 // there may be no order in which to paint whole faces.
 import vectors { vec2 }
+import ../rules/sphere { Vector }
 import ./camera { Point, Turn }
 import ./outlines { Outline }
 import ./surface { Surface }
-import ../rules/sphere { Vector }
 
 // A facet as it's seen. `covers` are the facets in front of it, and `parts` are what they leave of
 // it. One that faces away has neither.
@@ -109,7 +109,7 @@ pub fn Sight.shows_midpoint(self, edge: Int) -> Bool {
 }
 
 // Returns what's in front of a strip as it leaves one edge's midpoint for another's, or none if the
-// surface under it is out of sight. The outlines don't overlap.
+// surface under it is out of sight.
 pub fn Sight.over_strip(self, from: Int, to: Int) -> List<Outline>? {
   around = @surface.at_edge[from]
   under = around.filter(facet => @surface.at_edge[to].has(facet))
