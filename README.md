@@ -3,10 +3,12 @@
 Shape a solid, watch it regrow as a ball of woven strips, and print the strips to weave a real one.
 
 - **Design.** Pick a solid or one of the ideas, and stack steps that trim its corners or divide its faces. Drag the steps to reorder them, and the ball to turn it. *Solid* shows the strips running through the midpoints of the edges.
-- **Print.** Choose A4, Letter or A3, and print at 100%. Each crossing has a number, and is shaded where the strip goes under.
+- **Print.** Choose A4, Letter or A3, and *Straight* or *Curved*, and print at 100%. Each crossing has a number. It's shaded where the strip goes under, and has a dotted outline where it goes over.
 - **Weave.** Follow the guide a strip at a time, and press a crossing to find it on the ball. The browser remembers where you stopped. Where crossings are crowded, some numbers only show when they're pressed.
 
-The design, the paper and the ink are kept in the page's address, so a bookmark or *Copy link* saves them.
+**Straight or curved?** Choose *Straight* for a ball that "Weaves smoothly". Its pieces can be cut along a ruler, and take the least paper. Choose *Curved* for one that "Needs coaxing" or is "Hard in paper", since paper won't bend sideways. Those pieces are cut to the ball's own curves, so they needn't. They take scissors and usually more sheets, and each end has to be glued edge to edge on its tab, which sets the angle.
+
+The design, the paper, the ink and the pieces' shape are kept in the page's address, so a bookmark or *Copy link* saves them.
 
     stet run --watch       # serves the page, and needs Node 22.15 or later
     stet test --scripts    # the page tests and the scripts also need Chromium
@@ -44,6 +46,14 @@ The proofs stop at the lists of pieces, sheets and labels, and the guide's place
 - A cut can pass through the corner of a slanted mark, and that corner is then printed on the piece across the joint. That each piece knows the marks across its joints is proved. Drawing their corners is only tested.
 - Proved, for the paper sizes in paper.stet: each piece and its tab fit between the side margins, and a sheet's rows don't overlap and end above the bottom margin. A new sheet is only begun when no more rows fit, or the kind of paper changes. That those are the sizes of real A4, Letter and A3 is only tested.
 
+**Glued edge to edge, a strip's curved pieces follow the ball.**
+- The center line is the track that the ball leaves as it rolls along the strip. From each crossing to the next, across joints too, it has the ball's length to 0.1 mm and its sideways turn to 1°.
+- Cuts are square to the center line, and a tab has the curve of the end that covers it.
+
+**Every curved piece can be cut out whole.**
+- It lies with the ends of its center line level, inside the margins, below the heading and at least 3 mm from the others. It never runs into itself or its tab.
+- A strip is cut into the fewest pieces that allow this, and as evenly as it can be.
+
 **The numbers on the ball are those of the sheets.**
 - Proved: each label has the number of one of the strip's crossings, and no two labels overlap. A crossing that faces the eye only goes without a label if another is in the way, and never if it's the chosen one.
 - On *Solid*, a crossing that's hidden behind a ridge has no label either, unless it's the chosen one. Finding those crossings is only tested.
@@ -55,11 +65,12 @@ The proofs stop at the lists of pieces, sheets and labels, and the guide's place
 
 **A link gives the same sheets, and the same pieces in the guide, whatever a browser remembers.**
 - A link's paper wins over the remembered one, which only changes when a paper's button is pressed. Where a link's paper is missing or can't be read, it's the remembered one, or else A4. Where its ink is, it's color.
-- The ideas, Undo and Redo leave the paper and ink alone, and so does choosing others in another tab.
+- The pieces are only curved if the link has `&strips=curved`. The browser doesn't remember that choice.
+- The ideas, Undo and Redo leave the paper, ink and shape alone, and so does choosing others in another tab.
 - Only tested, on random runs of choices, in two profiles of Chromium.
 
 **The browser remembers the guide's strip and pressed crossing, for each recipe.**
-- Weave opens there, with that crossing facing the eye. The size, width, colors, paper and ink make no difference, and the place isn't in the link. *Start over* goes back to the first crossing of strip A, for that recipe alone.
+- Weave opens there, with that crossing facing the eye. The size, width, colors, paper, ink and pieces' shape make no difference, and the place isn't in the link. *Start over* goes back to the first crossing of strip A, for that recipe alone.
 - The guide only opens at a strip of the ball that's shown, and at a crossing on that strip. A place that can't be read, or that the ball doesn't have, counts as the start. Where the browser won't store anything, the guide still works, and keeps its places until a reload. Tabs that show the same recipe share its place.
 - Proved: whatever text is remembered, the place that's read from it is on the ball, and is either the one that it names or the start. Any place on the ball is read back from its own text.
 - Storing that text under the right recipe, and showing the place, are only tested.
