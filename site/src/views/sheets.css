@@ -5,10 +5,12 @@
 .cut { stroke: black; stroke-width: 0.15; }
 .join { stroke: black; stroke-width: 0.15; stroke-dasharray: 0.6 0.6; }
 .goes-under { fill: rgb(0 0 0 / 0.2); }
-.goes-over { fill: none; stroke: rgb(0 0 0 / 0.4); stroke-width: 0.12; stroke-dasharray: 0.5 0.7; }
+/* Round dots, so that nobody takes them for a line to cut or for the dashes at a tab. */
+.goes-over { fill: none; stroke: black; stroke-width: 0.3; stroke-linecap: round; stroke-dasharray: 0 0.9; }
 
 .deep text { fill: white; }
 .deep .goes-under { fill: rgb(0 0 0 / 0.5); }
+.deep .goes-over { stroke: white; }
 
 @media screen {
   .sheets { overflow-y: auto; padding: clamp(0.75rem, 2vw, 2rem); background: #2b2320; }
