@@ -26,6 +26,10 @@ pub const tab_length = 10 * millimeter
 // The longest piece that fits across a sheet, without its tab.
 pub fn Paper.room(self) -> Int { @across - 2 * margin - tab_length }
 
+// The room between the margins and below the heading.
+pub fn Paper.room_across(self) -> Int { @across - 2 * margin }
+pub fn Paper.room_down(self) -> Int { @down - 2 * margin - heading_height }
+
 pub type StripWidth = Int where 0 <= it <= 40 * millimeter
 
 pub fn row_top(row: Int, strip_width: StripWidth) -> Int {

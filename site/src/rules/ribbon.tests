@@ -1,0 +1,76 @@
+import ./ball { Ball }
+import ./design
+import ./link
+import ./marks { Mark }
+import ./rolling { Point }
+
+// Returns a strip of the design that has this link, with its marks.
+pub fn ribbon_of(code: Str, strip: Size = 0) -> (Ribbon, List<Mark>) {
+  chosen = link.parse(code)
+  ball = Ball(chosen.recipe.solid())
+  unrolled = marks.unroll(ball, ball.weave.strips[strip], chosen.diameter)
+  strip_width = design.strip_width(ball, chosen.diameter, chosen.wanted_width)
+  (Ribbon(ball, unrolled, strip_width), unrolled)
+}
+
+// Tries every two sides of a polygon.
+pub fn crosses_itself(corners: [Point]) -> Bool {
+  any i in 2..corners.size {
+    (a, b) = (corners[i], corners[(i + 1) % corners.size])
+    any j in 1..i {
+      (c, d) = (corners[j - 1], corners[j])
+      (b - a).cross(c - a) * (b - a).cross(d - a) < -1e-18
+        and (d - c).cross(a - c) * (d - c).cross(b - c) < -1e-18
+    }
+  }
+}
+
+test "a carved cube's whole strip takes about 296 by 100 mm, which fits A3 and not A4" {
+  (ribbon, _) = ribbon_of("cube-carve.120.10000")
+  frame = Frame(ribbon.piece(0, 8))
+  expect (frame.across / 1000, frame.down / 1000) == (295, 100)
+  expect ribbon.is_clear(0, 8) and ribbon.fits(0, 8, :a3) and not ribbon.fits(0, 8, :a4)
+}
+
+test "a ring runs into its own tab, and half of it doesn't" {
+  (ribbon, unrolled) = ribbon_of("dodecahedron-trim-split.120.10000")
+  expect unrolled.size == 8 and ribbon.fits(0, 8, :a4)
+  expect not ribbon.is_clear(0, 8) and ribbon.is_clear(0, 4) and ribbon.is_clear(4, 8)
+}
+
+test "a piece is clear just when its outline doesn't cross itself, unless it's a near thing" {
+  set_time_limit(120s)
+  (ribbon, unrolled) = ribbon_of(
+    each(
+      "cube-swirl-carve.120.10000",
+      "dodecahedron-trim-split.50.3000",
+      "tetrahedron-trim-split-carve-fan.300.40000",
+    )
+  )
+
+  count = min(unrolled.size, 20)
+  for from in 0..count by 3 {
+    for to in from + 1..=count {
+      corners = outline(ribbon.piece(from, to))
+      expect ribbon.is_clear(from, to) != crosses_itself(corners)
+    }
+  }
+}
+
+fn tab_lengths(ribbon: Ribbon) -> List<F64> {
+  List.filled_by(ribbon.tabs.size, i => {
+    ribbon.ribs[ribbon.cuts[i]].pose.along - ribbon.ribs[ribbon.tabs[i]].pose.along
+  })
+}
+
+test "a tab is 10 mm long, unless that would take it right round a tiny ring" {
+  for (diameter, shortest) in [(50, "7.0"), (60, "9.0"), (70, "10.0")] {
+    ball = Ball(link.parse("tetrahedron-fan-split-trim-carve").recipe.solid())
+    strip_width = design.strip_width(ball, diameter, 3000)
+    lengths = ball.weave.strips.flat_map(strip => {
+      tab_lengths(Ribbon(ball, marks.unroll(ball, strip, diameter), strip_width))
+    })
+
+    expect lengths.min()?.to_fixed(1) == shortest and lengths.max()?.to_fixed(1) == "10.0"
+  }
+}
