@@ -3,6 +3,7 @@ import ./ball { Ball }
 import ./marks { Diameter, Mark }
 import ./paper { Paper, StripWidth, margin, tab_length }
 import ./pieces { paper_for }
+import ./ribbon { Ribbon }
 import ./tracing { Pass, times_made }
 import ./weave
 import ./width { Micrometers }
@@ -11,7 +12,10 @@ import ./width { Micrometers }
 // `previous` and `next` are the marks just beyond the piece's ends.
 pub data Piece { strip: Size, part: Size, marks: List<Mark>, previous: Mark, next: Mark }
 
-// A sheet has one piece on each row.
+// Where a curved strip has to be cut depends on its width.
+pub type Cutting = straight | curved(StripWidth)
+
+// A sheet of straight pieces has one on each row.
 pub type Sheet = List<Piece>
 
 pub fn Piece.name(self) -> Text { "{weave.strip_name(@strip)}{@part + 1}" }
@@ -57,28 +61,41 @@ pub spec fn Piece.leads_to(self, other: Piece) -> Bool {
 }
 
 // Whether these pieces are numbered in order, have exactly these marks, know their neighbors, and
-// weren't split without need.
-pub spec fn make_up(own: [Piece], unrolled: [Mark], sheet: Paper) -> Bool {
+// if they're straight, weren't split without need.
+pub spec fn make_up(own: [Piece], unrolled: [Mark], sheet: Paper, cutting: Cutting) -> Bool {
   own.flat_map(piece => piece.marks) == unrolled
     and (every part, piece in own { piece.part == part and not piece.marks.is_empty() })
     and (every part, piece in own { piece.leads_to(own[(part + 1) % own.size]) })
-    and (own.size <= 1 or margin + tab_length + paper_for(unrolled) > sheet.across - margin)
+    and (cutting != :straight
+      or own.size <= 1
+      or margin + tab_length + paper_for(unrolled) > sheet.across - margin)
 }
 
-fn cut_strip(ball: Ball, strip: Size, diameter: Diameter, sheet: Paper) -> List<Piece> {
+fn cut_strip(
+  ball: Ball,
+  strip: Size,
+  diameter: Diameter,
+  sheet: Paper,
+  cutting: Cutting,
+) -> List<Piece> {
   require strip < ball.weave.strips.size
 
   // Glued together in order, the pieces are the whole strip.
   claim result.flat_map(piece => piece.marks).map(mark => mark.pass) == ball.weave.strips[strip]
-  claim make_up(result, marks.unroll(ball, ball.weave.strips[strip], diameter), sheet)
+  claim make_up(result, marks.unroll(ball, ball.weave.strips[strip], diameter), sheet, cutting)
   claim every part, piece in result { piece.strip == strip and piece.part == part }
-  claim every piece in result { piece.fits(sheet) }
+  claim every piece in result { cutting != :straight or piece.fits(sheet) }
   claim every pass: Pass {
     times_marked(result, pass) == ball.weave.strips[strip].count(other => other == pass)
   }
 
   unrolled = marks.unroll(ball, ball.weave.strips[strip], diameter)
-  runs = pieces.split(unrolled, sheet.room())
+  runs = match cutting {
+    :straight => pieces.split(unrolled, sheet.room())
+    :curved(strip_width) =>
+      pieces.split_curved(unrolled, Ribbon(ball, unrolled, strip_width), sheet)
+  }
+
   var cut = List<Piece>()
   for part, run in runs {
     invariant every pass: Pass {
@@ -107,14 +124,20 @@ fn cut_strip(ball: Ball, strip: Size, diameter: Diameter, sheet: Paper) -> List<
   cut
 }
 
-pub fn cut_ball(ball: Ball, diameter: Diameter, sheet: Paper) -> List<Piece> {
+pub fn cut_ball(
+  ball: Ball,
+  diameter: Diameter,
+  sheet: Paper,
+  cutting: Cutting = :straight,
+) -> List<Piece> {
   claim every pass: Pass {
     times_marked(result, pass) == Int(1 <= pass.crossing <= ball.crossing_count())
   }
 
-  claim every piece in result { piece.fits(sheet) and piece.strip < ball.weave.strips.size }
+  claim every piece in result { piece.strip < ball.weave.strips.size }
+  claim every piece in result { cutting != :straight or piece.fits(sheet) }
   claim every index, strip in ball.weave.strips {
-    make_up(pieces_of(result, index), marks.unroll(ball, strip, diameter), sheet)
+    make_up(pieces_of(result, index), marks.unroll(ball, strip, diameter), sheet, cutting)
   }
 
   var cut = List<Piece>()
@@ -127,10 +150,15 @@ pub fn cut_ball(ball: Ball, diameter: Diameter, sheet: Paper) -> List<Piece> {
 
     // A strip's pieces are all added at once, so the earlier strips stay as they were.
     invariant every done in 0..strip {
-      make_up(pieces_of(cut, done), marks.unroll(ball, ball.weave.strips[done], diameter), sheet)
+      make_up(
+        pieces_of(cut, done),
+        marks.unroll(ball, ball.weave.strips[done], diameter),
+        sheet,
+        cutting,
+      )
     }
 
-    own = cut_strip(ball, strip, diameter, sheet)
+    own = cut_strip(ball, strip, diameter, sheet, cutting)
     prove identical(pieces_of(cut + own, strip), own)
     prove every done in 0..strip { identical(pieces_of(cut + own, done), pieces_of(cut, done)) }
     cut.append(own)

@@ -1,5 +1,8 @@
 import ./ball { Ball }
+import ./design
+import ./link
 import ./marks { Mark }
+import ./paper { Paper }
 import ./recipe { every_recipe }
 import ./seeds { Seed }
 import ./tracing { Pass }
@@ -41,4 +44,22 @@ test "every ball can be cut at the smallest and the largest size, and its strips
     expect width.cap(openings(ball, 50)) > 0
     expect cut_ball(ball, 50, :letter).size <= cut_ball(ball, 300, :letter).size
   }
+}
+
+// Returns how many marks each curved piece has.
+fn curved_sizes(code: Str, sheet: Paper) -> List<Int> {
+  chosen = link.parse(code)
+  ball = Ball(chosen.recipe.solid())
+  strip_width = design.strip_width(ball, chosen.diameter, chosen.wanted_width)
+  cut_ball(ball, chosen.diameter, sheet, :curved(strip_width)).map(piece => Int(piece.marks.size))
+}
+
+test "a curved strip is cut where it's too large for the paper, or would cross itself" {
+  expect curved_sizes("cube-trim.120.10000", :a4) == [9; 8]
+  expect curved_sizes("cube-carve.120.10000", :a3) == [8; 6]
+  expect curved_sizes("cube-carve.120.10000", :a4) == [4; 12]
+  expect curved_sizes("dodecahedron.130.20800", :a4) == [5; 12]
+  expect curved_sizes("tetrahedron.300.40000", :letter) == [1; 12]
+  expect curved_sizes("cube-swirl-carve.120.10000", :a3).size == 18
+  expect curved_sizes("dodecahedron-trim-split.120.10000", :a4).size == 180
 }

@@ -1,5 +1,7 @@
-// Splits a strip that's too long for the paper.
+// Splits a strip that's too long for the paper, or that curls into itself.
 import ./marks { Mark, max_reach }
+import ./paper { Paper }
+import ./ribbon { Ribbon }
 import ./width { Micrometers, millimeter }
 
 pub fn length(marks: [Mark]) -> Int { marks.sum(mark => mark.length()) }
@@ -48,5 +50,40 @@ fn fill(marks: [Mark], limit: Int) -> List<List<Mark>> {
   }
 
   if not last.is_empty() { runs.push(last) }
+  runs
+}
+
+// A way to cut the first marks of a strip, whose last run starts at mark `from`. For a given number
+// of runs, the sum of their lengths' squares is least when they're most even.
+data Plan { from: Size, run_count: Int, squares: Int }
+
+// Returns as few runs as will each lie clear of itself and fit the sheet, as even as they can be.
+pub fn split_curved(marks: [Mark], flat: Ribbon, sheet: Paper) -> List<List<Mark>> {
+  claim result.flat_map(run => run) == marks
+  claim every run in result { not run.is_empty() }
+
+  // A longer run can fit where a shorter one doesn't, since it lies at another angle. So filling
+  // each run in turn wouldn't do.
+  var best: List<Plan> = [Plan { from: 0, run_count: 0, squares: 0 }]
+  for to in 1..=marks.size {
+    var plans = List<Plan>(), used = 0
+    for from in reverse 0..to {
+      if not flat.is_clear(from, to) { break }
+      used += marks[from].length()
+      Plan { run_count, squares, .. } = best[from]
+      plans.push(Plan { from, run_count: run_count + 1, squares: squares + used * used })
+    }
+
+    plans.sort_by(plan => (plan.run_count, plan.squares))
+    plan = plans.first_where(next => flat.fits(next.from, to, sheet))
+    best.push(plan else panic("one mark fits any paper"))
+  }
+
+  var runs = List<List<Mark>>(), end = marks.size
+  while end > 0 {
+    runs.insert(0, marks[best[end].from..end])
+    end = best[end].from
+  }
+
   runs
 }

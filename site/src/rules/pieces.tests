@@ -1,4 +1,6 @@
 import ./marks { Mark }
+import ./paper { Paper }
+import ./ribbon { Frame, Ribbon, ribbon_of }
 import ./tracing { Pass }
 
 // Splits marks of these lengths for 250 mm of room, and returns the lengths of the runs.
@@ -43,4 +45,54 @@ test "no other cuts would make fewer pieces, or as few with a shorter longest on
     (fewest, longest) = best_cut(millimeters[..count])
     expect runs.size == fewest and runs.max() == longest
   }
+}
+
+// Given where a run from each mark may end, adds one run at a time in every way. Returns how many
+// first reach the strip's end, and the least that the squares of their lengths can add up to.
+fn best_curved_cut(marks: [Mark], ends: [List<Int>]) -> (Int, Int) {
+  var reached = Map<Int, Int>()
+  reached[0] = 0
+  for count in 1..=marks.size {
+    for from, squares in replace(edit reached, Map()) {
+      for to in ends[from] {
+        total = squares + length(marks[from..to]).pow(2)
+        reached[to] = min(total, reached.get(to) else total)
+      }
+    }
+
+    if reached.get(marks.size) is some(squares) { return (count, squares) }
+  }
+
+  panic("a strip can be cut")
+}
+
+test "no other cuts would make fewer curved pieces, or as few that are more even" {
+  set_time_limit(120s)
+  (flat, marks) = ribbon_of(
+    each(
+      "cube-trim.200.20000",
+      "cube-swirl-carve.120.10000",
+      "cube-swirl-carve.190.10000",
+      "prism-trim.170.8000",
+      "tetrahedron-split-fan.300.40000",
+      "cube-split-fan.288.40000",
+    )
+  )
+
+  (sheet, across, down) = each(
+    (Paper.a4, 277_000, 176_000),
+    (Paper.letter, 259_400, 181_900),
+    (Paper.a3, 400_000, 263_000),
+  )
+  var ends = List.filled(marks.size, List<Int>())
+  for from in 0..marks.size {
+    for to in from + 1..=marks.size {
+      frame = Frame(flat.piece(from, to))
+      is_small = frame.across <= across and frame.down <= down
+      if is_small and flat.is_clear(from, to) { ends[from].push(to) }
+    }
+  }
+
+  runs = split_curved(marks, flat, sheet)
+  expect best_curved_cut(marks, ends) == (runs.size, runs.sum(run => length(run).pow(2)))
 }
