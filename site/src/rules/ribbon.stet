@@ -126,8 +126,8 @@ pub fn Ribbon.fits(self, from: Size, to: Size, sheet: Paper) -> Bool {
 }
 
 // The box round a piece that lies with the ends of its center line level, and its tab's end on the
-// left. `turn` is the cosine and sine of the angle that lays it so. Sizes are in micrometers.
-pub data Frame { turn: Point, corner: Point, across: Size, down: Size }
+// left. `turn` is the cosine and sine of the `angle` that lays it so. Sizes are in micrometers.
+pub data Frame { angle: F64, turn: Point, corner: Point, across: Size, down: Size }
 
 pub fn Frame.new(ribs: [Rib], stride: Size = 1) -> Frame {
   last = ribs[ribs.size - 1]
@@ -140,7 +140,18 @@ pub fn Frame.new(ribs: [Rib], stride: Size = 1) -> Frame {
     high = high.max(left).max(right)
   }
 
-  Frame { turn, corner: low, across: rounded_up(high.x - low.x), down: rounded_up(high.y - low.y) }
+  Frame { angle: turn.y.atan2(turn.x), turn, corner: low, across: rounded_up(high.x - low.x), down: rounded_up(high.y - low.y) }
+}
+
+// These give a place on the ribbon as a place in the box.
+pub fn Frame.laid(self, point: Point) -> Point { point.rotate(@turn) - @corner }
+
+pub fn Frame.laid_pose(self, pose: Pose) -> Pose {
+  Pose { ..pose, at: @laid(pose.at), heading: pose.heading + @angle }
+}
+
+pub fn Frame.laid_rib(self, rib: Rib) -> Rib {
+  Rib { pose: @laid_pose(rib.pose), left: @laid(rib.left), right: @laid(rib.right) }
 }
 
 fn rounded_up(millimeters: F64) -> Size {
