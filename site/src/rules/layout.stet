@@ -1,0 +1,77 @@
+// Arranges curved pieces on sheets, in rows that read from left to right.
+import ./cutout { Cutout }
+import ./paper { Paper, heading_height, margin, row_gap }
+
+// Where the top left of a piece's box goes on its sheet, in micrometers.
+pub data Spot { drawn: Cutout, left: Int, top: Int }
+
+spec fn Spot.is_in_margins(self, sheet: Paper) -> Bool {
+  margin <= @left
+    and @left + @drawn.across <= sheet.across - margin
+    and margin + heading_height <= @top
+    and @top + @drawn.down <= sheet.down - margin
+}
+
+// The 3 mm is written out, so that a slip in a constant can't change the claim.
+spec fn are_apart(spots: [Spot]) -> Bool {
+  every i, later in spots {
+    every earlier in spots[..i] {
+      earlier.left + earlier.drawn.across + 3000 <= later.left
+        or earlier.top + earlier.drawn.down + 3000 <= later.top
+    }
+  }
+}
+
+// A piece only begins a row if there's no room for it beside the one before.
+spec fn share_rows(spots: [Spot], sheet: Paper) -> Bool {
+  every i in 1..spots.size {
+    (earlier, later) = (spots[i - 1], spots[i])
+    earlier.top == later.top
+      or earlier.left + earlier.drawn.across + 3000 + later.drawn.across > sheet.across - margin
+  }
+}
+
+spec fn are_one_stock(spots: [Spot], stocks: [Int]) -> Bool {
+  every spot in spots {
+    stocks.get(spot.drawn.piece.strip) == stocks.get(spots[0].drawn.piece.strip)
+  }
+}
+
+// `stocks` has a kind of paper for each strip, and each sheet is of one kind.
+pub fn arrange(cutouts: [Cutout], sheet: Paper, stocks: [Int]) -> List<List<Spot>> {
+  require cutouts.all(
+    drawn => drawn.across <= sheet.room_across() and drawn.down <= sheet.room_down()
+  )
+  claim is_permutation(result.flat_map(spots => spots).map(spot => spot.drawn), cutouts)
+  claim every spots in result { not spots.is_empty() and are_one_stock(spots, stocks) }
+  claim every spots in result { are_apart(spots) and share_rows(spots, sheet) }
+  claim every spots in result {
+    every spot in spots { spot.is_in_margins(sheet) }
+  }
+
+  first_top = margin + heading_height
+  var sheets = List<List<Spot>>(), last = List<Spot>()
+  var left = margin, top = first_top, next_top = first_top
+  sorted = cutouts.sorted_by(drawn => stocks[drawn.piece.strip])
+  for drawn in sorted {
+    if left + drawn.across > sheet.across - margin {
+      left = margin
+      top = next_top
+    }
+
+    is_other_stock = last.any(other => stocks[other.drawn.piece.strip] != stocks[drawn.piece.strip])
+    if is_other_stock or top + drawn.down > sheet.down - margin {
+      sheets.push(replace(edit last, []))
+      left = margin
+      top = first_top
+      next_top = first_top
+    }
+
+    last.push(Spot { drawn, left, top })
+    left += drawn.across + row_gap
+    next_top = max(next_top, top + drawn.down + row_gap)
+  }
+
+  if not last.is_empty() { sheets.push(last) }
+  sheets
+}
