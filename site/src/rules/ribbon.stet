@@ -140,7 +140,13 @@ pub fn Frame.new(ribs: [Rib], stride: Size = 1) -> Frame {
     high = high.max(left).max(right)
   }
 
-  Frame { angle: turn.y.atan2(turn.x), turn, corner: low, across: rounded_up(high.x - low.x), down: rounded_up(high.y - low.y) }
+  Frame {
+    angle: turn.y.atan2(turn.x),
+    turn,
+    corner: low,
+    across: rounded_up(high.x - low.x),
+    down: rounded_up(high.y - low.y),
+  }
 }
 
 // These give a place on the ribbon as a place in the box.

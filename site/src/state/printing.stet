@@ -1,9 +1,12 @@
-// The paper and ink that are chosen, and the sheets that the design makes with them.
+// The paper, ink and shape of strips that are chosen, and the sheets that the design makes with
+// them.
 import router
 import storage
+import ../rules/cutout
+import ../rules/layout { Spot }
 import ../rules/link
-import ../rules/paper { Ink, Paper }
-import ../rules/pattern
+import ../rules/paper { Ink, Paper, StripShape }
+import ../rules/pattern { Cutting, Sheet }
 import ./studio
 
 // This is the paper that was last pressed, and is only for a link that names none.
@@ -15,10 +18,34 @@ pub var paper_size = Paper.from_name(router.query("paper") else "")
 
 pub var ink = Ink.from_name(router.query("ink") else "") else Ink.color
 
+pub var strip_shape = StripShape.from_name(router.query("strips") else "") else StripShape.straight
+
 live stocks = studio.color_choices.map(choice => if @ink == :color { 0 } else { choice })
 
-pub live pieces = pattern.cut_ball(studio.woven, studio.chosen.diameter, @paper_size)
-pub live sheets = pattern.deal(@pieces, @paper_size, studio.strip_width, @stocks)
+live cutting: Cutting = if @strip_shape == :curved {
+  :curved(studio.strip_width)
+} else {
+  :straight
+}
+
+// Curved pieces take a while to work out, so nothing on Design reads these.
+pub live pieces = pattern.cut_ball(studio.woven, studio.chosen.diameter, @paper_size, @cutting)
+live cutouts = cutout.draw(studio.woven, @pieces, studio.chosen.diameter, studio.strip_width)
+
+// The shape that isn't chosen has no sheets.
+pub live straight_sheets: List<Sheet> = if @strip_shape == :straight {
+  pattern.deal(@pieces, @paper_size, studio.strip_width, @stocks)
+} else {
+  []
+}
+
+pub live curved_sheets: List<List<Spot>> = if @strip_shape == :curved {
+  layout.arrange(@cutouts, @paper_size, @stocks)
+} else {
+  []
+}
+
+pub live sheet_count = @straight_sheets.size + @curved_sheets.size
 
 // The address holds all that the sheets depend on. Back and Forward can put older choices there
 // without loading the page again.
@@ -26,11 +53,18 @@ task keep_in_address {
   restart on studio.chosen,
     @paper_size,
     @ink,
+    @strip_shape,
     router.query("ball"),
     router.query("paper"),
-    router.query("ink")
+    router.query("ink"),
+    router.query("strips")
 
-  router.replace("?ball={link.write(studio.chosen)}&paper={@paper_size.name}&ink={@ink.name}")
+  ball = link.write(studio.chosen)
+  (size, ink_name) = (@paper_size.name, @ink.name)
+  match @strip_shape {
+    :straight => router.replace("?ball={ball}&paper={size}&ink={ink_name}")
+    :curved => router.replace("?ball={ball}&paper={size}&ink={ink_name}&strips=curved")
+  }
 }
 
 pub fn choose_paper(size: Paper) {
@@ -39,3 +73,5 @@ pub fn choose_paper(size: Paper) {
 }
 
 pub fn choose_ink(chosen: Ink) { @ink = chosen }
+
+pub fn choose_strip_shape(chosen: StripShape) { @strip_shape = chosen }

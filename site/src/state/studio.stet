@@ -12,7 +12,7 @@ import ../rules/recipe { Recipe, max_crossings }
 import ../rules/seeds { Seed }
 import ../rules/width
 
-// printing.stet keeps this in the address, along with the paper and the ink.
+// printing.stet keeps this in the address, along with the choices on Print.
 pub var chosen = link.parse(router.query("ball") else "")
 
 var history = undo.History<Design>.new()

@@ -2,7 +2,7 @@
 import fields
 import icons { Icon }
 import extra/data_table
-import ../rules/paper { Ink, Paper }
+import ../rules/paper { Ink, Paper, StripShape }
 import ../rules/pattern { Piece }
 import ../rules/weave { strip_name }
 import ../rules/width
@@ -26,8 +26,18 @@ pub view Setup() {
         </button>
       }
     </div>
+    <div class="segmented" role="group" aria-label="Shape of the pieces">
+      for shape in StripShape.all {
+        <button
+          aria-pressed={shape == printing.strip_shape}
+          on.click={printing.choose_strip_shape(shape)}
+        >
+          {shape.label}
+        </button>
+      }
+    </div>
     <button class="primary" on.click={Window.print()}>
-      <Icon name={icons.printer}/>"Print {printing.sheets.size.with_noun("sheet", "sheets")}"
+      <Icon name={icons.printer}/>"Print {printing.sheet_count.with_noun("sheet", "sheets")}"
     </button>
     <p class="hint">
       "Print in landscape at 100%, and check the ruler. Light card holds its shape best."

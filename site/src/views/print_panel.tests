@@ -4,7 +4,7 @@ import ../app { caption, open_still }
 
 with test_tabs
 
-// Returns the paper and the ink.
+// Returns the paper, the ink and the pieces' shape.
 fn setup(tab: BrowserTab) -> List<Text> {
   tab.click("Print")
   tab.texts(css(".panel .segmented [aria-pressed='true']"))
@@ -26,7 +26,8 @@ test "a link's guide lists the pieces that were printed, in a browser that remem
   phone.click("Weave")
   expect phone.texts(css(".run strong")) == ["A1", "A2", "A3", "A4"]
   expect [1, 2, 3, 4].map(n => phone.count(css(":nth-child({n} of .run) button"))) == [8, 8, 8, 6]
-  expect setup(phone) == ["Letter", "For colored paper"] and phone.is_visible("60 pieces to cut")
+  expect setup(phone) == ["Letter", "For colored paper", "Straight"]
+    and phone.is_visible("60 pieces to cut")
 }
 
 const papers = ["A4", "Letter", "A3"]
@@ -40,7 +41,7 @@ fn handout(tab: BrowserTab) -> List<Text> {
   listed + tab.texts(css(".sheet text")) + [size, "{tab.count(css(".body[fill='#ffffffff']"))}"]
 }
 
-type Move = paper | ink | seed | undo | reload | paper_and_back | paper_in_other_tab
+type Move = paper | ink | shape | seed | undo | reload | paper_and_back | paper_in_other_tab
 
 test "whatever was done or is remembered, a link and a reload give the same sheets and pieces" {
   set_time_limit(300s)
@@ -53,6 +54,7 @@ test "whatever was done or is remembered, a link and a reload give the same shee
     match move {
       :paper => tab.click(papers[rng.below(3)])
       :ink => tab.click(css("[aria-label='Ink'] [aria-pressed='false']"))
+      :shape => tab.click(css("[aria-label='Shape of the pieces'] [aria-pressed='false']"))
       :seed => for label in ["Design", ["Tetrahedron", "Prism"][rng.below(2)]] { tab.click(label) }
       :undo => tab.press("ctrl+z")
       :reload => {
@@ -78,20 +80,20 @@ test "a link with no paper that can be read gets the one last pressed, or else A
   set_time_limit(120s)
   address = "/?ball=icosahedron-trim.120.10000.festival.strip{each("", "&paper=a9&ink=gold")}"
   tab = open_still(address)
-  expect setup(tab) == ["A4", "In color"] and tab.is_visible("20 pieces to cut")
+  expect setup(tab) == ["A4", "In color", "Straight"] and tab.is_visible("20 pieces to cut")
   tab.click("A3")
   tab.visit("/?ball=cube&paper=letter&ink=outline")
-  expect setup(tab) == ["Letter", "For colored paper"]
+  expect setup(tab) == ["Letter", "For colored paper", "Straight"]
   tab.click("For colored paper")
   tab.visit(address)
-  expect setup(tab) == ["A3", "In color"] and tab.is_visible("10 pieces to cut")
+  expect setup(tab) == ["A3", "In color", "Straight"] and tab.is_visible("10 pieces to cut")
 }
 
 test "pressing the paper that a link chose remembers it" {
   tab = open_still("/?ball=cube&paper=letter")
   for label in ["Print", "Letter"] { tab.click(label) }
   tab.visit("/?ball=prism")
-  expect setup(tab) == ["Letter", "In color"]
+  expect setup(tab) == ["Letter", "In color", "Straight"]
 }
 
 test "the paper and ink are no steps to undo, and outlast an idea, Undo, Redo and a reload" {
@@ -100,9 +102,51 @@ test "the paper and ink are no steps to undo, and outlast an idea, Undo, Redo an
   expect tab.is_disabled("Undo")
   for label in ["Takraw", "Undo", "Redo", "Undo"] {
     tab.click(label)
-    expect setup(tab) == ["A3", "For colored paper"]
+    expect setup(tab) == ["A3", "For colored paper", "Straight"]
   }
 
   tab.reload()
-  expect caption(tab)[0] == "Icosahedron, trim" and setup(tab) == ["A3", "For colored paper"]
+  expect caption(tab)[0] == "Icosahedron, trim"
+    and setup(tab) == ["A3", "For colored paper", "Straight"]
+}
+
+// Returns each piece's place on its sheet, and its line to cut.
+fn cutting_lines(tab: BrowserTab) -> List<Text?> {
+  range_of(tab.count(css(".sheet"))).flat_map(sheet => {
+    range_of(tab.count(css(".sheet:nth-child({sheet}) .piece"))).flat_map(row => {
+      piece = ".sheet:nth-child({sheet}) > :nth-child({row} of .piece)"
+      [tab.attribute(css(piece), "transform"), tab.attribute(css("{piece} .cut"), "points")]
+    })
+  })
+}
+
+fn range_of(count: Int) -> List<Int> { List.filled_by(count, i => Int(i) + 1) }
+
+test "curved pieces are in the guide and the link, and outlast an idea and Undo" {
+  set_time_limit(120s)
+  tab = open_still("/?ball=cube-trim.120.10000")
+  for label in ["Weave", "8 under B"] { tab.click(label) }
+  expect tab.texts(css(".run strong")) == ["A1", "A2", "A3"]
+  expect not copy_link(tab).contains("strips")
+  for label in ["Print", "Curved"] { tab.click(label) }
+  expect tab.is_disabled("Undo")
+  (printed, lines) =
+    (tab.texts(css(".sheet:first-child :is(.name, .crossing)")), cutting_lines(tab))
+  tab.click("Weave")
+  listed = tab.texts(css(".run :is(strong, button)")).map(text => Text(text.cut(' ').0))
+  expect listed == printed
+  expect listed.join(" ") == "A1 1 2 3 4 5 6 7 8 9 A2 10 11 12 13 14 15 16 17 18"
+  expect tab.texts(css(".run [aria-pressed='true']")) == ["8 under B"]
+
+  address = copy_link(tab)
+  expect address.ends_with("&ink=color&strips=curved")
+  phone = open_still(address, browser: "phone")
+  expect setup(phone) == ["A4", "In color", "Curved"] and cutting_lines(phone) == lines
+  for label in ["Design", "Takraw", "Undo"] { phone.click(label) }
+  expect setup(phone) == ["A4", "In color", "Curved"] and phone.is_visible("8 pieces to cut")
+  for ending in ["", "&strips=wavy"] {
+    phone.visit(address.replace("&strips=curved", ending))
+    expect setup(phone) == ["A4", "In color", "Straight"] and phone.is_visible("12 pieces to cut")
+    expect not phone.address().contains("strips")
+  }
 }

@@ -1,10 +1,13 @@
 // The sheets to print. They're SVG and measured in millimeters, so they print sharp and to scale.
 import colors { Color }
+import ../rules/cutout { Cutout }
 import ../rules/design { narrowest }
 import ../rules/imprint { Imprint }
 import ../rules/marks { Mark }
 import ../rules/paper
+import ../rules/patch { Patch }
 import ../rules/pattern { Piece }
+import ../rules/rolling { Point, Pose }
 import ../rules/weave { strip_name }
 import ../rules/width { in_millimeters }
 import ../state/printing
@@ -20,11 +23,34 @@ pub view Sheets() {
     aria-label="Sheets to print"
     tabindex="0"
   >
-    for index, rows in printing.sheets key index { <Sheet number={index + 1} rows={rows}/> }
+    for index, rows in printing.straight_sheets key index {
+      <Sheet number={index + 1} first_strip={rows[0].strip}>
+        for row, piece in rows key row {
+          <g
+            class="piece"
+            transform="translate({margin} {in_millimeters(paper.row_top(row, studio.strip_width))})"
+          >
+            <Strip piece={piece} height={in_millimeters(studio.strip_width)}/>
+          </g>
+        }
+      </Sheet>
+    }
+    for index, spots in printing.curved_sheets key index {
+      <Sheet number={index + 1} first_strip={spots[0].drawn.piece.strip}>
+        for i, spot in spots key i {
+          <g
+            class="piece"
+            transform="translate({in_millimeters(spot.left)} {in_millimeters(spot.top)})"
+          >
+            <CurvedStrip drawn={spot.drawn} height={in_millimeters(studio.strip_width)}/>
+          </g>
+        }
+      </Sheet>
+    }
   </section>
 }
 
-view Sheet(number: Int, rows: [Piece]) {
+view Sheet(number: Int, first_strip: Size, children: view()) {
   (across, down) =
     (in_millimeters(printing.paper_size.across), in_millimeters(printing.paper_size.down))
 
@@ -38,28 +64,23 @@ view Sheet(number: Int, rows: [Piece]) {
   >
     <Heading number={number}/>
     <g transform="translate({across - margin - 50.0} {margin})"><Ruler/></g>
-    if printing.ink == :outline and rows.first() is some(piece) {
+    if printing.ink == :outline {
       <g transform="translate({across - margin - 72.0} {margin})">
-        <rect class="stock" width="16" height="4" fill={studio.tints[piece.strip]}/>
+        <rect class="stock" width="16" height="4" fill={studio.tints[first_strip]}/>
         <text x="8" y="8.5" font-size="2.8">"Paper color"</text>
       </g>
     }
-    for row, piece in rows key row {
-      <g
-        class="piece"
-        transform="translate({margin} {in_millimeters(paper.row_top(row, studio.strip_width))})"
-      >
-        <Strip piece={piece} height={in_millimeters(studio.strip_width)}/>
-      </g>
-    }
+    children()
   </svg>
 }
 
 view Heading(number: Int) {
+  strips = if printing.strip_shape == :curved { "curved strips" } else { "strips" }
+
   <g class="heading" transform="translate({margin} {margin})">
     <text y="4" font-size="3.3" font-weight="bold">
-      "{studio.shape.title()} · {studio.chosen.diameter} mm ball · {width.written(studio.strip_width)} strips"
-      " · sheet {number} of {printing.sheets.size}"
+      "{studio.shape.title()} · {studio.chosen.diameter} mm ball · {width.written(studio.strip_width)} {strips}"
+      " · sheet {number} of {printing.sheet_count}"
     </text>
     <text y="8.5" font-size="2.8">
       "Match equal numbers: plain goes over, shaded goes under. "
@@ -78,8 +99,16 @@ view Ruler() {
   <text x="25" y="8.5" font-size="2.8">"This should measure 50 mm"</text>
 }
 
+fn tint_of(piece: Piece) -> Color {
+  if printing.ink == :color { studio.tints[piece.strip] } else { white }
+}
+
+fn is_deep(tint: Color) -> Bool { tint.to_oklab().0 < 0.62 }
+
+fn name_size(height: F64) -> F64 { min(3.2, 0.7 * height) }
+
 view Strip(piece: Piece, height: F64) {
-  tint = if printing.ink == :color { studio.tints[piece.strip] } else { white }
+  tint = tint_of(piece)
   length = in_millimeters(piece.length())
   positions = piece.positions()
 
@@ -88,19 +117,20 @@ view Strip(piece: Piece, height: F64) {
     x={tab_length / 2.0}
     y={height / 2.0}
     dy="0.35em"
-    font-size={min(3.2, 0.7 * height)}
+    font-size={name_size(height)}
   >
     {piece.name()}
   </text>
 
   // An inner svg clips the slanted marks at the ends of the piece.
-  <svg x={tab_length} width={length} height={height} class.deep={tint.to_oklab().0 < 0.62}>
+  <svg x={tab_length} width={length} height={height} class.deep={is_deep(tint)}>
     <rect class="body" width={length} height={height} fill={tint}/>
     <Overhang mark={piece.previous} joint={0} offset={-piece.previous.after} height={height}/>
     <Overhang mark={piece.next} joint={piece.length()} offset={piece.next.before} height={height}/>
     for i, mark in piece.marks key i {
       <g class="mark" transform="translate({in_millimeters(positions[i])} {height / 2.0})">
-        <Crossing mark={mark} height={height}/>
+        <Outline mark={mark} height={height}/>
+        <Lettering mark={mark} height={height}/>
       </g>
     }
   </svg>
@@ -128,10 +158,9 @@ view Outline(mark: Mark, height: F64) {
   />
 }
 
-view Crossing(mark: Mark, height: F64) {
+view Lettering(mark: Mark, height: F64) {
   Imprint { number_size, words_size, .. } = Imprint(mark.slant, height)
 
-  <Outline mark={mark} height={height}/>
   if words_size is some(size) {
     <text class="crossing" dy="0.05em" font-size={number_size}>"{mark.pass.crossing}"</text>
     <text class="level" dy="1.15em" font-size={size}>
@@ -140,4 +169,42 @@ view Crossing(mark: Mark, height: F64) {
   } else {
     <text class="crossing" dy="0.35em" font-size={number_size}>"{mark.pass.crossing}"</text>
   }
+}
+
+view CurvedStrip(drawn: Cutout, height: F64) {
+  tint = tint_of(drawn.piece)
+  (left, right) = (drawn.joint.left, drawn.joint.right)
+
+  <text
+    class="name"
+    transform={placing(drawn.tab_middle)}
+    dy="0.35em"
+    font-size={name_size(height)}
+  >
+    {drawn.piece.name()}
+  </text>
+  <g class.deep={is_deep(tint)}>
+    <polygon class="body" points={listed(drawn.body)} fill={tint}/>
+    for i, corner in drawn.overhangs key i { <CurvedOutline shown={corner}/> }
+    for i, shown in drawn.patches key i {
+      <g class="mark">
+        <CurvedOutline shown={shown}/>
+        <g transform={placing(shown.center)}><Lettering mark={shown.mark} height={height}/></g>
+      </g>
+    }
+  </g>
+  <line class="join" x1={left.x} y1={left.y} x2={right.x} y2={right.y}/>
+  <polygon class="cut" points={listed(drawn.edge)} fill="none"/>
+}
+
+view CurvedOutline(shown: Patch) {
+  <polygon class="goes-{shown.mark.pass.level.name}" points={listed(shown.outline)}/>
+}
+
+fn placing(pose: Pose) -> Text {
+  "translate({pose.at.x.to_fixed(3)} {pose.at.y.to_fixed(3)}) rotate({pose.heading.to_degrees().to_fixed(2)})"
+}
+
+fn listed(points: [Point]) -> Text {
+  points.map(point => "{point.x.to_fixed(3)},{point.y.to_fixed(3)}").join(" ")
 }

@@ -155,3 +155,33 @@ test "every sheet warns of strips under 3 mm, with no piece moved, and none does
   expect tab.texts(css("output")) == ["64 mm", "3.0 mm"]
   expect not tab.has_text(css(".sheet"), "Too narrow")
 }
+
+test "the tightest bends print with every number, and each sheet says curved and too narrow" {
+  set_time_limit(120s)
+  tab = open_sheets("tetrahedron-fan-trim-trim-trim.300.40000&paper=letter&strips=curved")
+  for level in ["over", "under"] {
+    numbers = tab.texts(css(".mark:has(.goes-{level}) .crossing")).filter_map(text => text.to_int())
+    expect numbers.sorted() == List.filled_by(486, i => Int(i) + 1)
+  }
+
+  (lines, count) = (tab.texts(css(".heading text")), tab.count(css(".sheet")))
+  expect lines.count(line => line.contains(" · 2.4 mm curved strips · ")) == count
+  expect lines.count(line => line == "Too narrow to cut and read.") == count
+  expect tab.is_visible("Print {count} sheets") and lines[0].ends_with("sheet 1 of {count}")
+}
+
+test "curled strips make the same pieces for colored paper, with one color to a sheet" {
+  set_time_limit(120s)
+  tab = open_sheets("dodecahedron-trim-split.120.10000&strips=curved")
+  names = tab.texts(css(".name"))
+  expect names.size == 180 and tab.count(css(".sheet")) <= 5
+  by_color = ["ee5a48", "f7b733", "2fb5a3", "f6ead2", "4f86d9", "c46bb8"].map(
+    color => (color, tab.texts(css(".piece:has(.body[fill='#{color}ff']) .name")))
+  )
+  tab.click("For colored paper")
+  expect tab.texts(css(".name")).sorted() == names.sorted()
+  expect tab.count(css(".body[fill='#ffffffff']")) == 180
+  for (color, own) in by_color {
+    expect own.size == 30 and tab.texts(css(".sheet:has(.stock[fill='#{color}ff']) .name")) == own
+  }
+}
