@@ -4,6 +4,7 @@ import ../rules/design { Design, WantedWidth, narrowest, widest }
 import ../rules/marks { Diameter, largest, smallest }
 import ../rules/schemes { Coloring, Scheme }
 import ../rules/width
+import ../state/printing
 import ../state/studio
 
 fn set_diameter(value: Int) {
@@ -70,7 +71,21 @@ view TooNarrow() {
 pub view Ease() {
   live ease = advice.ease(studio.woven)
 
-  <p class="hint ease ease-{@ease.name}"><strong>"{@ease.label}. "</strong>{@ease.reason}</p>
+  if printing.strip_shape == :curved {
+    <p class="hint ease">
+      <strong>"Cut to the curve. "</strong>"The pieces needn't bend sideways."
+    </p>
+  } else {
+    <p class="hint ease ease-{@ease.name}">
+      <strong>"{@ease.label}. "</strong>{@ease.reason}
+      if @ease != :smooth {
+        " "
+        <button class="link" on.click={printing.choose_strip_shape(:curved)}>
+          "Use curved strips"
+        </button>
+      }
+    </p>
+  }
 }
 
 pub view Colors() {

@@ -55,3 +55,28 @@ test "the ball takes the colors that are chosen" {
   tab.click("By length")
   expect sample(tab).all(color => color.b >= color.g >= color.r)
 }
+
+test "a ball that's hard in paper offers curved strips, which are no step to undo" {
+  tab = open_still("/?ball=cube-trim.120.10000")
+  tab.click("Print")
+  expect tab.has_text(css(".ease"), "Hard in paper") and tab.is_visible("12 pieces to cut")
+  tab.click(each("Print", "Design"))
+  tab.click("Use curved strips")
+  expect tab.texts(css(".ease")) == ["Cut to the curve. The pieces needn't bend sideways."]
+  expect tab.is_disabled("Undo")
+  tab.click("Print")
+  expect tab.is_visible("8 pieces to cut")
+  expect tab.texts(css("tbody tr:has(.dot)"))
+    == ["A 18 556.7 mm 2", "B 18 556.7 mm 2", "C 18 556.7 mm 2", "D 18 556.7 mm 2"]
+  tab.click("Straight")
+  expect tab.has_text(css(".ease"), "Hard in paper") and tab.is_visible("12 pieces to cut")
+}
+
+test "so does one that needs coaxing, but not one that weaves smoothly" {
+  tab = open_still("/?ball=prism-carve")
+  expect tab.has_text(css(".ease"), "Needs coaxing") and tab.is_visible("Use curved strips")
+  tab.click("Takraw")
+  expect tab.has_text(css(".ease"), "Weaves smoothly") and not tab.is_visible("Use curved strips")
+  for label in ["Print", "Curved"] { tab.click(label) }
+  expect tab.texts(css(".ease")) == ["Cut to the curve. The pieces needn't bend sideways."]
+}
