@@ -1,11 +1,19 @@
+import vectors
 import ./ball { Ball }
 import ./design
+import ./imprint { Imprint }
 import ./link
+import ./marks { Diameter }
 import ./paper { Paper }
 import ./patch { area, distance_to }
 import ./pattern
-import ./rolling { Point }
+import ./recipe { Recipe, every_recipe }
+import ./ribbon { Ribbon, crosses_itself }
+import ./rolling { Point, direction }
+import ./seeds { Seed }
 import ./tracing
+import ./weave { strip_name }
+import ./width { in_millimeters }
 
 pub fn cutouts_of(code: Str, sheet: Paper) -> List<Cutout> {
   chosen = link.parse(code)
@@ -64,4 +72,97 @@ pub fn is_on(corners: [Point], point: Point) -> Bool {
   }
 
   is_inside or distance_to(point, corners + [corners[0]]) < 0.002
+}
+
+// All the recipes, in twelve shares that can be tested side by side.
+fn share_of_recipes(share: Int) -> List<Recipe> {
+  recipes = Seed.all.flat_map(seed => every_recipe(seed))
+  recipes.chunks(12).filter_map(chunk => chunk.get(share))
+}
+
+fn expect_whole(drawn: Cutout, sheet: Paper) {
+  expect drawn.across <= sheet.room_across() and drawn.down <= sheet.room_down()
+  expect not crosses_itself(drawn.edge)
+
+  // An edge that folded over would run backward.
+  (middle, last) = (center_line(drawn.edge), drawn.edge.size - 1)
+  for i in 1..middle.size {
+    forward = middle[i] - middle[i - 1]
+    expect (drawn.edge[i] - drawn.edge[i - 1]).dot(forward) > 0.0
+    expect (drawn.edge[last - i] - drawn.edge[last - i + 1]).dot(forward) > 0.0
+  }
+}
+
+// The smallest ball has the longest tabs for its bends, and the largest has the largest pieces.
+test "every ball's widest curved pieces can be cut out whole, at the smallest and largest size" {
+  set_time_limit(300s)
+  for made in share_of_recipes(each(0..12)) {
+    ball = Ball(made.solid())
+    for (diameter, sheet) in [(50, Paper.a4), (300, Paper.letter)] {
+      strip_width = design.strip_width(ball, diameter, design.widest)
+      cut = pattern.cut_ball(ball, diameter, sheet, :curved(strip_width))
+      for drawn in draw(ball, cut, diameter, strip_width) { expect_whole(drawn, sheet) }
+    }
+  }
+}
+
+// A mark and its tab can only be too large for a sheet on the balls with the fewest crossings.
+test "every ball with long marks prints at every size, on every paper" {
+  set_time_limit(300s)
+  for made in share_of_recipes(each(0..12)) {
+    ball = Ball(made.solid())
+    unrolled = ball.weave.strips.flat_map(strip => marks.unroll(ball, strip, marks.largest))
+    if unrolled.all(mark => mark.length() + 10_000 + design.widest <= 176_000) { continue }
+    for diameter in marks.smallest..=marks.largest {
+      strip_width = design.strip_width(ball, diameter, design.widest)
+      for sheet in Paper.all {
+        cut = pattern.cut_ball(ball, diameter, sheet, :curved(strip_width))
+        for drawn in draw(ball, cut, diameter, strip_width) { expect_whole(drawn, sheet) }
+      }
+    }
+  }
+}
+
+// The corners of a mark's type, in Helvetica, where a digit is 0.556 em wide and 0.72 em high.
+fn type_corners(mark: marks.Mark, strip_width: F64) -> List<Point> {
+  Imprint { number_size, words_size, .. } = Imprint(mark.slant, strip_width)
+  half = 0.278 * number_size * F64("{mark.pass.crossing}".size)
+  var corners: List<(F64, F64)> = [(half, -0.37 * number_size), (half, 0.35 * number_size)]
+  if words_size is some(size) {
+    ems = 2.84 + 0.944 * F64(strip_name(mark.crossed).size)
+    corners = [(half, -0.67 * number_size), (ems * size / 2.0, 1.15 * size)]
+  }
+
+  corners.flat_map(((x, y)) => [vectors.vec2(x, y), vectors.vec2(-x, y)])
+}
+
+// For a strip's width, the type is largest at 5 mm or less, and from 6.5 to 10 mm.
+test "on every ball, a curved mark's type is on its strip, between the cuts on either side" {
+  set_time_limit(300s)
+  for made in share_of_recipes(each(0..12)) {
+    ball = Ball(made.solid())
+    var sizes: List<Diameter> = [50]
+    for diameter in marks.smallest..=marks.largest {
+      if design.strip_width(ball, diameter, design.widest) >= 6500 {
+        sizes.push(diameter)
+        break
+      }
+    }
+
+    for diameter in sizes {
+      strip_width = design.strip_width(ball, diameter, design.widest)
+      for strip in ball.weave.strips {
+        unrolled = marks.unroll(ball, strip, diameter)
+        flat = Ribbon(ball, unrolled, strip_width)
+        for i, mark in unrolled {
+          own = flat.ribs[flat.cuts[i]..=flat.cuts[i + 1]]
+          center = own[ribbon.rib_at(own, own[0].pose.along + in_millimeters(mark.before))].pose
+          (paper, turn) = (ribbon.outline(own), direction(center.heading))
+          for corner in type_corners(mark, in_millimeters(strip_width)) {
+            expect is_on(paper, center.at + corner.rotate(turn))
+          }
+        }
+      }
+    }
+  }
 }

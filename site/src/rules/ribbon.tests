@@ -13,16 +13,22 @@ pub fn ribbon_of(code: Str, strip: Size = 0) -> (Ribbon, List<Mark>) {
   (Ribbon(ball, unrolled, strip_width), unrolled)
 }
 
-// Tries every two sides of a polygon.
+// Tries every two sides of a polygon that overlap from left to right.
 pub fn crosses_itself(corners: [Point]) -> Bool {
-  any i in 2..corners.size {
-    (a, b) = (corners[i], corners[(i + 1) % corners.size])
-    any j in 1..i {
-      (c, d) = (corners[j - 1], corners[j])
-      (b - a).cross(c - a) * (b - a).cross(d - a) < -1e-18
-        and (d - c).cross(a - c) * (d - c).cross(b - c) < -1e-18
+  sides = List
+    .filled_by(corners.size, i => (corners[i], corners[(i + 1) % corners.size]))
+    .sorted_by(((a, b)) => min(a.x, b.x))
+  for i, (a, b) in sides {
+    for (c, d) in sides[i + 1..] {
+      if min(c.x, d.x) > max(a.x, b.x) { break }
+      if (b - a).cross(c - a) * (b - a).cross(d - a) < -1e-18
+          and (d - c).cross(a - c) * (d - c).cross(b - c) < -1e-18 {
+        return true
+      }
     }
   }
+
+  false
 }
 
 test "a carved cube's whole strip takes about 296 by 100 mm, which fits A3 and not A4" {
