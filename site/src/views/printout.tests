@@ -219,7 +219,7 @@ test "each paper has its true size, and everything is inside its margins with no
     ("tetrahedron-carve-carve-carve-carve-carve-carve.50", "For colored paper"),
   )
 
-  tab = print_on(paper, code, ink: ink)
+  tab = print_on(paper, code + each("", "&strips=curved"), ink: ink)
   sheets = boxes(tab, ".sheet")
   expect sheets.size > 1
   expect tab.count(css(".too-narrow")) == if code.ends_with(".50") { sheets.size } else { 0 }
