@@ -27,7 +27,8 @@ function contrast(stroke, ground) {
 await withTab(async tab => {
   const schemes = ["festival", "rattan", "winter", "lagoon", "blossom"];
   const grounds = new Set();
-  for (const look of [...schemes, "festival&ink=outline"]) {
+  const looks = [...schemes, "festival&ink=outline"];
+  for (const look of [...looks, ...looks.map(straight => `${straight}&strips=curved`)]) {
     await tab.visit(`cube-carve.120.10000.${look}`);
     await tab.click("Print");
     for (const { stroke, ground, width, cap, dash, gap } of await tab.run(readOutlines)) {

@@ -50,7 +50,7 @@ function checkPage(page, sheet, size, name) {
   assertNear([lines[0][2] - lines[0][0]], [50], 0.01, `${name}, ruler`);
 
   // A dashed line is filled too, but has far more points.
-  const shaded = black.filter(shape => shape.isFilled && shape.pointCount <= 5);
+  const shaded = black.filter(shape => shape.isFilled && shape.points.length <= 5);
   const unders = sheet.unders.map(({ mark, body }) => intersection(mark, body));
   assertNear(shaded.flatMap(shape => shape.box), unders.flat(), 0.05, `${name}, shading`);
   assert.ok(
@@ -59,7 +59,38 @@ function checkPage(page, sheet, size, name) {
   );
 }
 
+// An outline goes out along one edge of its strip, and back along the other.
+function checkCurvedPage(page, name) {
+  assertNear([page.across, page.down], papers.A4, 0.5, `${name}, size`);
+  const [ruler, ...outlines] = page.shapes.filter(shape => shape.isBlack && !shape.isFilled);
+  assertNear([ruler.box[2] - ruler.box[0]], [50], 0.01, `${name}, ruler`);
+  assert.equal(outlines.length, 2, `${name}: it should have a strip's two pieces`);
+  const apart = ([x, y], [otherX, otherY]) => Math.hypot(x - otherX, y - otherY);
+  let length = 0;
+  for (const { points } of outlines) {
+    const half = Math.floor(points.length / 2);
+    const [left, right] = [points.slice(0, half), points.slice(half, 2 * half).reverse()];
+    const widths = left.map((point, i) => apart(point, right[i]));
+    assertNear(widths, widths.map(() => 10), 0.01, `${name}, width`);
+    const middle = left.map((point, i) => point.map((part, axis) => (part + right[i][axis]) / 2));
+    for (let i = 1; i < half; i++) length += apart(middle[i - 1], middle[i]);
+  }
+
+  assertNear([length], [556.7 + 2 * 10], 0.1, `${name}, length with the tabs`);
+}
+
 await withTab(async tab => {
+  // Design comes first, so that its curved pieces have to be worked out as the printing starts.
+  await tab.visit("cube-trim.120.10000&paper=a4&strips=curved");
+  for (const job of ["Design", "Print"]) {
+    await tab.click(job);
+    const pages = readPages(await tab.print());
+    assert.equal(pages.length, 4, `curved from ${job}: each sheet should take one page`);
+    pages.forEach((page, i) => checkCurvedPage(page, `curved from ${job}, page ${i + 1}`));
+  }
+
+  assert.equal((await tab.run(measureSheets)).length, 4);
+
   for (const [code, ink] of designs) {
     for (const [paper, size] of Object.entries(papers)) {
       await tab.visit(code);

@@ -53,7 +53,7 @@ function readShapes(drawing, down, objects) {
         break;
       case "f": case "S": {
         const box = intersection(clip, boxAround(points));
-        shapes.push({ box, pointCount: points.length, isFilled: line === "f", isBlack, opacity });
+        shapes.push({ box, points, isFilled: line === "f", isBlack, opacity });
         points = [];
       }
     }
