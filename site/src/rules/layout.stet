@@ -53,7 +53,33 @@ pub fn arrange(cutouts: [Cutout], sheet: Paper, stocks: [Int]) -> List<List<Spot
   var sheets = List<List<Spot>>(), last = List<Spot>()
   var left = margin, top = first_top, next_top = first_top
   sorted = cutouts.sorted_by(drawn => stocks[drawn.piece.strip])
-  for drawn in sorted {
+  for at, drawn in sorted {
+    invariant identical(
+      (sheets.flat_map(spots => spots) + last).map(spot => spot.drawn),
+      sorted[..at],
+    )
+    invariant every spots in sheets { not spots.is_empty() and are_one_stock(spots, stocks) }
+    invariant every spots in sheets { are_apart(spots) and share_rows(spots, sheet) }
+    invariant every spots in sheets {
+      every spot in spots { spot.is_in_margins(sheet) }
+    }
+
+    invariant are_one_stock(last, stocks) and are_apart(last) and share_rows(last, sheet)
+    invariant every spot in last { spot.is_in_margins(sheet) }
+
+    // Each piece so far is above the next row, and is above this one or to the left in it.
+    invariant margin <= left and first_top <= top <= next_top
+    invariant every spot in last {
+      bottom = spot.top + spot.drawn.down + row_gap
+      bottom <= next_top and (bottom <= top or spot.left + spot.drawn.across + row_gap <= left)
+    }
+
+    invariant if last.last() is some(spot) {
+      spot.top == top and spot.left + spot.drawn.across + row_gap == left
+    } else {
+      left == margin and top == first_top
+    }
+
     if left + drawn.across > sheet.across - margin {
       left = margin
       top = next_top
@@ -73,5 +99,6 @@ pub fn arrange(cutouts: [Cutout], sheet: Paper, stocks: [Int]) -> List<List<Spot
   }
 
   if not last.is_empty() { sheets.push(last) }
+  prove identical(sheets.flat_map(spots => spots).map(spot => spot.drawn), sorted)
   sheets
 }

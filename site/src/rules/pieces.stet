@@ -66,8 +66,12 @@ pub fn split_curved(marks: [Mark], flat: Ribbon, sheet: Paper) -> List<List<Mark
   // each run in turn wouldn't do.
   var best: List<Plan> = [Plan { from: 0, run_count: 0, squares: 0 }]
   for to in 1..=marks.size {
+    invariant best.size == to and every i in 1..best.size { best[i].from < i }
+
     var plans = List<Plan>(), used = 0
     for from in reverse 0..to {
+      invariant every plan in plans { plan.from < to }
+
       if not flat.is_clear(from, to) { break }
       used += marks[from].length()
       Plan { run_count, squares, .. } = best[from]
@@ -81,6 +85,9 @@ pub fn split_curved(marks: [Mark], flat: Ribbon, sheet: Paper) -> List<List<Mark
 
   var runs = List<List<Mark>>(), end = marks.size
   while end > 0 {
+    invariant end <= marks.size and runs.flat_map(run => run) == marks[end..]
+    invariant every run in runs { not run.is_empty() }
+
     runs.insert(0, marks[best[end].from..end])
     end = best[end].from
   }
