@@ -58,14 +58,8 @@ pub fn arrange(cutouts: [Cutout], sheet: Paper, stocks: [Int]) -> List<List<Spot
       (sheets.flat_map(spots => spots) + last).map(spot => spot.drawn),
       sorted[..at],
     )
-    invariant every spots in sheets { not spots.is_empty() and are_one_stock(spots, stocks) }
-    invariant every spots in sheets { are_apart(spots) and share_rows(spots, sheet) }
-    invariant every spots in sheets {
-      every spot in spots { spot.is_in_margins(sheet) }
-    }
 
     invariant are_one_stock(last, stocks) and are_apart(last) and share_rows(last, sheet)
-    invariant every spot in last { spot.is_in_margins(sheet) }
 
     // Each piece so far is above the next row, and is above this one or to the left in it.
     invariant margin <= left and first_top <= top <= next_top

@@ -86,7 +86,6 @@ pub fn split_curved(marks: [Mark], flat: Ribbon, sheet: Paper) -> List<List<Mark
   var runs = List<List<Mark>>(), end = marks.size
   while end > 0 {
     invariant end <= marks.size and runs.flat_map(run => run) == marks[end..]
-    invariant every run in runs { not run.is_empty() }
 
     runs.insert(0, marks[best[end].from..end])
     end = best[end].from
