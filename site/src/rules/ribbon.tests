@@ -38,6 +38,14 @@ test "a carved cube's whole strip takes about 296 by 100 mm, which fits A3 and n
   expect ribbon.is_clear(0, 8) and ribbon.fits(0, 8, :a3) and not ribbon.fits(0, 8, :a4)
 }
 
+test "a strip that turns 852 degrees would fit on A3 whole, but crosses itself" {
+  (ribbon, unrolled) = ribbon_of("cube-swirl-carve.120.10000", strip: each(0..6))
+  (start, end) = (ribbon.ribs[ribbon.cuts[0]].pose, ribbon.ribs[ribbon.cuts[unrolled.size]].pose)
+  expect (end.along - start.along).to_fixed(1) == "767.4"
+  expect (end.heading - start.heading).abs().to_degrees().round() == 852.0
+  expect ribbon.fits(0, unrolled.size, :a3) and not ribbon.is_clear(0, unrolled.size)
+}
+
 test "a ring runs into its own tab, and half of it doesn't" {
   (ribbon, unrolled) = ribbon_of("dodecahedron-trim-split.120.10000")
   expect unrolled.size == 8 and ribbon.fits(0, 8, :a4)

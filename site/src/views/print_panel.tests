@@ -122,7 +122,7 @@ fn cutting_lines(tab: BrowserTab) -> List<Text?> {
 
 fn range_of(count: Int) -> List<Int> { List.filled_by(count, i => Int(i) + 1) }
 
-test "curved pieces are in the guide and the link, and outlast an idea and Undo" {
+test "curved pieces are in the guide and the link, and outlast an idea, Undo and Redo" {
   set_time_limit(120s)
   tab = open_still("/?ball=cube-trim.120.10000")
   for label in ["Weave", "8 under B"] { tab.click(label) }
@@ -142,7 +142,7 @@ test "curved pieces are in the guide and the link, and outlast an idea and Undo"
   expect address.ends_with("&ink=color&strips=curved")
   phone = open_still(address, browser: "phone")
   expect setup(phone) == ["A4", "In color", "Curved"] and cutting_lines(phone) == lines
-  for label in ["Design", "Takraw", "Undo"] { phone.click(label) }
+  for label in ["Design", "Takraw", "Undo", "Redo", "Undo"] { phone.click(label) }
   expect setup(phone) == ["A4", "In color", "Curved"] and phone.is_visible("8 pieces to cut")
   for ending in ["", "&strips=wavy"] {
     phone.visit(address.replace("&strips=curved", ending))
