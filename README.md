@@ -24,7 +24,7 @@ The proofs stop at the lists of pieces, sheets and labels, and the guide's place
 - On the sphere the crossings slide until the openings are even, since otherwise some balls' strips would run into each other. On a typical ball the farthest slides 3°, and on tetrahedron-fan-fan-fan-fan 32°. A solid's faces are evened out after each step too.
 
 **Every crossing number appears exactly twice, once over and once under.**
-- Proved: for a ball of n crossings, the pieces carry each number from 1 to n once over and once under, and no other. The sheets hold exactly those pieces, and no sheet mixes two kinds of paper.
+- Proved: for a ball of n crossings, the pieces carry each number from 1 to n once over and once under, and no other. In either shape, the sheets hold exactly those pieces, and no sheet mixes two kinds of paper.
 
 **Over and under alternate along each strip.**
 - Proved, including where the strip closes. So is that a strip's pieces, in the order of their numbers, are that whole strip.
@@ -40,19 +40,22 @@ The proofs stop at the lists of pieces, sheets and labels, and the guide's place
 - Measuring the openings is only tested, against a second method for every recipe, and against figures worked out by hand for two. So is that strips don't touch across an opening, for every recipe.
 
 **Strips too long for the paper are split between crossings.**
-- Proved: a strip that fits isn't split, and every cut is halfway between the centers of two crossings, to a micrometer.
-- That a strip is cut into the fewest pieces is only tested, on generated strips of up to nine crossings.
-- The proofs know nothing of a mark's printed width or slant. That no cut reaches a mark on the strip's center line, or its number or words, is only tested, for every recipe at every size and width. That test assumes type no wider than Helvetica.
+- Proved: a straight strip that fits isn't split, and every cut is halfway between the centers of two crossings, to a micrometer. On a curved piece, a cut or a crossing may be drawn up to 0.01 mm from there.
+- That a straight strip is cut into the fewest pieces is only tested, on generated strips of up to nine crossings.
+- The proofs know nothing of a mark's printed width or slant. That no cut reaches a mark on a straight strip's center line, or its number or words, is only tested, for every recipe at every size and width. That test assumes type no wider than Helvetica.
 - A cut can pass through the corner of a slanted mark, and that corner is then printed on the piece across the joint. That each piece knows the marks across its joints is proved. Drawing their corners is only tested.
-- Proved, for the paper sizes in paper.stet: each piece and its tab fit between the side margins, and a sheet's rows don't overlap and end above the bottom margin. A new sheet is only begun when no more rows fit, or the kind of paper changes. That those are the sizes of real A4, Letter and A3 is only tested.
+- Proved, for the paper sizes in paper.stet: each straight piece and its tab fit between the side margins, and a sheet's rows don't overlap and end above the bottom margin. A new sheet of straight pieces is only begun when no more rows fit, or the kind of paper changes. That those are the sizes of real A4, Letter and A3 is only tested.
 
 **Glued edge to edge, a strip's curved pieces follow the ball.**
 - The center line is the track that the ball leaves as it rolls along the strip. From each crossing to the next, across joints too, it has the ball's length to 0.1 mm and its sideways turn to 1°.
-- Cuts are square to the center line, and a tab has the curve of the end that covers it.
+- Cuts are square to the center line, and a tab has the curve of the end that covers it. A mark has straight sides, at its slant to the center line at its crossing.
+- Only tested: the track for every recipe, against turns that are worked out from areas on the sphere, and the printed pieces for six designs. That a mark's type stays on the strip and between its cuts is tested for every recipe, at the sizes where that's tightest.
 
 **Every curved piece can be cut out whole.**
-- It lies with the ends of its center line level, inside the margins, below the heading and at least 3 mm from the others. It never runs into itself or its tab.
-- A strip is cut into the fewest pieces that allow this, and as evenly as it can be.
+- Proved: the pieces' boxes are inside the margins, below the heading and at least 3 mm apart. On a sheet, a piece only begins a row if there's no room for it beside the one before. That each box is small enough for the paper is checked at run time.
+- Only tested, on a few designs: that a piece lies inside its box, with the ends of its center line level.
+- Only tested, for every recipe at its widest, at 50 mm on A4 and 300 mm on Letter: that it prints, that no piece runs into itself or its tab, and that no edge folds over. Balls with marks long enough to trouble a sheet are tested at every size, on every paper.
+- A strip is cut into the fewest pieces that allow this, and their lengths are then as even as they can be. The first cut is always just before its first crossing, as for straight strips. That's only tested, against a plain search, for six designs on every paper.
 
 **The numbers on the ball are those of the sheets.**
 - Proved: each label has the number of one of the strip's crossings, and no two labels overlap. A crossing that faces the eye only goes without a label if another is in the way, and never if it's the chosen one.
@@ -78,22 +81,29 @@ The proofs stop at the lists of pieces, sheets and labels, and the guide's place
 **Strips under 3 mm still print, and every such sheet says "Too narrow to cut and read."**
 - The words are in the heading, and no piece moves for them. That they're inside the margins and clear of everything else is only tested, on all three papers.
 
+**An over mark's outline is round dots, which are black on light colors and white on deep ones.**
+- Only tested: they have a contrast of at least 3 to 1 with every scheme's colors, in both shapes.
+
 ### How the drawing is tested
 These use a few designs each, and not every recipe.
-- site/src/views/printout.tests reads the sheets back in full, glues the pieces together, and compares their numbers, shading, distances and slants with the ball. Its designs include uneven crossings, two-letter strip names, strips too narrow for words, and the marks that come nearest to a cut or overhang one. It also measures the margins of all three papers.
-- test/print.mjs prints real PDFs on all three papers, and measures their pages, ruler, cutting lines and shading.
+- site/src/views/printout.tests reads the sheets back in full, glues the pieces together, and compares their numbers, shading, distances and slants with the ball. Its designs include uneven crossings, two-letter strip names, strips too narrow for words, and the marks that come nearest to a cut or overhang one. It also measures the margins of all three papers, in both shapes.
+- site/src/views/curves.tests reads a curved strip's pieces back, glues them edge to edge, and compares their tabs, width, numbers, distances, turns and slants with the ball.
+- test/print.mjs prints real PDFs on all three papers, and measures their pages, ruler, cutting lines and shading. It measures one curved design's width and length on A4.
+- test/dots.mjs checks the over marks' dots against the colors beneath them.
 - test/numbers.mjs follows the guide, and compares its lists and the text that's painted on the canvas with the sheets. Each number has to lie on the color of the strip that the sheets put on top.
 
 ## Other limits
 - A ball has at most 500 crossings. Choosing a larger solid takes off the last steps if they no longer fit, and says so.
 - A ball is 50 to 300 mm across. Strips are 3 to 40 mm wide, unless the cap is below 3 mm, and then the page and the sheets warn of it. Ten recipes are under 3 mm at every size. The width that was asked for comes back when there's room.
-- Straight paper can't curve sideways without buckling. Balls whose strips do are still offered, with the right lengths along the center line, and the page rates how hard they'll be. That rating is a guess, with limits of 20° and 35° at a crossing. By it only 29 recipes weave smoothly, and 873 are hard.
-- Each piece starts with a 10 mm glue tab, which isn't part of the strip's length.
+- Straight paper can't curve sideways without buckling. Balls whose strips do are still offered, with the right lengths along the center line, and the page rates how hard they'll be with *Straight*. That rating is a guess, with limits of 20° and 35° at a crossing. By it only 29 recipes weave smoothly, and 873 are hard.
+- Each piece starts with a 10 mm glue tab, which isn't part of the strip's length. But four recipes, at 65 mm or less, have curved rings so small that such a tab would go right round and into its own piece. Those rings, which are under 1 mm wide, get tabs of 7 to 9 mm.
 - A mark is outlined as if both strips ran straight. So on some 30 recipes, near the cap, neighboring outlines overlap by up to 2.6 mm at the strip's edge.
+- On a curved piece that overlap can be larger, since in a tight bend the inner edge curves away from a mark's side. There the mark's tip is blunted 70% of the way to the next crossing, unless it would reach farther on a straight strip.
+- The largest balls' curved sheets take about a second to show, and can number dozens. So with *Curved*, the sliders on Print lag on those balls, though Design's don't.
 - A part of a link that can't be read gets its default. An unknown step is skipped, and steps past 500 crossings are taken off, with no notice.
 - After a long drag of a slider the address can be half a second behind, so a reload just then loses the end of the drag. *Copy link* doesn't lag.
 
 ## The code
-In site/src, rules/ has the geometry and the claims, picture/ paints the canvas, state/ has the vars, and views/ has the markup. The sheets are SVG, so that they print to scale. The scripts in test/ drive Chromium themselves, since a page test can't print a PDF or read a canvas's text.
+In site/src, rules/ has the geometry and the claims, picture/ paints the canvas, state/ has the vars, and views/ has the markup. A curved piece goes through rolling, ribbon, pieces, cutout and layout in rules/. The sheets are SVG, so that they print to scale. The scripts in test/ drive Chromium themselves, since a page test can't print a PDF or read a canvas's text.
 
 Of Stet's parts, it uses the look, icons, tabs, toasts, tooltips, shortcuts, sortable, data_table, gestures and undo. It leaves out zoomable, since the ball is turned and not panned, and the sheets have to flow onto printed pages.
