@@ -3,7 +3,7 @@
 Shape a solid, watch it regrow as a ball of woven strips, and print the strips to weave a real one.
 
 - **Design.** Pick a solid or one of the ideas, and stack steps that trim its corners or divide its faces. Drag the steps to reorder them, and the ball to turn it. *Solid* shows the strips running through the midpoints of the edges.
-- **Print.** Choose A4, Letter or A3, and *Straight* or *Curved*, and print at 100%. Each crossing has a number. It's shaded where the strip goes under, and has a dotted outline where it goes over.
+- **Print.** Choose A5, A4, Letter or A3, and *Straight* or *Curved*, and print at 100%. Each crossing has a number. It's shaded where the strip goes under, and has a dotted outline where it goes over.
 - **Weave.** Follow the guide a strip at a time, and press a crossing to find it on the ball. The browser remembers where you stopped. Where crossings are crowded, some numbers only show when they're pressed.
 
 **Straight or curved?** Choose *Straight* for a ball that "Weaves smoothly". Its pieces can be cut along a ruler, and take the least paper. Choose *Curved* for one that "Needs coaxing" or is "Hard in paper", since paper won't bend sideways. Those pieces are cut to the ball's own curves, so they needn't. They take scissors and usually more sheets, and each end has to be glued edge to edge on its tab, which sets the angle.
@@ -45,6 +45,13 @@ The proofs stop at the lists of pieces, sheets and labels, and the guide's place
 - The proofs know nothing of a mark's printed width or slant. That no cut reaches a mark on a straight strip's center line, or its number or words, is only tested, for every recipe at every size and width. That test assumes type no wider than Helvetica.
 - A cut can pass through the corner of a slanted mark, and that corner is then printed on the piece across the joint. That each piece knows the marks across its joints is proved. Drawing their corners is only tested.
 - Proved, for the paper sizes in paper.stet: each straight piece and its tab fit between the side margins, and a sheet's rows don't overlap and end above the bottom margin. A new sheet of straight pieces is only begun when no more rows fit, or the kind of paper changes. That those are the sizes of real A4, Letter and A3 is only tested.
+
+**A ball only prints on paper that has room for each of its marks, with a tab.**
+- That rules out just the plain tetrahedron at 230 mm or more, on A5. Its crossings are over 180 mm apart, so it would need cuts that aren't halfway between two of them, or pieces that run into the margins.
+- A5 stays chosen, but there are no sheets and no cut list. The page says why, and offers the largest size that fits, or A4. The guide still lists the crossings, and keeps its place.
+
+**An A5 sheet is 210 by 148 mm, and its heading says all that the others do, in the same type and the same 14 mm.**
+- The ruler and the paper color go below the instructions, on the warning's line, since there's no room beside them.
 
 **Glued edge to edge, a strip's curved pieces follow the ball.**
 - The center line is the track that the ball leaves as it rolls along the strip. From each crossing to the next, across joints too, it has the ball's length to 0.1 mm and its sideways turn to 1°.
