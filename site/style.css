@@ -94,11 +94,13 @@ h1 { margin: 0; font-size: 1.45rem; }
 }
 
 /* Each sheet is as large as its paper, and has its own margins. */
+@page a5 { size: A5 landscape; margin: 0; }
 @page a4 { size: A4 landscape; margin: 0; }
 @page letter { size: letter landscape; margin: 0; }
 @page a3 { size: A3 landscape; margin: 0; }
 
 @media print {
+  body:has(.paper-a5) { page: a5; }
   body:has(.paper-a4) { page: a4; }
   body:has(.paper-letter) { page: letter; }
   body:has(.paper-a3) { page: a3; }

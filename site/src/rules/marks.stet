@@ -5,7 +5,8 @@ import ./sphere
 import ./tracing { Pass }
 import ./width { Micrometers, millimeter }
 
-// In millimeters. On a larger ball, three rings would have crossings more than a sheet apart.
+// In millimeters. On a larger ball, three rings would have crossings more than a Letter sheet
+// apart.
 pub type Diameter = Int where smallest <= it <= largest
 pub const smallest = 50
 pub const largest = 300

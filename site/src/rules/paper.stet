@@ -2,6 +2,7 @@
 import ./width { millimeter }
 
 pub table Paper | label: Str | across: Int | down: Int {
+  a5            | "A5"       | 210_000     | 148_000
   a4            | "A4"       | 297_000     | 210_000
   letter        | "Letter"   | 279_400     | 215_900
   a3            | "A3"       | 420_000     | 297_000

@@ -1,6 +1,6 @@
 // Cuts all of a ball's strips into pieces, and deals those onto sheets of paper.
 import ./ball { Ball }
-import ./marks { Diameter, Mark }
+import ./marks { Diameter, Mark, max_reach }
 import ./paper { Paper, StripWidth, margin, tab_length }
 import ./pieces { paper_for }
 import ./ribbon { Ribbon }
@@ -71,6 +71,25 @@ pub spec fn make_up(own: [Piece], unrolled: [Mark], sheet: Paper, cutting: Cutti
       or margin + tab_length + paper_for(unrolled) > sheet.across - margin)
 }
 
+spec fn each_mark_fits(ball: Ball, diameter: Diameter, sheet: Paper) -> Bool {
+  every strip in ball.weave.strips {
+    every mark in marks.unroll(ball, strip, diameter) {
+      margin + tab_length + mark.before + mark.after <= sheet.across - margin
+    }
+  }
+}
+
+// Strips are only cut halfway between crossings, so no piece can be shorter than one mark.
+pub fn can_cut(ball: Ball, diameter: Diameter, sheet: Paper) -> Bool {
+  claim result == each_mark_fits(ball, diameter, sheet)
+  claim result or sheet == :a5
+
+  sheet.room() >= 2 * max_reach
+    or ball.weave.strips.all(
+      strip => marks.unroll(ball, strip, diameter).all(mark => mark.length() <= sheet.room())
+    )
+}
+
 fn cut_strip(
   ball: Ball,
   strip: Size,
@@ -79,6 +98,7 @@ fn cut_strip(
   cutting: Cutting,
 ) -> List<Piece> {
   require strip < ball.weave.strips.size
+  proved require each_mark_fits(ball, diameter, sheet)
 
   // Glued together in order, the pieces are the whole strip.
   claim result.flat_map(piece => piece.marks).map(mark => mark.pass) == ball.weave.strips[strip]
@@ -130,6 +150,7 @@ pub fn cut_ball(
   sheet: Paper,
   cutting: Cutting = :straight,
 ) -> List<Piece> {
+  require can_cut(ball, diameter, sheet)
   claim every pass: Pass {
     times_marked(result, pass) == Int(1 <= pass.crossing <= ball.crossing_count())
   }

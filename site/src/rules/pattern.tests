@@ -46,6 +46,19 @@ test "every ball can be cut at the smallest and the largest size, and its strips
   }
 }
 
+// A ring has four marks, and a quarter of 229 mm times pi is the last to come under 180 mm.
+test "only the plain tetrahedron, from 230 mm, has marks too long for A5" {
+  set_time_limit(300s)
+  for made in every_recipe(each(Seed.all)) {
+    is_plain_tetrahedron = made.seed == :tetrahedron and made.steps.is_empty()
+    expect can_cut(Ball(made.solid()), 300, :a5) != is_plain_tetrahedron
+  }
+
+  rings = Ball(Seed.tetrahedron.solid())
+  for diameter in 50..=300 { expect can_cut(rings, diameter, :a5) == (diameter <= 229) }
+  expect cut_ball(rings, 229, :a5).map(piece => piece.length()) == [179_856; 12]
+}
+
 // Returns how many marks each curved piece has.
 fn curved_sizes(code: Str, sheet: Paper) -> List<Int> {
   chosen = link.parse(code)

@@ -1,5 +1,5 @@
 // Splits a strip that's too long for the paper, or that curls into itself.
-import ./marks { Mark, max_reach }
+import ./marks { Mark }
 import ./paper { Paper }
 import ./ribbon { Ribbon }
 import ./width { Micrometers, millimeter }
@@ -12,7 +12,7 @@ pub spec fn paper_for(marks: [Mark]) -> Int { marks.sum(mark => mark.before + ma
 // Returns as few runs as will fit in `room`. The longest is as short as it can be, to a millimeter,
 // which usually evens them out, though the last may still be much shorter.
 pub fn split(marks: [Mark], room: Micrometers) -> List<List<Mark>> {
-  proved require room >= 2 * max_reach
+  proved require every mark in marks { mark.before + mark.after <= room }
   claim result.flat_map(run => run) == marks
   claim every run in result { not run.is_empty() and paper_for(run) <= room }
   claim if paper_for(marks) <= room { result.size <= 1 }
@@ -28,17 +28,21 @@ pub fn split(marks: [Mark], room: Micrometers) -> List<List<Mark>> {
   fewest
 }
 
+spec fn is_within(used: Int, limit: Int, marks: [Mark]) -> Bool {
+  used <= max(limit, 0) or any mark in marks { used == mark.before + mark.after }
+}
+
 // Makes each run as long as `limit` allows, though it always has at least one mark.
 fn fill(marks: [Mark], limit: Int) -> List<List<Mark>> {
   claim result.flat_map(run => run) == marks
   claim every run in result {
-    not run.is_empty() and paper_for(run) <= max(limit, 2 * max_reach)
+    not run.is_empty() and is_within(paper_for(run), limit, marks)
   }
 
   var runs = List<List<Mark>>(), last = List<Mark>(), used = 0
   for at, mark in marks {
     invariant runs.flat_map(run => run) + last == marks[..at]
-    invariant used == paper_for(last) and used <= max(limit, 2 * max_reach)
+    invariant used == paper_for(last) and is_within(used, limit, marks)
 
     if not last.is_empty() and used + mark.length() > limit {
       runs.push(replace(edit last, []))
@@ -80,7 +84,7 @@ pub fn split_curved(marks: [Mark], flat: Ribbon, sheet: Paper) -> List<List<Mark
 
     plans.sort_by(plan => (plan.run_count, plan.squares))
     plan = plans.first_where(next => flat.fits(next.from, to, sheet))
-    best.push(plan else panic("one mark fits any paper"))
+    best.push(plan else panic("the paper has room for one mark"))
   }
 
   var runs = List<List<Mark>>(), end = marks.size

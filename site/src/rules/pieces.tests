@@ -80,6 +80,7 @@ test "no other cuts would make fewer curved pieces, or as few that are more even
   )
 
   (sheet, across, down) = each(
+    (Paper.a5, 190_000, 114_000),
     (Paper.a4, 277_000, 176_000),
     (Paper.letter, 259_400, 181_900),
     (Paper.a3, 400_000, 263_000),

@@ -6,7 +6,7 @@ import ../rules/cutout
 import ../rules/layout { Spot }
 import ../rules/link
 import ../rules/paper { Ink, Paper, StripShape }
-import ../rules/pattern { Cutting, Sheet }
+import ../rules/pattern { Cutting, Piece, Sheet }
 import ./studio
 
 // This is the paper that was last pressed, and is only for a link that names none.
@@ -28,8 +28,15 @@ live cutting: Cutting = if @strip_shape == :curved {
   :straight
 }
 
+pub live can_cut = pattern.can_cut(studio.woven, studio.chosen.diameter, @paper_size)
+
 // Curved pieces take a while to work out, so nothing on Design reads these.
-pub live pieces = pattern.cut_ball(studio.woven, studio.chosen.diameter, @paper_size, @cutting)
+pub live pieces: List<Piece> = if @can_cut {
+  pattern.cut_ball(studio.woven, studio.chosen.diameter, @paper_size, @cutting)
+} else {
+  []
+}
+
 live cutouts = cutout.draw(studio.woven, @pieces, studio.chosen.diameter, studio.strip_width)
 
 // The shape that isn't chosen has no sheets.

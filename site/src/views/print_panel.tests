@@ -30,7 +30,7 @@ test "a link's guide lists the pieces that were printed, in a browser that remem
     and phone.is_visible("60 pieces to cut")
 }
 
-const papers = ["A4", "Letter", "A3"]
+const papers = ["A5", "A4", "Letter", "A3"]
 
 // Returns the guide's pieces, and each sheet's words, with its size and whether it takes ink.
 fn handout(tab: BrowserTab) -> List<Text> {
@@ -52,7 +52,7 @@ test "whatever was done or is remembered, a link and a reload give the same shee
   rng.shuffle(edit moves)
   for step, move in moves {
     match move {
-      :paper => tab.click(papers[rng.below(3)])
+      :paper => tab.click(papers[rng.below(papers.size)])
       :ink => tab.click(css("[aria-label='Ink'] [aria-pressed='false']"))
       :shape => tab.click(css("[aria-label='Shape of the pieces'] [aria-pressed='false']"))
       :seed => for label in ["Design", ["Tetrahedron", "Prism"][rng.below(2)]] { tab.click(label) }
@@ -64,13 +64,13 @@ test "whatever was done or is remembered, a link and a reload give the same shee
       }
       :paper_and_back => {
         tab.visit("{tab.address().cut('#').0}#{step}")
-        tab.click(papers[rng.below(3)])
+        tab.click(papers[rng.below(papers.size)])
         tab.back()
       }
-      :paper_in_other_tab => other_tab.click(papers[rng.below(3)])
+      :paper_in_other_tab => other_tab.click(papers[rng.below(papers.size)])
     }
 
-    phone.click(papers[rng.below(3)])
+    phone.click(papers[rng.below(papers.size)])
     phone.visit(copy_link(tab))
     expect handout(phone) == handout(tab)
   }
@@ -149,4 +149,49 @@ test "curved pieces are in the guide and the link, and outlast an idea, Undo and
     expect setup(phone) == ["A4", "In color", "Straight"] and phone.is_visible("12 pieces to cut")
     expect not phone.address().contains("strips")
   }
+}
+
+test "A5 comes before A4, is no step to undo, and outlasts an idea, Undo and Redo" {
+  set_time_limit(120s)
+  tab = open_still()
+  for label in ["Takraw", "Print"] { tab.click(label) }
+  expect tab.texts(css("[aria-label='Paper size'] button")) == ["A5", "A4", "Letter", "A3"]
+  expect setup(tab)[0] == "A4" and tab.is_visible("12 pieces to cut")
+  tab.click("A5")
+  expect tab.is_visible("18 pieces to cut") and tab.is_visible("Print 5 sheets")
+  expect tab.texts(css("tbody tr:has(.dot)"))
+    == ["A", "B", "C", "D", "E", "F"].map(strip => "{strip} 10 408.4 mm 3")
+  expect tab.count(css(":nth-child(4 of .mark)")) == 12
+  expect tab.count(css(":nth-child(5 of .mark)")) == 0
+  expect tab.address().contains("&paper=a5&") and copy_link(tab).contains("&paper=a5&")
+  tab.click("Undo")
+  expect setup(tab)[0] == "A5" and tab.is_disabled("Undo")
+  for label in ["Redo", "Design", "Globe"] { tab.click(label) }
+  expect setup(tab)[0] == "A5"
+}
+
+test "A5 is remembered once it's pressed, and a link's A5 wins over other paper" {
+  set_time_limit(120s)
+  (tab, phone) = (open_still(), open_still(browser: "phone"))
+  for label in ["Print", "A5"] { tab.click(label) }
+  for (ending, paper, count) in [("", "A5", 12), ("&paper=a4", "A4", 8), ("&paper=a6", "A5", 12)] {
+    tab.visit("/?ball=cube.120.20000{ending}")
+    expect setup(tab)[0] == paper and tab.is_visible("{count} pieces to cut")
+  }
+
+  for label in ["Print", "A3"] { phone.click(label) }
+  phone.visit("/?ball=cube.120.20000&paper=a5")
+  expect handout(phone) == handout(tab) and phone.is_visible("12 pieces to cut")
+}
+
+test "on A5 the guide lists the printed pieces, and keeps its place" {
+  set_time_limit(120s)
+  tab = open_still("/?ball=cube-trim.120.10000")
+  for label in ["Weave", "8 under B", "Print", "A5"] { tab.click(label) }
+  printed = tab.texts(css(".sheet:first-child :is(.name, .crossing)"))
+  tab.click("Weave")
+  expect tab.texts(css(".run strong")) == ["A1", "A2", "A3", "A4"]
+  listed = tab.texts(css(".run :is(strong, button)")).map(text => Text(text.cut(' ').0))
+  expect listed + ["B1"] == printed[..23]
+  expect tab.texts(css(".run [aria-pressed='true']")) == ["8 under B"]
 }

@@ -185,3 +185,28 @@ test "curled strips make the same pieces for colored paper, with one color to a 
     expect own.size == 30 and tab.texts(css(".sheet:has(.stock[fill='#{color}ff']) .name")) == own
   }
 }
+
+test "on A5, a strip is whole up to 180 mm" {
+  tab = open_sheets("cube.57.10000&paper=a5")
+  expect tab.texts(css(".name")) == ["A1", "B1", "C1", "D1"] and tab.is_visible("Print 1 sheet")
+  expect tab.texts(css("tbody tr:has(.dot)"))[0] == "A 6 179.1 mm 1"
+  tab.type("Ball size", "58")
+  expect tab.texts(css("tbody tr:has(.dot)"))[0] == "A 6 182.2 mm 2"
+  expect tab.count(css(".piece")) == 8 and tab.count(css(":nth-child(3 of .mark)")) == 8
+  tab.click("A4")
+  expect tab.texts(css(".name")) == ["A1", "B1", "C1", "D1"]
+}
+
+test "on A5, both shapes have whole strips, with each number once over and once under" {
+  set_time_limit(120s)
+  (shape, count) = each(("Straight", 16), ("Curved", 12))
+  tab = open_sheets("cube-trim.120.10000&paper=a5")
+  tab.click(shape)
+  expect tab.count(css(".piece")) == count and tab.is_visible("{count} pieces to cut")
+  expect tab.texts(css("tbody tr:has(.dot)"))
+    == ["A", "B", "C", "D"].map(strip => "{strip} 18 556.7 mm {count / 4}")
+  for level in ["over", "under"] {
+    numbers = tab.texts(css(".mark:has(.goes-{level}) .crossing")).filter_map(text => text.to_int())
+    expect numbers.sorted() == List.filled_by(36, i => Int(i) + 1)
+  }
+}
