@@ -100,6 +100,7 @@ table Sample       | code: Str                                      | strip: Siz
   arc_in_one_piece | "cube-carve.120.10000&paper=a3"                | 1
   straight         | "dodecahedron.130.20800"                       | 0
   one_mark_each    | "tetrahedron.300.40000&paper=letter"           | 2
+  smallest_paper   | "cube-trim.120.10000&paper=a5"                 | 1
   curled           | "cube-swirl-carve.120.10000&paper=a3"          | 3
   uneven           | "tetrahedron-trim-trim.300.40000&paper=letter" | 0
 }

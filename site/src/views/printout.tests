@@ -122,6 +122,7 @@ fn glue(pieces: [PrintedPiece]) -> List<Loop> {
 
 table Sample          | code: Str                                      | paper: Str | has_words: Bool {
   uneven              | "cube-split-fan.288.40000"                     | "A3"       | true
+  smallest_paper      | "cube-trim.120.10000"                          | "A5"       | true
   many_strips         | "dodecahedron-split.300"                       | "Letter"   | true
   narrow              | "icosahedron-swirl.200.6400"                   | "A4"       | false
   most_crossings      | "dodecahedron-split-split.150.3000"            | "A3"       | false
@@ -209,8 +210,12 @@ test "each piece is cut with a 10 mm tab, clear of its marks' center lines and t
 
 test "each paper has its true size, and everything is inside its margins with nothing overlapping" {
   set_time_limit(300s)
-  (paper, across, down) =
-    each(("A4", 297.0, 210.0), ("Letter", 11.0 * 25.4, 8.5 * 25.4), ("A3", 420.0, 297.0))
+  (paper, across, down) = each(
+    ("A5", 210.0, 148.0),
+    ("A4", 297.0, 210.0),
+    ("Letter", 11.0 * 25.4, 8.5 * 25.4),
+    ("A3", 420.0, 297.0),
+  )
 
   // These have the widest strips, the longest heading, and that heading with a warning.
   (code, ink) = each(

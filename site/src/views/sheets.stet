@@ -1,5 +1,6 @@
 // The sheets to print. They're SVG and measured in millimeters, so they print sharp and to scale.
 import colors { Color }
+import vectors { vec2 }
 import ../rules/cutout { Cutout }
 import ../rules/design { narrowest }
 import ../rules/imprint { Imprint }
@@ -16,6 +17,42 @@ import ../state/studio
 const margin = in_millimeters(paper.margin)
 const tab_length = in_millimeters(paper.tab_length)
 const white = colors.rgb(255, 255, 255)
+
+// Where the parts of a heading go. The first three are baselines, below the top margin. `ruler` and
+// `stock` are from the margins' top right corner, and each label is from the part that it names.
+data HeadingLayout {
+  title: F64,
+  instructions: F64,
+  warning: F64,
+  ruler: Point,
+  ruler_label: Point,
+  stock: Point,
+  stock_label: Point,
+}
+
+const wide_heading = HeadingLayout {
+  title: 4.0,
+  instructions: 8.5,
+  warning: 12.5,
+  ruler: vec2(-50.0, 0.0),
+  ruler_label: vec2(25.0, 8.5),
+  stock: vec2(-72.0, 0.0),
+  stock_label: vec2(8.0, 8.5),
+}
+
+// On A5 the words take the whole width. The ruler and the paper color share the warning's line,
+// with their labels on their left, so the pieces lose no room.
+const narrow_heading = HeadingLayout {
+  title: 3.2,
+  instructions: 7.1,
+  warning: 11.4,
+  ruler: vec2(-50.0, 8.4),
+  ruler_label: vec2(-19.5, 3.0),
+  stock: vec2(-112.0, 8.4),
+  stock_label: vec2(-9.5, 3.0),
+}
+
+live heading = if printing.paper_size == :a5 { narrow_heading } else { wide_heading }
 
 pub view Sheets() {
   <section
@@ -63,11 +100,15 @@ view Sheet(number: Int, first_strip: Size, children: view()) {
     aria-label="Sheet {number}"
   >
     <Heading number={number}/>
-    <g transform="translate({across - margin - 50.0} {margin})"><Ruler/></g>
+    <g transform="translate({across - margin + @heading.ruler.x} {margin + @heading.ruler.y})">
+      <Ruler/>
+    </g>
     if printing.ink == :outline {
-      <g transform="translate({across - margin - 72.0} {margin})">
+      <g transform="translate({across - margin + @heading.stock.x} {margin + @heading.stock.y})">
         <rect class="stock" width="16" height="4" fill={studio.tints[first_strip]}/>
-        <text x="8" y="8.5" font-size="2.8">"Paper color"</text>
+        <text x={@heading.stock_label.x} y={@heading.stock_label.y} font-size="2.8">
+          "Paper color"
+        </text>
       </g>
     }
     children()
@@ -78,16 +119,16 @@ view Heading(number: Int) {
   strips = if printing.strip_shape == :curved { "curved strips" } else { "strips" }
 
   <g class="heading" transform="translate({margin} {margin})">
-    <text y="4" font-size="3.3" font-weight="bold">
+    <text y={@heading.title} font-size="3.3" font-weight="bold">
       "{studio.shape.title()} · {studio.chosen.diameter} mm ball · {width.written(studio.strip_width)} {strips}"
       " · sheet {number} of {printing.sheet_count}"
     </text>
-    <text y="8.5" font-size="2.8">
+    <text y={@heading.instructions} font-size="2.8">
       "Match equal numbers: plain goes over, shaded goes under. "
       "Glue each piece's end onto the next tab of its letter, and the last onto the first."
     </text>
     if studio.strip_width < narrowest {
-      <text class="too-narrow" y="12.5" font-size="3" font-weight="bold">
+      <text class="too-narrow" y={@heading.warning} font-size="3" font-weight="bold">
         "Too narrow to cut and read."
       </text>
     }
@@ -96,7 +137,9 @@ view Heading(number: Int) {
 
 view Ruler() {
   <path class="ruler cut" fill="none" d="M0 0v4h50v-4M10 4v-2M20 4v-2M30 4v-2M40 4v-2"/>
-  <text x="25" y="8.5" font-size="2.8">"This should measure 50 mm"</text>
+  <text x={@heading.ruler_label.x} y={@heading.ruler_label.y} font-size="2.8">
+    "This should measure 50 mm"
+  </text>
 }
 
 fn tint_of(piece: Piece) -> Color {

@@ -210,3 +210,29 @@ test "on A5, both shapes have whole strips, with each number once over and once 
     expect numbers.sorted() == List.filled_by(36, i => Int(i) + 1)
   }
 }
+
+test "each A5 heading has all of A4's words, in the same type, and leaves the pieces as much room" {
+  set_time_limit(120s)
+  tab = open_sheets("tetrahedron{"-carve".repeat(6)}.50.10000&ink=outline&strips=curved")
+  title = "Tetrahedron{", carve".repeat(6)} · 50 mm ball · 1.7 mm curved strips"
+  instructions = tab.texts(css(".heading text"))[1]
+  tab.click("A5")
+  count = tab.count(css(".sheet"))
+  for number in 1..=count {
+    expect tab.texts(css(".sheet:nth-child({number}) > g:not(.piece) text")) == [
+      "{title} · sheet {number} of {count}",
+      instructions,
+      "Too narrow to cut and read.",
+      "This should measure 50 mm",
+      "Paper color",
+    ]
+  }
+
+  sizes = [("3.3", count), ("3", count), ("2.8", 3 * count)]
+  for (size, lines) in sizes {
+    expect tab.count(css(".sheet > g:not(.piece) text[font-size='{size}']")) == lines
+  }
+
+  expect tab.attribute(css(".sheet:first-child > :nth-child(1 of .piece)"), "transform")
+    == "translate(10 24)"
+}
