@@ -48,7 +48,7 @@ The proofs stop at the lists of pieces, sheets and labels, and the guide's place
 
 **A ball only prints on paper that has room for each of its marks, with a tab.**
 - That rules out just the plain tetrahedron at 230 mm or more, on A5. Its crossings are over 180 mm apart, so it would need cuts that aren't halfway between two of them, or pieces that run into the margins.
-- A5 stays chosen, but there are no sheets and no cut list. The page says why, and offers the largest size that fits, or A4. The guide still lists the crossings, and keeps its place.
+- A5 stays chosen, but there are no sheets and no cut list. The page says why, and offers the largest size that fits. The guide still lists the crossings, and keeps its place.
 
 **An A5 sheet is 210 by 148 mm, and its heading says all that the others do, in the same type and the same 14 mm.**
 - The ruler and the paper color go below the instructions, on the warning's line, since there's no room beside them.

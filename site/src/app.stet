@@ -6,6 +6,7 @@ import widgets/shortcuts
 import widgets/tabs
 import widgets/toasts
 import widgets/tooltips
+import ./state/printing
 import ./state/studio
 import ./views/gallery { Gallery }
 import ./views/guide_panel
@@ -101,7 +102,7 @@ view Controls() {
       <print_panel.Setup/>
       <look_panel.Ease/>
       <look_panel.Sizes/>
-      <print_panel.CutList/>
+      if printing.can_cut { <print_panel.CutList/> }
     }
     :weave => {
       <guide_panel.CurrentStrip/>

@@ -2,6 +2,8 @@
 import ./ball { Ball }
 import ./design { narrowest }
 import ./marks { Diameter, largest, smallest }
+import ./paper { Paper }
+import ./pattern
 import ./width
 
 pub table Ease | label: Str        | reason: Str {
@@ -21,6 +23,15 @@ pub fn workable_diameter(ball: Ball) -> Diameter? {
   tightest = try ball.opening_widths().min()
   for diameter in smallest..=largest {
     if width.cap([marks.on_ball(tightest, diameter)]) >= narrowest { return diameter }
+  }
+
+  none
+}
+
+// Returns the largest size at which the ball can be printed on this paper.
+pub fn printable_diameter(ball: Ball, sheet: Paper) -> Diameter? {
+  for diameter in reverse smallest..=largest {
+    if pattern.can_cut(ball, diameter, sheet) { return diameter }
   }
 
   none

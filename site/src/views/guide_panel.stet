@@ -5,6 +5,7 @@ import ../rules/weave { strip_name }
 import ../state/guide
 import ../state/printing
 import ../state/studio
+import ./print_panel { TooLarge }
 
 pub view CurrentStrip() {
   live count = studio.woven.weave.strips.size
@@ -47,6 +48,14 @@ pub view CurrentStrip() {
       }
       if guide.strip + 1 == @count { " Then glue every loop shut, and your ball is done." }
     </p>
+    if not printing.can_cut {
+      <TooLarge/>
+      <div class="marks">
+        for i, mark in marks.unroll(studio.woven, guide.passes, studio.chosen.diameter) key i {
+          <Crossing mark={mark}/>
+        }
+      </div>
+    }
     for piece in printing.pieces if piece.strip == guide.strip key piece.name() {
       <div class="run">
         <strong>{piece.name()}</strong>

@@ -2,6 +2,8 @@
 import fields
 import icons { Icon }
 import extra/data_table
+import ../rules/advice
+import ../rules/design { Design }
 import ../rules/paper { Ink, Paper, StripShape }
 import ../rules/pattern { Piece }
 import ../rules/weave { strip_name }
@@ -36,13 +38,29 @@ pub view Setup() {
         </button>
       }
     </div>
-    <button class="primary" on.click={Window.print()}>
+    <button class="primary" disabled={not printing.can_cut} on.click={Window.print()}>
       <Icon name={icons.printer}/>"Print {printing.sheet_count.with_noun("sheet", "sheets")}"
     </button>
     <p class="hint">
       "Print in landscape at 100%, and check the ruler. Light card holds its shape best."
     </p>
   </section>
+}
+
+pub view TooLarge() {
+  live fitting = advice.printable_diameter(studio.woven, printing.paper_size)
+
+  <p class="alert warning too-large" role="status">
+    <span>
+      "This ball is too large for {printing.paper_size.label}: its crossings are farther apart than a piece can be long. "
+      "Choose larger paper on Print, or a smaller ball. "
+      if @fitting is some(diameter) {
+        <button class="link" on.click={studio.change(Design { ..studio.chosen, diameter })}>
+          "Shrink the ball to {diameter} mm"
+        </button>
+      }
+    </span>
+  </p>
 }
 
 pub data Row { strip: Size, crossings: Int, length: Int, pieces: Int }

@@ -13,6 +13,7 @@ import ../rules/weave { strip_name }
 import ../rules/width { in_millimeters }
 import ../state/printing
 import ../state/studio
+import ./print_panel { TooLarge }
 
 const margin = in_millimeters(paper.margin)
 const tab_length = in_millimeters(paper.tab_length)
@@ -60,6 +61,7 @@ pub view Sheets() {
     aria-label="Sheets to print"
     tabindex="0"
   >
+    if not printing.can_cut { <TooLarge/> }
     for index, rows in printing.straight_sheets key index {
       <Sheet number={index + 1} first_strip={rows[0].strip}>
         for row, piece in rows key row {
