@@ -5,7 +5,7 @@ import assert from "node:assert/strict";
 import { withTab } from "./support/chromium.mjs";
 import { intersection, readPages } from "./support/pdf.mjs";
 
-const papers = { A4: [297, 210], Letter: [11 * 25.4, 8.5 * 25.4], A3: [420, 297] };
+const papers = { A5: [210, 148], A4: [297, 210], Letter: [11 * 25.4, 8.5 * 25.4], A3: [420, 297] };
 
 // The first has dark and light strips, which are too narrow for words.
 const designs = [
@@ -59,12 +59,29 @@ function checkPage(page, sheet, size, name) {
   );
 }
 
-// An outline goes out along one edge of its strip, and back along the other.
-function checkCurvedPage(page, name) {
-  assertNear([page.across, page.down], papers.A4, 0.5, `${name}, size`);
+// Returns the outlines of the page's pieces.
+function checkSizeAndRuler(page, size, name) {
+  assertNear([page.across, page.down], size, 0.5, `${name}, size`);
   const [ruler, ...outlines] = page.shapes.filter(shape => shape.isBlack && !shape.isFilled);
   assertNear([ruler.box[2] - ruler.box[0]], [50], 0.01, `${name}, ruler`);
+  return outlines;
+}
+
+function checkCurvedPage(page, name) {
+  const outlines = checkSizeAndRuler(page, papers.A4, name);
   assert.equal(outlines.length, 2, `${name}: it should have a strip's two pieces`);
+  checkCurvedStrip(outlines, name);
+}
+
+function checkStraightStrip(outlines, name) {
+  const boxes = outlines.map(outline => outline.box);
+  assertNear(boxes.map(box => box[3] - box[1]), boxes.map(() => 10), 0.01, `${name}, width`);
+  const length = boxes.reduce((sum, box) => sum + box[2] - box[0], 0);
+  assertNear([length], [556.7 + outlines.length * 10], 0.1, `${name}, length with the tabs`);
+}
+
+// An outline goes out along one edge of its strip, and back along the other.
+function checkCurvedStrip(outlines, name) {
   const apart = ([x, y], [otherX, otherY]) => Math.hypot(x - otherX, y - otherY);
   let length = 0;
   for (const { points } of outlines) {
@@ -76,7 +93,7 @@ function checkCurvedPage(page, name) {
     for (let i = 1; i < half; i++) length += apart(middle[i - 1], middle[i]);
   }
 
-  assertNear([length], [556.7 + 2 * 10], 0.1, `${name}, length with the tabs`);
+  assertNear([length], [556.7 + outlines.length * 10], 0.1, `${name}, length with the tabs`);
 }
 
 await withTab(async tab => {
@@ -90,6 +107,23 @@ await withTab(async tab => {
   }
 
   assert.equal((await tab.run(measureSheets)).length, 4);
+
+  for (const [shape, perStrip, checkStrip] of [
+    ["straight", 4, checkStraightStrip],
+    ["curved", 3, checkCurvedStrip],
+  ]) {
+    await tab.visit(`cube-trim.120.10000&paper=a5&strips=${shape}`);
+    const fromDesign = readPages(await tab.print());
+    await tab.click("Print");
+    const sheets = await tab.run(measureSheets);
+    for (const [job, pages] of [["Design", fromDesign], ["Print", readPages(await tab.print())]]) {
+      const name = `${shape} on A5 from ${job}`;
+      assert.equal(pages.length, sheets.length, `${name}: each sheet should take one page`);
+      const outlines = pages.flatMap(page => checkSizeAndRuler(page, papers.A5, name));
+      assert.equal(outlines.length, 4 * perStrip, `${name}: it should have four strips' pieces`);
+      while (outlines.length > 0) checkStrip(outlines.splice(0, perStrip), name);
+    }
+  }
 
   for (const [code, ink] of designs) {
     for (const [paper, size] of Object.entries(papers)) {

@@ -222,3 +222,13 @@ test "with a ball that's too large for A5, the guide keeps its place, and printi
   tab.set_printing(true)
   expect tab.is_visible(css(".too-large")) and tab.count(css(".sheet")) == 0
 }
+
+test "the four papers' buttons fit side by side on a phone" {
+  tab = open_still("/?ball=cube")
+  tab.resize(320, 740)
+  tab.click("Print")
+  buttons = tab.bounding_boxes(css("[aria-label='Paper size'] button"))
+  expect buttons.size == 4
+  expect buttons.all(box => box.y == buttons[0].y and 0.0 <= box.x and box.x + box.width <= 320.0)
+  expect not tab.overflows_horizontally(css("[aria-label='Paper size']"))
+}
