@@ -33,7 +33,7 @@ The proofs stop at the lists of pieces, sheets and labels, and the guide's place
 **The marks are as far apart as the ball's crossings.**
 - Proved: neighboring marks are placed as far apart as was measured on the ball, and a cut keeps that whole distance, as does the join where a strip closes.
 - Measuring those distances is only tested, for every recipe, to 0.05 mm of the center lines that are drawn. So are each mark's slant, to half a degree, and the strip that it names.
-- That no distance is over 240 mm, which fits any paper, is checked at run time. It's tested for every recipe at the largest size.
+- That no distance is over 240 mm, which fits any paper but A5, is checked at run time. It's tested for every recipe at the largest size.
 
 **Strip width is capped by the tightest opening.**
 - Proved: the width is at most 85% of every measured opening. It's the width that was asked for if the cap allows that, and the cap is within 0.1 mm of 85% of the tightest.
@@ -44,14 +44,16 @@ The proofs stop at the lists of pieces, sheets and labels, and the guide's place
 - That a straight strip is cut into the fewest pieces is only tested, on generated strips of up to nine crossings.
 - The proofs know nothing of a mark's printed width or slant. That no cut reaches a mark on a straight strip's center line, or its number or words, is only tested, for every recipe at every size and width. That test assumes type no wider than Helvetica.
 - A cut can pass through the corner of a slanted mark, and that corner is then printed on the piece across the joint. That each piece knows the marks across its joints is proved. Drawing their corners is only tested.
-- Proved, for the paper sizes in paper.stet: each straight piece and its tab fit between the side margins, and a sheet's rows don't overlap and end above the bottom margin. A new sheet of straight pieces is only begun when no more rows fit, or the kind of paper changes. That those are the sizes of real A4, Letter and A3 is only tested.
+- Proved, for the paper sizes in paper.stet: each straight piece and its tab fit between the side margins, and a sheet's rows don't overlap and end above the bottom margin. A new sheet of straight pieces is only begun when no more rows fit, or the kind of paper changes. That those are the sizes of real A5, A4, Letter and A3 is only tested.
 
 **A ball only prints on paper that has room for each of its marks, with a tab.**
 - That rules out just the plain tetrahedron at 230 mm or more, on A5. Its crossings are over 180 mm apart, so it would need cuts that aren't halfway between two of them, or pieces that run into the margins.
 - A5 stays chosen, but there are no sheets and no cut list. The page says why, and offers the largest size that fits. The guide still lists the crossings, and keeps its place.
+- Proved: a ball is refused just when one of its marks and a tab are too long to go between the side margins, and never on A4, Letter or A3. Which balls those are is only tested, for every recipe at 300 mm and for the tetrahedron at every size. So is what the page shows then.
 
 **An A5 sheet is 210 by 148 mm, and its heading says all that the others do, in the same type and the same 14 mm.**
 - The ruler and the paper color go below the instructions, on the warning's line, since there's no room beside them.
+- Only tested, with the longest title: that all of it is inside the margins, and nothing in it overlaps. That assumes type no wider than Helvetica.
 
 **Glued edge to edge, a strip's curved pieces follow the ball.**
 - The center line is the track that the ball leaves as it rolls along the strip. From each crossing to the next, across joints too, it has the ball's length to 0.1 mm and its sideways turn to 1°.
@@ -61,7 +63,7 @@ The proofs stop at the lists of pieces, sheets and labels, and the guide's place
 **Every curved piece can be cut out whole.**
 - Proved: the pieces' boxes are inside the margins, below the heading and at least 3 mm apart. On a sheet, a piece only begins a row if there's no room for it beside the one before. That each box is small enough for the paper is checked at run time.
 - Only tested, on a few designs: that a piece lies inside its box, with the ends of its center line level.
-- Only tested, for every recipe at its widest, at 50 mm on A4 and 300 mm on Letter: that it prints, that no piece runs into itself or its tab, and that no edge folds over. Balls with marks long enough to trouble a sheet are tested at every size, on every paper.
+- Only tested, for every recipe at its widest, at 50 mm on A4 and 300 mm on Letter: that it prints, that no piece runs into itself or its tab, and that no edge folds over. Balls with marks long enough to trouble a sheet are tested at every size, on every paper that has room for them.
 - A strip is cut into the fewest pieces that allow this, and their lengths are then as even as they can be. The first cut is always just before its first crossing, as for straight strips. That's only tested, against a plain search, for six designs on every paper.
 
 **The numbers on the ball are those of the sheets.**
@@ -86,22 +88,23 @@ The proofs stop at the lists of pieces, sheets and labels, and the guide's place
 - Storing that text under the right recipe, and showing the place, are only tested.
 
 **Strips under 3 mm still print, and every such sheet says "Too narrow to cut and read."**
-- The words are in the heading, and no piece moves for them. That they're inside the margins and clear of everything else is only tested, on all three papers.
+- The words are in the heading, and no piece moves for them. That they're inside the margins and clear of everything else is only tested, on all four papers.
 
 **An over mark's outline is round dots, which are black on light colors and white on deep ones.**
 - Only tested: they have a contrast of at least 3 to 1 with every scheme's colors, in both shapes.
 
 ### How the drawing is tested
 These use a few designs each, and not every recipe.
-- site/src/views/printout.tests reads the sheets back in full, glues the pieces together, and compares their numbers, shading, distances and slants with the ball. Its designs include uneven crossings, two-letter strip names, strips too narrow for words, and the marks that come nearest to a cut or overhang one. It also measures the margins of all three papers, in both shapes.
+- site/src/views/printout.tests reads the sheets back in full, glues the pieces together, and compares their numbers, shading, distances and slants with the ball. Its designs include uneven crossings, two-letter strip names, strips too narrow for words, and the marks that come nearest to a cut or overhang one. It also measures the margins of all four papers, in both shapes.
 - site/src/views/curves.tests reads a curved strip's pieces back, glues them edge to edge, and compares their tabs, width, numbers, distances, turns and slants with the ball.
-- test/print.mjs prints real PDFs on all three papers, and measures their pages, ruler, cutting lines and shading. It measures one curved design's width and length on A4.
+- test/print.mjs prints real PDFs on all four papers, and measures their pages, ruler, cutting lines and shading. It measures one design's width and length, curved on A4 and in both shapes on A5.
 - test/dots.mjs checks the over marks' dots against the colors beneath them.
 - test/numbers.mjs follows the guide, and compares its lists and the text that's painted on the canvas with the sheets. Each number has to lie on the color of the strip that the sheets put on top.
 
 ## Other limits
 - A ball has at most 500 crossings. Choosing a larger solid takes off the last steps if they no longer fit, and says so.
 - A ball is 50 to 300 mm across. Strips are 3 to 40 mm wide, unless the cap is below 3 mm, and then the page and the sheets warn of it. Ten recipes are under 3 mm at every size. The width that was asked for comes back when there's room.
+- On A5 the plain tetrahedron only prints up to 229 mm. Every other ball prints at every size, on every paper.
 - Straight paper can't curve sideways without buckling. Balls whose strips do are still offered, with the right lengths along the center line, and the page rates how hard they'll be with *Straight*. That rating is a guess, with limits of 20° and 35° at a crossing. By it only 29 recipes weave smoothly, and 873 are hard.
 - Each piece starts with a 10 mm glue tab, which isn't part of the strip's length. But four recipes, at 65 mm or less, have curved rings so small that such a tab would go right round and into its own piece. Those rings, which are under 1 mm wide, get tabs of 7 to 9 mm.
 - A mark is outlined as if both strips ran straight. So on some 30 recipes, near the cap, neighboring outlines overlap by up to 2.6 mm at the strip's edge.
