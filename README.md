@@ -17,39 +17,47 @@ The design, the paper, the ink and the pieces' shape are kept in the page's addr
 It's written in Stet, whose pages are experimental. It has only been tried in Chromium, and nobody has woven a ball from its sheets yet.
 
 ## The rules
-The proofs stop at the lists of pieces, sheets and labels, and the guide's place. The geometry that feeds those, and all that's drawn from them, is only tested. "Every recipe" means all 1,295 that the page allows.
+The proofs are about the lists of pieces, sheets and labels, and the guide's place. They all leave three things to the tests:
+- What goes in: the ball's geometry, the papers' sizes, the 10 mm margins and tabs, and that the page passes on the size, width, paper and colors that you chose.
+- What comes out: all that's drawn or printed from those lists.
+- That working out those lists never ends in an error. Where something is "checked at run time", a ball that failed the check would get an error, and not wrong sheets.
+
+A *recipe* is a solid and its steps, and "every recipe" means all 1,295 that the page allows. A *mark* is what's printed on a strip for one crossing.
 
 **Strips run across the midpoints of the edges until they close.**
 - Only tested, for every recipe: each edge has one crossing at its midpoint, and each strip matches a separate zigzag walk round the solid.
 - On the sphere the crossings slide until the openings are even, since otherwise some balls' strips would run into each other. On a typical ball the farthest slides 3°, and on tetrahedron-fan-fan-fan-fan 32°. A solid's faces are evened out after each step too.
 
 **Every crossing number appears exactly twice, once over and once under.**
-- Proved: for a ball of n crossings, the pieces carry each number from 1 to n once over and once under, and no other. In either shape, the sheets hold exactly those pieces, and no sheet mixes two kinds of paper.
+- Proved: for a ball of n crossings, the pieces carry each number from 1 to n once over and once under, and no other. In either shape, the sheets hold exactly those pieces, and no sheet mixes two colors of paper.
 
 **Over and under alternate along each strip.**
-- Proved, including where the strip closes. So is that a strip's pieces, in the order of their numbers, are that whole strip.
-- The proofs of both rules start from crossings whose arms are joined in pairs, upper to lower. That's checked at run time for each ball, and tested for every recipe.
+- Proved, including where the strip closes. It's also proved that a strip's pieces, taken in order as A1, A2 and so on, make up that whole strip.
+- This rule's proof, and the one above, take it as given that a strip which leaves one crossing on top reaches the next underneath. That's checked at run time for each ball, and tested for every recipe.
 
 **The marks are as far apart as the ball's crossings.**
 - Proved: neighboring marks are placed as far apart as was measured on the ball, and a cut keeps that whole distance, as does the join where a strip closes.
 - Measuring those distances is only tested, for every recipe, to 0.05 mm of the center lines that are drawn. So are each mark's slant, to half a degree, and the strip that it names.
-- That no distance is over 240 mm, which fits any paper but A5, is checked at run time. It's tested for every recipe at the largest size.
 
 **Strip width is capped by the tightest opening.**
-- Proved: the width is at most 85% of every measured opening. It's the width that was asked for if the cap allows that, and the cap is within 0.1 mm of 85% of the tightest.
+- Proved: the width is at most 85% of every measured opening. The cap is 85% of the tightest, rounded down by less than 0.1 mm. You get the width that you asked for, or the cap if that's less.
 - Measuring the openings is only tested, against a second method for every recipe, and against figures worked out by hand for two. So is that strips don't touch across an opening, for every recipe.
 
 **Strips too long for the paper are split between crossings.**
-- Proved: a straight strip that fits isn't split, and every cut is halfway between the centers of two crossings, to a micrometer. On a curved piece, a cut or a crossing may be drawn up to 0.01 mm from there.
+- Proved: a straight strip that fits isn't split, and every cut is halfway between the centers of two crossings, to a micrometer.
+- Drawing a curved piece can move a cut or a crossing by up to 0.01 mm. That bound isn't proved.
 - That a straight strip is cut into the fewest pieces is only tested, on generated strips of up to nine crossings.
 - The proofs know nothing of a mark's printed width or slant. That no cut reaches a mark on a straight strip's center line, or its number or words, is only tested, for every recipe at every size and width. That test assumes type no wider than Helvetica.
 - A cut can pass through the corner of a slanted mark, and that corner is then printed on the piece across the joint. That each piece knows the marks across its joints is proved. Drawing their corners is only tested.
-- Proved, for the paper sizes in paper.stet: each straight piece and its tab fit between the side margins, and a sheet's rows don't overlap and end above the bottom margin. A new sheet of straight pieces is only begun when no more rows fit, or the kind of paper changes. That those are the sizes of real A5, A4, Letter and A3 is only tested.
+- Proved: each straight piece and its tab fit between the side margins, and a sheet's rows don't overlap and end above the bottom margin. A new sheet of straight pieces is only begun when no more rows fit, or the paper's color changes. That pieces of one color are kept together, to save sheets, is only tested.
 
-**A ball only prints on paper that has room for each of its marks, with a tab.**
-- That rules out just the plain tetrahedron at 230 mm or more, on A5. Its crossings are over 180 mm apart, so it would need cuts that aren't halfway between two of them, or pieces that run into the margins.
+**A ball only prints on paper that has room for its shortest possible pieces.**
+- Such a piece has a tab and one crossing, and reaches halfway to the crossings on either side.
+- The only ball that's refused is the plain tetrahedron at 230 mm or more, on A5. Its crossings are over 180 mm apart, so it would need cuts that aren't halfway between two of them, or pieces that run into the margins.
 - A5 stays chosen, but there are no sheets and no cut list. The page says why, and offers the largest size that fits. The guide still lists the crossings, and keeps its place.
-- Proved: a ball is refused just when one of its marks and a tab are too long to go between the side margins, and never on A4, Letter or A3. Which balls those are is only tested, for every recipe at 300 mm and for the tetrahedron at every size. So is what the page shows then.
+- Proved: a ball is refused just when one of those pieces, laid straight, is too long to go between the side margins. That a curved one then fits too is checked at run time.
+- Proved: no ball is refused on A4, Letter or A3, given that neighboring crossings are at most 240 mm apart. That distance is checked at run time, and tested for every recipe at the largest size.
+- Only tested: which balls are refused on A5, for every recipe at 300 mm and for the tetrahedron at every size, and what the page shows then.
 
 **An A5 sheet is 210 by 148 mm, and its heading says all that the others do, in the same type and the same 14 mm.**
 - The ruler and the paper color go below the instructions, on the warning's line, since there's no room beside them.
@@ -61,7 +69,9 @@ The proofs stop at the lists of pieces, sheets and labels, and the guide's place
 - Only tested: the track for every recipe, against turns that are worked out from areas on the sphere, and the printed pieces for six designs. That a mark's type stays on the strip and between its cuts is tested for every recipe, at the sizes where that's tightest.
 
 **Every curved piece can be cut out whole.**
-- Proved: the pieces' boxes are inside the margins, below the heading and at least 3 mm apart. On a sheet, a piece only begins a row if there's no room for it beside the one before. That each box is small enough for the paper is checked at run time.
+- Each piece is given a rectangular box on its sheet. That the box is small enough for the paper is checked at run time.
+- Proved: the boxes are inside the margins, below the heading and at least 3 mm apart. On a sheet, a piece only begins a row if there's no room for it beside the one before.
+- Nothing is proved about how many sheets they take. That a sheet is filled before the next is begun is only tested, on a few designs.
 - Only tested, on a few designs: that a piece lies inside its box, with the ends of its center line level.
 - Only tested, for every recipe at its widest, at 50 mm on A4 and 300 mm on Letter: that it prints, that no piece runs into itself or its tab, and that no edge folds over. Balls with marks long enough to trouble a sheet are tested at every size, on every paper that has room for them.
 - A strip is cut into the fewest pieces that allow this, and their lengths are then as even as they can be. The first cut is always just before its first crossing, as for straight strips. That's only tested, against a plain search, for six designs on every paper.
@@ -84,8 +94,8 @@ The proofs stop at the lists of pieces, sheets and labels, and the guide's place
 **The browser remembers the guide's strip and pressed crossing, for each recipe.**
 - Weave opens there, with that crossing facing the eye. The size, width, colors, paper, ink and pieces' shape make no difference, and the place isn't in the link. *Start over* goes back to the first crossing of strip A, for that recipe alone.
 - The guide only opens at a strip of the ball that's shown, and at a crossing on that strip. A place that can't be read, or that the ball doesn't have, counts as the start. Where the browser won't store anything, the guide still works, and keeps its places until a reload. Tabs that show the same recipe share its place.
-- Proved: whatever text is remembered, the place that's read from it is on the ball, and is either the one that it names or the start. Any place on the ball is read back from its own text.
-- Storing that text under the right recipe, and showing the place, are only tested.
+- Proved: a saved place that the ball has is read back unchanged. Whatever the browser holds, even nonsense, the place that's read is on the ball, and is either the one saved or the start.
+- Saving the place under the right recipe, and showing it, are only tested.
 
 **Strips under 3 mm still print, and every such sheet says "Too narrow to cut and read."**
 - The words are in the heading, and no piece moves for them. That they're inside the margins and clear of everything else is only tested, on all four papers.
