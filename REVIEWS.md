@@ -29,3 +29,29 @@ All of it was on the built page, in Chromium alone.
 - PDFs on A5 from each tab, in dark mode and forced colors, at a phone's size, with a toast or a tooltip showing, and of 56 sheets.
 - Odd and damaged links, spoiled places, full and blocked storage, two tabs, Back, reordering repeated steps by mouse and by keys, 161 steps of Undo, and *Copy link* just after a drag.
 - 700 random presses with the animations on, comparing the sheets with those of a fresh load after every 25.
+
+## 2027-01-08, second review, at 13f2e8c
+This looked where the first didn't. It found one bug, a freeze, and nothing that changes a number, a length or a cut. The code is as it was, so the first review's bugs and questions stand.
+
+### Bug
+**With *Curved*, holding an arrow key on Print's size slider freezes the page for minutes.**
+- Input: open `?ball=prism-trim-trim-trim.150.10000&strips=curved`, and open Print. Focus *Ball size*, and hold the right arrow for 5 seconds. That was sent as 150 key repeats, 30 a second.
+- Right answer: the 300 mm sheets, a second or two after the key is let go. README.md says that the sheets "take about a second to show", and that the slider lags. The same move as a 5-second drag with the mouse is done in 5.7 seconds.
+- What it did: it took 149 seconds, and drew 6 frames in that time. The size was right in the end.
+- It's milder elsewhere. A 3-second hold took 83 seconds on this ball, 12 on Globe's recipe and 7 on the opening one. It took 10 with *Straight* on prism-quarter-carve-split, and under 4 on Design.
+
+### For the owner to decide
+- **Should Weave scroll to the remembered crossing?** On `?ball=prism-trim-trim.200`, press "122 over A" in Weave, reload, and open Weave. The ball faces 122, but the list is at its top, and the button is 2,800 px down in an 800 px window. This ball is one strip, so "122 under A" is pressed too, five pieces earlier, and nothing says at which of them the weaver stopped.
+- **Should the sheets' heading fit in wider type?** README.md assumes none wider than Helvetica. With DejaVu as the only font, the opening ball's PDF on A5 has its instructions about 5 mm into the margin, and the ruler's label touching the ruler. On Letter, *For colored paper*, they run into "Paper color". It takes a computer with no Helvetica, Arial or stand-in for them.
+- **Is the ball large enough on a phone held sideways?** At 667 by 375 px its canvas is 96 px wide, and at 780 by 300 it's 57, too small to read Weave's numbers. Upright, at 360 by 640, it's 234.
+- **Should a held arrow key be one step to undo, as a drag is?** Holding it on *Ball size* for 150 mm takes 150 presses of Undo to take back.
+
+### What was tried
+All of it was in Chromium, on the built page, except the first two, which called the code by `stet eval`.
+- Which strip is on top, at nine points of each crossing, for every recipe at its widest but the plain tetrahedron. Every center was right. On tetrahedron-fan-trim-trim-trim and tetrahedron-trim-fan-fan-fan, the lower strip covers a pixel or two of the upper at a few crossings.
+- *By length*, for every recipe: strips of equal length always share a color. README.md's counts of 29 smooth, 873 hard and ten too narrow recipes are right.
+- Every recipe at a random size, width, paper and shape, for colored paper. The cut list and the guide's first six strips matched the sheets, the heading and the pieces' names fitted as the browser measured them, and *Solid* drew without an error.
+- A cut list of 108 strips: scrolled, sorted, and changed while scrolled.
+- Undo and Redo by keys after the focused button is removed or disabled, and the sliders as the cap moves. Touch drags, a pinch, other mouse buttons, and windows from 320 to 1,920 px wide.
+- PDFs of up to 17 sheets on A4, Letter and A3, with backgrounds and headers on. Also PDFs after sorting or reordering, and with a minimum font size, forced dark mode or a German locale.
+- Memory over 190 changes of tab and design, which grew by 1 MB.
