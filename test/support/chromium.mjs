@@ -102,6 +102,7 @@ async function openTab(sendToBrowser, origin) {
 
   return {
     run,
+    settle,
     async visit(code) {
       await send("Page.navigate", { url: `${origin}/?ball=${code}` });
       while (!(await run(() => document.querySelector("#ball") !== null))) await sleep(20);
@@ -112,6 +113,20 @@ async function openTab(sendToBrowser, origin) {
         controls.find(control => control.textContent.trim() === label).click();
       }, label);
       await settle();
+    },
+    // Sends a key's repeats at 30 a second, as a keyboard does, without waiting for the page. Once
+    // the page has taken them all, this returns the time at which the key was let go.
+    async hold(selector, key, repeats) {
+      await run(selector => document.querySelector(selector).focus(), selector);
+      const start = performance.now(), taken = [];
+      for (let i = 0; i < repeats; i++) {
+        await sleep(Math.max(0, start + i * 1000 / 30 - performance.now()));
+        taken.push(send("Input.dispatchKeyEvent", { ...key, type: "rawKeyDown", autoRepeat: i > 0 }));
+      }
+
+      const released = performance.now();
+      await Promise.all([...taken, send("Input.dispatchKeyEvent", { ...key, type: "keyUp" })]);
+      return released;
     },
     // The paper is whatever the page's styles ask for.
     async print() {
