@@ -91,6 +91,11 @@ A *recipe* is a solid and its steps, and "every recipe" means all 1,295 that the
 - The ideas, Undo and Redo leave the paper, ink and shape alone, and so does choosing others in another tab.
 - Only tested, on random runs of choices, in two profiles of Chromium.
 
+**Print's sheets are there within 3 seconds of letting go of a slider or a held key.**
+- The first move is drawn at once. After that the sheets, their count and the cut list wait for a pause of a fifth of a second, so the sizes in between aren't drawn. A held Undo or Redo is treated alike.
+- Printing doesn't wait: it always gives the size and width that the sliders show.
+- Only tested: the 3 seconds for two of the slowest balls, on a real clock, and the rest for both sliders and both shapes, on a cube.
+
 **The browser remembers the guide's strip and pressed crossing, for each recipe.**
 - Weave opens there, with that crossing facing the eye. The size, width, colors, paper, ink and pieces' shape make no difference, and the place isn't in the link. *Start over* goes back to the first crossing of strip A, for that recipe alone.
 - The guide only opens at a strip of the ball that's shown, and at a crossing on that strip. A place that can't be read, or that the ball doesn't have, counts as the start. Where the browser won't store anything, the guide still works, and keeps its places until a reload. Tabs that show the same recipe share its place.
@@ -119,7 +124,7 @@ These use a few designs each, and not every recipe.
 - Each piece starts with a 10 mm glue tab, which isn't part of the strip's length. But four recipes, at 65 mm or less, have curved rings so small that such a tab would go right round and into its own piece. Those rings, which are under 1 mm wide, get tabs of 7 to 9 mm.
 - A mark is outlined as if both strips ran straight. So on some 30 recipes, near the cap, neighboring outlines overlap by up to 2.6 mm at the strip's edge.
 - On a curved piece that overlap can be larger, since in a tight bend the inner edge curves away from a mark's side. There the mark's tip is blunted 70% of the way to the next crossing, unless it would reach farther on a straight strip.
-- The largest balls' curved sheets take about a second to show, and can number dozens. So with *Curved*, the sliders on Print lag on those balls, though Design's don't.
+- The largest balls' curved sheets take about a second to show, and can number dozens.
 - A part of a link that can't be read gets its default. An unknown step is skipped, and steps past 500 crossings are taken off, with no notice.
 - After a long drag of a slider the address can be half a second behind, so a reload just then loses the end of the drag. *Copy link* doesn't lag.
 

@@ -35,11 +35,21 @@ var listener = shortcuts.Listener()
 
 // The browser's own Print command gets the sheets, whichever tab is open.
 task follow_printing {
-  window.on_beforeprint(_ => @is_printing = true)
+  window.on_beforeprint(_ => {
+    printing.catch_up()
+    @is_printing = true
+  })
   window.on_afterprint(_ => @is_printing = false)
 }
 
+fn open_job(next: Job) {
+  printing.catch_up()
+  @job = next
+}
+
 fn press(event: KeyEvent) {
+  // A held Undo or Redo goes through a slider's sizes as fast as the slider did.
+  if event.repeat { printing.pace() }
   shortcut = @listener.press(event, commands) else return
   match shortcut {
     :undo => studio.undo_change()
@@ -66,7 +76,7 @@ view Page() {
         aria-label="What to do"
         items={Job.all}
         selected={@job}
-        on.select={@job = value}
+        on.select={open_job(value)}
       >
         view label(item) { {item.label} }
       </tabs.Tabs>

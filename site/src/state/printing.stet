@@ -3,11 +3,15 @@
 import router
 import storage
 import ../rules/cutout
+import ../rules/design { Design }
 import ../rules/layout { Spot }
 import ../rules/link
 import ../rules/paper { Ink, Paper, StripShape }
 import ../rules/pattern { Cutting, Piece, Sheet }
 import ./studio
+
+// This is longer than the time between a held key's repeats.
+const pause = 200ms
 
 // This is the paper that was last pressed, and is only for a link that names none.
 live saved_paper = storage.slot("paper", "a4")
@@ -20,28 +24,37 @@ pub var ink = Ink.from_name(router.query("ink") else "") else Ink.color
 
 pub var strip_shape = StripShape.from_name(router.query("strips") else "") else StripShape.straight
 
-live stocks = studio.color_choices.map(choice => if @ink == :color { 0 } else { choice })
+// Sheets can take a second to draw, so during a run of changes they stay at an earlier design's
+// size and width. They never stay at another recipe's.
+var held: Design? = none
 
-live cutting: Cutting = if @strip_shape == :curved {
-  :curved(studio.strip_width)
+live shown = if @held is some(earlier) and earlier.recipe == studio.shape {
+  earlier
 } else {
-  :straight
+  studio.chosen
 }
 
-pub live can_cut = pattern.can_cut(studio.woven, studio.chosen.diameter, @paper_size)
+pub live diameter = @shown.diameter
+pub live strip_width = design.strip_width(studio.woven, @diameter, @shown.wanted_width)
+
+live stocks = studio.color_choices.map(choice => if @ink == :color { 0 } else { choice })
+
+live cutting: Cutting = if @strip_shape == :curved { :curved(@strip_width) } else { :straight }
+
+pub live can_cut = pattern.can_cut(studio.woven, @diameter, @paper_size)
 
 // Curved pieces take a while to work out, so nothing on Design reads these.
 pub live pieces: List<Piece> = if @can_cut {
-  pattern.cut_ball(studio.woven, studio.chosen.diameter, @paper_size, @cutting)
+  pattern.cut_ball(studio.woven, @diameter, @paper_size, @cutting)
 } else {
   []
 }
 
-live cutouts = cutout.draw(studio.woven, @pieces, studio.chosen.diameter, studio.strip_width)
+live cutouts = cutout.draw(studio.woven, @pieces, @diameter, @strip_width)
 
 // The shape that isn't chosen has no sheets.
 pub live straight_sheets: List<Sheet> = if @strip_shape == :straight {
-  pattern.deal(@pieces, @paper_size, studio.strip_width, @stocks)
+  pattern.deal(@pieces, @paper_size, @strip_width, @stocks)
 } else {
   []
 }
@@ -72,6 +85,29 @@ task keep_in_address {
     :straight => router.replace("?ball={ball}&paper={size}&ink={ink_name}")
     :curved => router.replace("?ball={ball}&paper={size}&ink={ink_name}&strips=curved")
   }
+}
+
+// Call this after a change that more may follow at once. The first of a run is drawn as usual, and
+// the rest wait for a pause.
+pub action pace() {
+  restart if running
+
+  @held = @shown
+  loop {
+    await next_draw()
+    await sleep(pause)
+    if @held == studio.chosen { break }
+
+    // Changes that pile up while this is being drawn are still part of the run.
+    @held = studio.chosen
+  }
+
+  @held = none
+}
+
+pub fn catch_up() {
+  pace.stop()
+  @held = none
 }
 
 pub fn choose_paper(size: Paper) {

@@ -7,13 +7,18 @@ import ../rules/width
 import ../state/printing
 import ../state/studio
 
+fn slide(next: Design) {
+  studio.slide(next)
+  printing.pace()
+}
+
 fn set_diameter(value: Int) {
-  if Diameter.of(value) is some(diameter) { studio.slide(Design { ..studio.chosen, diameter }) }
+  if Diameter.of(value) is some(diameter) { slide(Design { ..studio.chosen, diameter }) }
 }
 
 fn set_width(value: Int) {
   wanted_width = WantedWidth.of(value) else return
-  studio.slide(Design { ..studio.chosen, wanted_width })
+  slide(Design { ..studio.chosen, wanted_width })
 }
 
 pub view Sizes() {

@@ -67,9 +67,9 @@ pub view Sheets() {
         for row, piece in rows key row {
           <g
             class="piece"
-            transform="translate({margin} {in_millimeters(paper.row_top(row, studio.strip_width))})"
+            transform="translate({margin} {in_millimeters(paper.row_top(row, printing.strip_width))})"
           >
-            <Strip piece={piece} height={in_millimeters(studio.strip_width)}/>
+            <Strip piece={piece} height={in_millimeters(printing.strip_width)}/>
           </g>
         }
       </Sheet>
@@ -81,7 +81,7 @@ pub view Sheets() {
             class="piece"
             transform="translate({in_millimeters(spot.left)} {in_millimeters(spot.top)})"
           >
-            <CurvedStrip drawn={spot.drawn} height={in_millimeters(studio.strip_width)}/>
+            <CurvedStrip drawn={spot.drawn} height={in_millimeters(printing.strip_width)}/>
           </g>
         }
       </Sheet>
@@ -122,14 +122,14 @@ view Heading(number: Int) {
 
   <g class="heading" transform="translate({margin} {margin})">
     <text y={@heading.title} font-size="3.3" font-weight="bold">
-      "{studio.shape.title()} · {studio.chosen.diameter} mm ball · {width.written(studio.strip_width)} {strips}"
+      "{studio.shape.title()} · {printing.diameter} mm ball · {width.written(printing.strip_width)} {strips}"
       " · sheet {number} of {printing.sheet_count}"
     </text>
     <text y={@heading.instructions} font-size="2.8">
       "Match equal numbers: plain goes over, shaded goes under. "
       "Glue each piece's end onto the next tab of its letter, and the last onto the first."
     </text>
-    if studio.strip_width < narrowest {
+    if printing.strip_width < narrowest {
       <text class="too-narrow" y={@heading.warning} font-size="3" font-weight="bold">
         "Too narrow to cut and read."
       </text>
