@@ -1,6 +1,7 @@
 #!/usr/bin/env node
 // Follows the guide with the sheets in hand, and checks each number that's painted on the ball.
 import assert from "node:assert/strict";
+import { watchCanvas } from "./support/canvas.mjs";
 import { withTab } from "./support/chromium.mjs";
 
 // Runs in the page. Returns every printed mark, in order.
@@ -24,29 +25,6 @@ function readGuide() {
     button.closest(".run").querySelector("strong").textContent,
     button.textContent,
   ]);
-}
-
-// Runs in the page. Keeps the labels of the latest picture in `window.painted`.
-function watchCanvas() {
-  const watch = (method, note) => {
-    const original = CanvasRenderingContext2D.prototype[method];
-    CanvasRenderingContext2D.prototype[method] = function (...args) {
-      if (this.canvas.id === "ball") note(this, ...args);
-      original.apply(this, args);
-    };
-  };
-
-  let disc;
-  watch("clearRect", () => { window.painted = []; });
-  watch("arc", (pen, middleX, middleY, radius) => {
-    const { x, y } = pen.getTransform().transformPoint({ x: middleX, y: middleY });
-    const beneath = [...pen.getImageData(x, y, 1, 1).data];
-    disc = { x, y, radius: radius * pen.getTransform().a, beneath };
-  });
-  watch("fillText", (pen, number) => {
-    // Only the chosen label has dark type.
-    window.painted.push({ ...disc, number, isChosen: pen.fillStyle < "#800000" });
-  });
 }
 
 // Light and shade scale a color's red, green and blue together, so this compares their ratios.

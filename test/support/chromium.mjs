@@ -114,6 +114,17 @@ async function openTab(sendToBrowser, origin) {
       }, label);
       await settle();
     },
+    // Presses the mouse at the first point of the ball's canvas, and lets go at the last.
+    async press(...points) {
+      const box = await run(() => document.querySelector("#ball").getBoundingClientRect().toJSON());
+      const mouse = (type, { x, y }) => send("Input.dispatchMouseEvent", {
+        type, x: box.x + x, y: box.y + y, button: "left", clickCount: 1,
+      });
+      await mouse("mousePressed", points[0]);
+      for (const point of points.slice(1)) await mouse("mouseMoved", point);
+      await mouse("mouseReleased", points.at(-1));
+      await settle();
+    },
     // Sends a key's repeats at 30 a second, as a keyboard does, without waiting for the page. Once
     // the page has taken them all, this returns the time at which the key was let go.
     async hold(selector, key, repeats) {
