@@ -47,6 +47,53 @@ async function pressTakraw(tab) {
   assert.deepEqual(await tab.run(readPlace), ["E", "27 over D"]);
 }
 
+// The same numbers from 0 to 1 on every run.
+let seed = 1;
+const random = () => (seed = seed * 48271 % 2147483647) / 2147483647;
+
+// Half of these points are on a label or just beside one.
+function anyPoint(labels, side) {
+  const label = labels[Math.floor(2 * labels.length * random())];
+  if (!label) return { x: side * random(), y: side * random() };
+  const [reach, angle] = [1.6 * label.radius * random(), 2 * Math.PI * random()];
+  return { x: label.x + reach * Math.cos(angle), y: label.y + reach * Math.sin(angle) };
+}
+
+async function pressAnywhere(tab, code, buttons) {
+  await openGuide(tab, code);
+  for (const label of buttons) await tab.click(label);
+  const side = await tab.run(() => document.querySelector("#ball").width);
+  const counts = { drags: 0, numbers: 0, elsewhere: 0 };
+  for (let round = 0; round < 30; round++) {
+    const [before, labels] = [await tab.run(readPlace), await tab.run(() => window.painted)];
+    const point = anyPoint(labels, side);
+    const beyond = label => Math.hypot(point.x - label.x, point.y - label.y) - label.radius;
+
+    // A label's rim is a line of some width, so a press on that may go either way.
+    if (labels.some(label => beyond(label) > 0 && beyond(label) < 2)) continue;
+    const hit = labels.find(label => beyond(label) <= 0);
+    const isDrag = round % 6 === 5;
+    await tab.press(...(isDrag ? [point, { x: point.x + 40, y: point.y }] : [point]));
+    const [after, painted] = [await tab.run(readPlace), await tab.run(() => window.painted)];
+    if (isDrag) {
+      assert.deepEqual(after, before, `${code}: a drag should leave the guide alone`);
+      assert.notDeepEqual(painted, labels, `${code}: a drag should turn the ball`);
+      counts.drags++;
+    } else if (hit) {
+      assert.deepEqual([after[0], parseInt(after[1])], [before[0], Number(hit.number)], code);
+      counts.numbers++;
+    } else {
+      assert.deepEqual([after, painted], [before, labels], `${code}: nothing should change`);
+      counts.elsewhere++;
+    }
+  }
+
+  assert.ok(Object.values(counts).every(count => count >= 2), JSON.stringify(counts));
+}
+
 await withTab(async tab => {
+  await pressAnywhere(tab, "icosahedron-trim", ["Next strip", "Next strip"]);
+  await pressAnywhere(tab, "octahedron-fan-fan.120.3000", ["Show the later strips too", "Solid"]);
+  await pressAnywhere(tab, "prism-trim-trim-trim.200", []);
   await pressTakraw(tab);
 });
