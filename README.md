@@ -4,7 +4,7 @@ Shape a solid, watch it regrow as a ball of woven strips, and print the strips t
 
 - **Design.** Pick a solid or one of the ideas, and stack steps that trim its corners or divide its faces. Drag the steps to reorder them, and the ball to turn it. *Solid* shows the strips running through the midpoints of the edges.
 - **Print.** Choose A5, A4, Letter or A3, and *Straight* or *Curved*, and print at 100%. Each crossing has a number. It's shaded where the strip goes under, and has a dotted outline where it goes over.
-- **Weave.** Follow the guide a strip at a time, and press a crossing to find it on the ball. The browser remembers where you stopped. Where crossings are crowded, some numbers only show when they're pressed.
+- **Weave.** Follow the guide a strip at a time, and press a crossing to find it on the ball, or a number on the ball to press its crossing. The browser remembers where you stopped. Where crossings are crowded, some numbers only show when they're pressed.
 
 **Straight or curved?** Choose *Straight* for a ball that "Weaves smoothly". Its pieces can be cut along a ruler, and take the least paper. Choose *Curved* for one that "Needs coaxing" or is "Hard in paper", since paper won't bend sideways. Those pieces are cut to the ball's own curves, so they needn't. They take scissors and usually more sheets, and each end has to be glued edge to edge on its tab, which sets the angle.
 
@@ -80,6 +80,10 @@ A *recipe* is a solid and its steps, and "every recipe" means all 1,295 that the
 - Proved: each label has the number of one of the strip's crossings, and no two labels overlap. A crossing that faces the eye only goes without a label if another is in the way, and never if it's the chosen one.
 - On *Solid*, a crossing that's hidden behind a ridge has no label either, unless it's the chosen one. Finding those crossings is only tested.
 - Working out where a label goes, whether it faces the eye, and whether two overlap is only tested. So is that a pressed crossing comes to face the eye, for every recipe.
+
+**Pressing a number on the ball presses that crossing in the guide, on the strip that's being woven.**
+- A press anywhere else on the ball changes nothing, and a drag only turns it.
+- Only tested, with random presses on three balls, against the numbers that were painted.
 
 **On *Solid*, nearer faces hide the faces, edges and strips behind them, and nothing else.**
 - Only tested, against rays cast from the eye: what's found to show, for every recipe from one random side, and the painted canvas, for two dented solids through two full turns. It isn't exact while the picture changes between *Solid* and *Ball*.

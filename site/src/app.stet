@@ -39,6 +39,7 @@ task follow_printing {
     printing.catch_up()
     @is_printing = true
   })
+
   window.on_afterprint(_ => @is_printing = false)
 }
 

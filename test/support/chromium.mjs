@@ -119,6 +119,7 @@ async function openTab(sendToBrowser, origin) {
       const box = await run(() => document.querySelector("#ball").getBoundingClientRect().toJSON());
       const mouse = (type, { x, y }) => send("Input.dispatchMouseEvent", {
         type, x: box.x + x, y: box.y + y, button: "left", clickCount: 1,
+        buttons: type === "mouseReleased" ? 0 : 1,
       });
       await mouse("mousePressed", points[0]);
       for (const point of points.slice(1)) await mouse("mouseMoved", point);

@@ -6,7 +6,7 @@ import ../rules/recipe { every_recipe }
 import ../rules/seeds { Seed }
 import ./bands
 import ./camera
-import ./scene { Pose, Scene }
+import ./scene { Pose, Scene, strip_at }
 
 fn ball_for(code: Str) -> Ball { Ball(link.parse(code).recipe.solid()) }
 
@@ -23,7 +23,7 @@ test "each label is where the two strips that carry its number are drawn to cros
     for label in shown {
       for i, pass in passes {
         if pass.crossing != label.number { continue }
-        expect Scene([woven[i]], pose).strip_at(label.point) == ball.way(pass).strip
+        expect strip_at(Scene([woven[i]], pose), label.point) == ball.way(pass).strip
       }
     }
   }

@@ -104,25 +104,3 @@ fn slices_of(band: Band, pose: Pose) -> List<Slice> {
 fn shows_outside(from: Slice, to: Slice) -> Bool {
   camera.faces_eye([from.right, to.right, to.left, from.left])
 }
-
-// Returns the strip that shows at a point on the near side of the ball.
-pub fn Scene.strip_at(self, point: Point) -> Size? {
-  if @near_over.last_where(patch => patch.covers(point)) is some(patch) { return patch.strip }
-  @near_under.last_where(patch => patch.covers(point))?.strip
-}
-
-fn Patch.covers(self, point: Point) -> Bool {
-  encloses(@outline(), point) and not @ridges.any(ridge => encloses(ridge, point))
-}
-
-// A point is inside if a ray from it crosses the outline an odd number of times.
-fn encloses(outline: [Point], point: Point) -> Bool {
-  var is_inside = false
-  for i, from in outline {
-    to = outline[(i + 1) % outline.size]
-    if (from.y > point.y) == (to.y > point.y) { continue }
-    if from.mix(to, (point.y - from.y) / (to.y - from.y)).x > point.x { is_inside = not is_inside }
-  }
-
-  is_inside
-}

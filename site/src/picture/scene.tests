@@ -6,7 +6,29 @@ import ../rules/recipe { Recipe }
 import ../rules/sphere
 import ../rules/tracing { Pass }
 import ./bands
-import ./camera
+import ./camera { Point }
+
+// Returns the strip that shows at a point on the near side of the ball.
+pub fn strip_at(seen: Scene, point: Point) -> Size? {
+  if seen.near_over.last_where(patch => patch.covers(point)) is some(patch) { return patch.strip }
+  seen.near_under.last_where(patch => patch.covers(point))?.strip
+}
+
+fn Patch.covers(self, point: Point) -> Bool {
+  encloses(@outline(), point) and not @ridges.any(ridge => encloses(ridge, point))
+}
+
+// A point is inside if a ray from it crosses the outline an odd number of times.
+fn encloses(outline: [Point], point: Point) -> Bool {
+  var is_inside = false
+  for i, from in outline {
+    to = outline[(i + 1) % outline.size]
+    if (from.y > point.y) == (to.y > point.y) { continue }
+    if from.mix(to, (point.y - from.y) / (to.y - from.y)).x > point.x { is_inside = not is_inside }
+  }
+
+  is_inside
+}
 
 test "the upper strip hides the lower one, right out to the corners of their crossing" {
   ball = Ball(Recipe { seed: :cube, steps: [each(Operation.all)] }.solid())
@@ -22,11 +44,11 @@ test "the upper strip hides the lower one, right out to the corners of their cro
     for along in [-reach, 0.0, reach] {
       for across in [-reach, 0.0, reach] {
         spot = place + upper.heading * along + lower.heading * across
-        expect seen.strip_at(camera.project(turn.rotate(spot))) == upper.strip
+        expect strip_at(seen, camera.project(turn.rotate(spot))) == upper.strip
       }
     }
 
-    expect seen.strip_at(vec2(1.0, 1.0)) is none
+    expect strip_at(seen, vec2(1.0, 1.0)) is none
   }
 }
 

@@ -65,7 +65,8 @@ pub view CurrentStrip() {
       </div>
     }
     <p class="hint">
-      "Press a crossing to find it on the ball. Dashed ones wait for a later strip."
+      "Press a crossing to find it on the ball, or a number on the ball to press its crossing here. "
+      "Dashed ones wait for a later strip."
     </p>
     <div class="row">
       <label>

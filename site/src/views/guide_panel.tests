@@ -37,7 +37,7 @@ test "the guide lists a strip's crossings, and the ball shows each as the list s
   expect tab.has_text(css(".task"), "your ball is done") and tab.is_disabled("Next strip")
 }
 
-test "later strips are hidden until they're asked for, and a click picks one" {
+test "later strips are hidden until they're asked for, and a click on one changes nothing" {
   tab = open_guide()
   tab.click("2 under C")
   expect chosen_color(tab) == "red"
@@ -47,7 +47,8 @@ test "later strips are hidden until they're asked for, and a click picks one" {
   tab.point_at(css("#ball"), x, y)
   tab.pointer_down()
   tab.pointer_up()
-  expect tab.texts(css(".panel h2"))[0] == "Strip C 3 of 3"
+  expect place(tab) == ("Strip A 1 of 3", 2) and chosen_color(tab) == "teal"
+  expect tab.has_text(css(".panel"), "a number on the ball to press its crossing")
 }
 
 test "the guide starts again if Undo brings back a ball with fewer strips" {

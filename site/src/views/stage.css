@@ -17,4 +17,5 @@ hgroup p { margin: 0; color: #c2b19b; }
 canvas { width: 100cqmin; height: 100cqmin; touch-action: none; cursor: grab; outline-offset: -2px; }
 canvas:active { cursor: grabbing; }
 
-.tools { position: relative; }
+/* Only the buttons lie on top of the canvas, so a press between them reaches the ball. */
+.tools > * { position: relative; }

@@ -6,7 +6,7 @@ import extra/gestures
 import ../picture/bands
 import ../picture/faces
 import ../picture/labels
-import ../picture/numbering
+import ../picture/numbering { Label }
 import ../picture/paint { Pen }
 import ../picture/scene { Scene }
 import ../picture/sight { Sight }
@@ -66,20 +66,26 @@ fn draw(canvas: HTMLCanvasElement, is_guiding: Bool) {
   }
 
   paint.near_side(pen, seen, tints)
-  if is_guiding { draw_numbers(pen, F64(canvas.client_width), solid) }
+  if is_guiding { draw_numbers(pen, label_radius(canvas), solid) }
 }
 
-fn draw_numbers(pen: Pen, side: F64, solid: Sight?) {
-  // A label's radius is 15 pixels, unless the crossings are too close together for that.
-  size = min(15.0 / (radius * side), 1.4 / F64(studio.woven.crossing_count()).sqrt())
+// A label's radius is 15 pixels, unless the crossings are too close together for that.
+fn label_radius(canvas: HTMLCanvasElement) -> F64 {
+  min(15.0 / (radius * F64(canvas.client_width)), 1.4 / F64(studio.woven.crossing_count()).sqrt())
+}
 
+fn current_labels(size: F64, solid: Sight?) -> List<Label> {
   // A number on the face in front of its crossing would mark a crossing that isn't there.
   passes = guide.passes.filter(pass => {
     in_sight = solid else return true
     pass.crossing == guide.crossing or in_sight.shows_midpoint(studio.woven.edge(pass.crossing))
   })
 
-  for label in numbering.of_strip(studio.woven, passes, guide.crossing, viewer.pose, size) {
+  numbering.of_strip(studio.woven, passes, guide.crossing, viewer.pose, size)
+}
+
+fn draw_numbers(pen: Pen, size: F64, solid: Sight?) {
+  for label in current_labels(size, solid) {
     labels.draw(pen, label, size, label.number == guide.crossing)
   }
 }
@@ -95,9 +101,9 @@ pub view Stage(is_guiding: Bool) {
 
   fn pick(event: PointerEvent) {
     point = vec2(event.x / event.width - 0.5, event.y / event.height - 0.5) / radius
-    if current_scene(true, current_sight()).strip_at(point) is some(strip)
-        and strip != guide.strip {
-      guide.choose_strip(strip)
+    size = label_radius(document.element("canvas#ball"))
+    for label in current_labels(size, current_sight()) {
+      if (label.point - point).length() < size { return guide.choose_crossing(label.number) }
     }
   }
 

@@ -130,6 +130,7 @@ test "in the guide, a crossing that's behind a ridge has no number, and can't be
   set_time_limit(120s)
   tab = open_solid("octahedron-fan-fan.120.3000")
   for label in ["Weave", "Show the later strips too"] { tab.click(label) }
+  start = tab.texts(css(".marks [aria-pressed='true']"))
   side = tab.bounding_box(css("#ball")).width
   ball = Ball(link.parse("octahedron-fan-fan").recipe.solid())
   turn = camera.facing(camera.first_turn(), ball.place(1))
@@ -148,6 +149,7 @@ test "in the guide, a crossing that's behind a ridge has no number, and can't be
       tab.pointer_down()
       tab.pointer_up()
       expect tab.texts(css(".panel h2"))[0] == "Strip A 1 of 4"
+      expect tab.texts(css(".marks [aria-pressed='true']")) == start
       hidden_count += 1
     }
   }
