@@ -47,6 +47,16 @@ async function pressTakraw(tab) {
   assert.deepEqual(await tab.run(readPlace), ["E", "27 over D"]);
 }
 
+// This ball is one strip, which has each number twice.
+async function pressPrism(tab) {
+  await openGuide(tab, "prism.120.10000&paper=a4");
+  for (const [from, to] of [["3 under A", "3 under A"], ["4 under A", "3 over A"]]) {
+    await tab.click(from);
+    await tab.press(await findLabel(tab, 3));
+    assert.deepEqual(await tab.run(readPlace), ["A", to]);
+  }
+}
+
 // The same numbers from 0 to 1 on every run.
 let seed = 1;
 const random = () => (seed = seed * 48271 % 2147483647) / 2147483647;
@@ -96,4 +106,5 @@ await withTab(async tab => {
   await pressAnywhere(tab, "octahedron-fan-fan.120.3000", ["Show the later strips too", "Solid"]);
   await pressAnywhere(tab, "prism-trim-trim-trim.200", []);
   await pressTakraw(tab);
+  await pressPrism(tab);
 });

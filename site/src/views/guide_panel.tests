@@ -184,3 +184,59 @@ test "whatever is done in two tabs, each shows the place where its recipe was la
     }
   }
 }
+
+const pressed_button = ".marks [aria-pressed='true']"
+
+// Returns each pressed button, after the name of its piece.
+fn pressed(tab: BrowserTab) -> Text {
+  tab.texts(css(".run:has([aria-pressed='true']) strong, {pressed_button}")).join(": ")
+}
+
+test "where a strip crosses itself, only the button that was pressed is pressed, and it's kept" {
+  set_time_limit(120s)
+  tab = open_still("/?ball=prism.120.10000&paper=a4")
+  tab.click("Weave")
+  expect pressed(tab) == "A1: 1 over A"
+  tab.click("3 under A")
+  expect pressed(tab) == "A3: 3 under A"
+  tab.reload()
+  tab.click("Weave")
+  expect pressed(tab) == "A3: 3 under A"
+  for label in ["Print", "A5", "Curved", "Weave"] { tab.click(label) }
+  expect tab.texts(css(pressed_button)) == ["3 under A"]
+  tab.click("Start over")
+  expect pressed(tab) == "A1: 1 over A"
+}
+
+// Whether the pressed button and the ball are both wholly in the window, and neither is covered.
+fn shows_place(tab: BrowserTab, width: Int, height: Int) -> Bool {
+  (button, ball) = (tab.bounding_box(css(pressed_button)), tab.bounding_box(css("#ball")))
+  not [".stage", "header"].any(other => button.overlaps(tab.bounding_box(css(other))))
+    and [button, ball].all(box => {
+      0.0 <= box.x <= F64(width) - box.width and 0.0 <= box.y <= F64(height) - box.height
+    })
+}
+
+test "Weave opens with the remembered button and the ball in view, on a desktop and a phone" {
+  set_time_limit(120s)
+  (width, height) = each((1280, 800), (360, 640))
+  tab = open_still("/?ball=prism-trim-trim.200.10000&paper=a4")
+  tab.resize(width, height)
+  for label in ["Weave", "122 over A"] { tab.click(label) }
+  tab.reload()
+  tab.click("Weave")
+  expect pressed(tab) == "A19: 122 over A" and shows_place(tab, width, height)
+}
+
+test "a place that was saved with only a number opens at the earlier crossing that has it" {
+  set_time_limit(120s)
+  (recipe, saved, heading, button) = each(
+    ("prism-trim-trim", "0.122", "Strip A 1 of 1", "122 under A"),
+    ("dodecahedron", "4.13", "Strip E 5 of 6", "13 under B"),
+  )
+
+  tab = open_still("/?ball={recipe}.200")
+  tab.store(:local, "place/{recipe}", saved)
+  tab.reload()
+  expect place(tab).0 == heading and tab.texts(css(pressed_button)) == [button]
+}
