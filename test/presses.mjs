@@ -11,6 +11,17 @@ function readPlace() {
   return [strip, ...pressed.map(button => button.textContent)];
 }
 
+// Runs in the page. Returns the buttons' texts, and whether the pressed one is in view.
+function readList() {
+  const buttons = [...document.querySelectorAll(".marks button")];
+  const { top, bottom } = buttons.find(button => button.ariaPressed === "true").getBoundingClientRect();
+  const panel = document.querySelector(".panel");
+  return {
+    texts: buttons.map(button => button.textContent),
+    isInView: panel.getBoundingClientRect().top <= top && bottom <= innerHeight,
+  };
+}
+
 async function openGuide(tab, code) {
   await tab.visit(code);
   await tab.run(watchCanvas);
@@ -90,7 +101,10 @@ async function pressAnywhere(tab, code, buttons) {
       assert.notDeepEqual(painted, labels, `${code}: a drag should turn the ball`);
       counts.drags++;
     } else if (hit) {
-      assert.deepEqual([after[0], parseInt(after[1])], [before[0], Number(hit.number)], code);
+      const { texts, isInView } = await tab.run(readList);
+      const button = [before[1], ...texts].find(text => text.startsWith(`${hit.number} `));
+      assert.deepEqual(after, [before[0], button], code);
+      assert.ok(isInView, `${code}: ${button} should come into view`);
       counts.numbers++;
     } else {
       assert.deepEqual([after, painted], [before, labels], `${code}: nothing should change`);

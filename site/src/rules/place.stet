@@ -1,4 +1,5 @@
 // A place in the guide, and the text that it's remembered as.
+import ./tracing { Pass }
 import ./weave { Weave }
 
 // `strip` counts from 0, and `crossing` is the printed number.
@@ -6,6 +7,8 @@ pub data Place { strip: Size, crossing: Int }
 
 // An example is "3.17", for crossing 17 of strip D.
 pub fn Place.written(self) -> Text { "{@strip}.{@crossing}" }
+
+pub fn Place.is_at(self, pass: Pass) -> Bool { pass.crossing == @crossing }
 
 fn parse(text: Str) -> Place? {
   (strip, some(crossing)) = text.cut('.') else return none
@@ -20,6 +23,9 @@ spec fn has_place(woven: Weave, place: Place) -> Bool {
 // Returns where the guide opens, given any text that a browser may hold.
 pub fn Place.resume(woven: Weave, remembered: Str) -> Place {
   claim has_place(woven, result)
+
+  // The guide has a button for each of the strip's passes, and exactly one is pressed.
+  claim woven.strips[result.strip].count(pass => result.is_at(pass)) == 1
   claim result == parse(remembered)
     or (result.strip == 0 and result.crossing == woven.strips[0][0].crossing)
 

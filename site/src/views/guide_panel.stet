@@ -89,7 +89,7 @@ view Crossing(mark: Mark) {
   <button
     class="plain tile"
     class.later={mark.crossed > guide.strip}
-    aria-pressed={number == guide.crossing}
+    aria-pressed={guide.current.is_at(mark.pass)}
     on.click={guide.choose_crossing(number)}
   >
     "{number} {mark.pass.level.name} {strip_name(mark.crossed)}"

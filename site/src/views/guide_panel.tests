@@ -240,3 +240,41 @@ test "a place that was saved with only a number opens at the earlier crossing th
   tab.reload()
   expect place(tab).0 == heading and tab.texts(css(pressed_button)) == [button]
 }
+
+fn press_chosen_label(tab: BrowserTab) {
+  side = tab.bounding_box(css("#ball")).width
+  tab.point_at(css("#ball"), 0.606 * side, 0.368 * side)
+  tab.pointer_down()
+  tab.pointer_up()
+}
+
+// Each of these balls has a strip that crosses itself.
+test "any button is the only one pressed, and is brought back into view whatever the sheets are" {
+  set_time_limit(300s)
+  (recipe, width, height) =
+    each(("prism-trim-trim", 1280, 800), ("prism-trim-trim", 360, 640), ("cube-swirl", 700, 400))
+  tab = open_still("/?ball={recipe}.200")
+  tab.resize(width, height)
+  tab.click("Weave")
+  var rng = random.new(u64(width))
+  buttons = tab.texts(css(".marks button"))
+  for _ in 0..5 {
+    button = buttons[rng.below(buttons.size)]
+    tab.click(button)
+    paper = ["a5", "a4", "letter", "a3"][rng.below(4)]
+    shape = ["straight", "curved"][rng.below(2)]
+    tab.visit("/?ball={recipe}.{50 + rng.below(251)}&paper={paper}&strips={shape}")
+    tab.click("Weave")
+    expect tab.texts(css(pressed_button)) == [button] and shows_place(tab, width, height)
+
+    // Once it's in view, even off to one side, nothing scrolls.
+    for distance in [-20_000.0, 20_000.0, 0.0, 25.0] {
+      tab.scroll_by(css(pressed_button), 0.0, distance)
+      (before, was_in_view) =
+        (tab.bounding_box(css(pressed_button)), shows_place(tab, width, height))
+      press_chosen_label(tab)
+      expect tab.texts(css(pressed_button)) == [button] and shows_place(tab, width, height)
+      expect not was_in_view or tab.bounding_box(css(pressed_button)) == before
+    }
+  }
+}
