@@ -83,7 +83,8 @@ A *recipe* is a solid and its steps, and "every recipe" means all 1,295 that the
 
 **Pressing a number on the ball presses that crossing in the guide, on the strip that's being woven.**
 - A press anywhere else on the ball changes nothing, and a drag only turns it.
-- Only tested, with random presses on three balls, against the numbers that were painted.
+- Proved: a number keeps the pressed button if that has the number, and otherwise takes the earlier one along the strip.
+- Finding which number was pressed is only tested, with random presses on three balls, against the numbers that were painted.
 
 **On *Solid*, nearer faces hide the faces, edges and strips behind them, and nothing else.**
 - Only tested, against rays cast from the eye: what's found to show, for every recipe from one random side, and the painted canvas, for two dented solids through two full turns. It isn't exact while the picture changes between *Solid* and *Ball*.
@@ -100,11 +101,13 @@ A *recipe* is a solid and its steps, and "every recipe" means all 1,295 that the
 - Printing doesn't wait: it always gives the size and width that the sliders show.
 - Only tested: the 3 seconds for two of the slowest balls, on a real clock, and the rest for both sliders and both shapes, on a cube.
 
-**The browser remembers the guide's strip and pressed crossing, for each recipe.**
+**The guide has exactly one pressed button, and the browser remembers that very one, for each recipe.**
 - Weave opens there, with that crossing facing the eye. The size, width, colors, paper, ink and pieces' shape make no difference, and the place isn't in the link. *Start over* goes back to the first crossing of strip A, for that recipe alone.
+- On 230 recipes a strip crosses itself, and has a number twice. Its "over" and its "under" are different places. A place that was saved with only the number opens at the earlier one along the strip.
+- When Weave opens, or a number on the ball is pressed, that button is scrolled to the middle of the list, with the ball still showing. If it's in view already, nothing scrolls.
 - The guide only opens at a strip of the ball that's shown, and at a crossing on that strip. A place that can't be read, or that the ball doesn't have, counts as the start. Where the browser won't store anything, the guide still works, and keeps its places until a reload. Tabs that show the same recipe share its place.
-- Proved: a saved place that the ball has is read back unchanged. Whatever the browser holds, even nonsense, the place that's read is on the ball, and is either the one saved or the start.
-- Saving the place under the right recipe, and showing it, are only tested.
+- Proved: a saved place that the ball has is read back unchanged, and one with only a number is read as the earlier one. Whatever the browser holds, even nonsense, the place that's read is exactly one of its strip's overs and unders, and is either the one saved or the start.
+- Saving the place under the right recipe, showing it and scrolling to it are only tested.
 
 **Strips under 3 mm still print, and every such sheet says "Too narrow to cut and read."**
 - The words are in the heading, and no piece moves for them. That they're inside the margins and clear of everything else is only tested, on all four papers.

@@ -11,14 +11,15 @@ function readPlace() {
   return [strip, ...pressed.map(button => button.textContent)];
 }
 
-// Runs in the page. Returns the buttons' texts, and whether the pressed one is in view.
+// Runs in the page. The pressed button is only in view if the ball is too, and doesn't cover it.
 function readList() {
-  const buttons = [...document.querySelectorAll(".marks button")];
-  const { top, bottom } = buttons.find(button => button.ariaPressed === "true").getBoundingClientRect();
-  const panel = document.querySelector(".panel");
+  const [button, ball, stage, panel] = [".marks [aria-pressed='true']", "#ball", ".stage", ".panel"]
+    .map(selector => document.querySelector(selector).getBoundingClientRect());
+  const highest = stage.right <= panel.left ? panel.top : stage.bottom;
   return {
-    texts: buttons.map(button => button.textContent),
-    isInView: panel.getBoundingClientRect().top <= top && bottom <= innerHeight,
+    texts: [...document.querySelectorAll(".marks button")].map(other => other.textContent),
+    top: button.top,
+    isInView: highest <= button.top && button.bottom <= innerHeight && ball.top >= 0,
   };
 }
 
@@ -63,6 +64,9 @@ async function pressPrism(tab) {
   await openGuide(tab, "prism.120.10000&paper=a4");
   for (const [from, to] of [["3 under A", "3 under A"], ["4 under A", "3 over A"]]) {
     await tab.click(from);
+
+    // Crossing 3 is too near the rim to be numbered while 4 faces the eye, so this turns the ball.
+    if (from === "4 under A") await tab.press(await findLabel(tab, 4), await findLabel(tab, 5));
     await tab.press(await findLabel(tab, 3));
     assert.deepEqual(await tab.run(readPlace), ["A", to]);
   }
@@ -115,10 +119,34 @@ async function pressAnywhere(tab, code, buttons) {
   assert.ok(Object.values(counts).every(count => count >= 2), JSON.stringify(counts));
 }
 
+// Scrolls the pressed button to heights above, in and below the window, and presses its number.
+async function pressAfterScrolling(tab, width, height) {
+  await tab.resize(width, height);
+  await openGuide(tab, "prism-trim-trim.200.10000&paper=a4");
+  await tab.click("122 over A");
+  const seen = new Set();
+  for (let top = -100; top < height + 100; top += 35) {
+    await tab.run(distance => {
+      for (const scroller of [window, document.querySelector(".panel")]) scroller.scrollBy(0, distance);
+    }, (await tab.run(readList)).top - top);
+    const before = await tab.run(readList);
+    await tab.press(await findLabel(tab, 122));
+    const after = await tab.run(readList);
+    assert.deepEqual(await tab.run(readPlace), ["A", "122 over A"]);
+    assert.ok(after.isInView, `from ${top} px, the button should come into view`);
+    assert.ok(!before.isInView || after.top === before.top, `from ${top} px, nothing should scroll`);
+    seen.add(before.isInView);
+  }
+
+  assert.equal(seen.size, 2);
+}
+
 await withTab(async tab => {
   await pressAnywhere(tab, "icosahedron-trim", ["Next strip", "Next strip"]);
   await pressAnywhere(tab, "octahedron-fan-fan.120.3000", ["Show the later strips too", "Solid"]);
   await pressAnywhere(tab, "prism-trim-trim-trim.200", []);
   await pressTakraw(tab);
   await pressPrism(tab);
+  await pressAfterScrolling(tab, 1280, 800);
+  await pressAfterScrolling(tab, 360, 640);
 });

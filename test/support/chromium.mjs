@@ -80,9 +80,9 @@ async function openTab(sendToBrowser, origin) {
   const { targetId } = await sendToBrowser("Target.createTarget", { url: "about:blank" });
   const { sessionId } = await sendToBrowser("Target.attachToTarget", { targetId, flatten: true });
   const send = (method, params) => sendToBrowser(method, params, sessionId);
-  await send("Emulation.setDeviceMetricsOverride", {
-    width: 1280, height: 800, deviceScaleFactor: 1, mobile: false,
-  });
+  const resize = (width, height) =>
+    send("Emulation.setDeviceMetricsOverride", { width, height, deviceScaleFactor: 1, mobile: false });
+  await resize(1280, 800);
   await send("Emulation.setEmulatedMedia", {
     features: [{ name: "prefers-reduced-motion", value: "reduce" }],
   });
@@ -103,6 +103,7 @@ async function openTab(sendToBrowser, origin) {
   return {
     run,
     settle,
+    resize,
     async visit(code) {
       await send("Page.navigate", { url: `${origin}/?ball=${code}` });
       while (!(await run(() => document.querySelector("#ball") !== null))) await sleep(20);

@@ -2,6 +2,7 @@
 import storage
 import ../rules/link
 import ../rules/place { Place }
+import ../rules/tracing { Pass }
 import ./studio
 import ./viewer
 
@@ -17,10 +18,12 @@ var unsaved = Map<Text, Text>()
 pub var shows_later_strips = false
 
 live key = "{key_prefix}{link.write_recipe(studio.shape)}"
-pub live current = Place.resume(studio.woven.weave, @unsaved.get(@key) else @saved.get(@key) else "")
+
+pub live current =
+  Place.resume(studio.woven.weave, @unsaved.get(@key) else @saved.get(@key) else "")
 
 pub live strip = @current.strip
-pub live crossing = @current.crossing
+pub live crossing = @current.pass.crossing
 pub live passes = studio.woven.weave.strips[@strip]
 
 fn read_saved() -> Map<Text, Text> {
@@ -32,10 +35,14 @@ pub fn show_later_strips(is_on: Bool) { @shows_later_strips = is_on }
 
 pub fn choose_strip(index: Int) {
   chosen = studio.woven.weave.strips.get(index) else return
-  go_to(Place { strip: index, crossing: chosen[0].crossing })
+  go_to(Place { strip: index, pass: chosen[0] })
 }
 
-pub fn choose_crossing(number: Int) { go_to(Place { strip: @strip, crossing: number }) }
+pub fn choose_pass(pass: Pass) { go_to(Place { strip: @strip, pass }) }
+
+pub fn choose_number(number: Int) {
+  if place.pass_numbered(@passes, @current.pass, number) is some(pass) { choose_pass(pass) }
+}
 
 fn go_to(next: Place) {
   text = next.written()

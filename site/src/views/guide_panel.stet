@@ -1,4 +1,5 @@
 // Takes a person through the weaving, a strip at a time.
+import browser
 import icons { Icon }
 import ../rules/marks { Mark }
 import ../rules/weave { strip_name }
@@ -6,6 +7,18 @@ import ../state/guide
 import ../state/printing
 import ../state/studio
 import ./print_panel { TooLarge }
+
+pub action show_pressed() {
+  restart if running
+
+  await next_draw()
+  button = document.element(".marks [aria-pressed='true']")
+  top = button.get_bounding_client_rect().top
+
+  // This only scrolls if the button is out of view. Then it's centered, to show what comes next.
+  button.scroll_into_view(block: :nearest)
+  if button.get_bounding_client_rect().top != top { button.scroll_into_view(block: :center) }
+}
 
 pub view CurrentStrip() {
   live count = studio.woven.weave.strips.size
@@ -17,7 +30,7 @@ pub view CurrentStrip() {
     guide.face_crossing()
   }
 
-  <section>
+  <section on.mount={show_pressed()}>
     <div class="row">
       <h2>
         <span class="dot" style.background-color={studio.tints[guide.strip]}></span>
@@ -84,15 +97,13 @@ pub view CurrentStrip() {
 }
 
 view Crossing(mark: Mark) {
-  number = mark.pass.crossing
-
   <button
     class="plain tile"
     class.later={mark.crossed > guide.strip}
     aria-pressed={guide.current.is_at(mark.pass)}
-    on.click={guide.choose_crossing(number)}
+    on.click={guide.choose_pass(mark.pass)}
   >
-    "{number} {mark.pass.level.name} {strip_name(mark.crossed)}"
+    "{mark.pass.crossing} {mark.pass.level.name} {strip_name(mark.crossed)}"
   </button>
 }
 

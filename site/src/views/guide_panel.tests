@@ -121,7 +121,19 @@ test "a place that can't be read, or that the ball doesn't have, is the start, a
   set_time_limit(120s)
   tab = open_still("/?ball=dodecahedron")
   tab.store(:local, "place/tetrahedron", "1.3")
-  for spoiled in ["6.1", "1.2", "1.31", "-1.1", "1", "", `{"strip":`, "{"9".repeat(30)}.1"] {
+  for spoiled in [
+    "6.1",
+    "1.2",
+    "1.31",
+    "1.1.over",
+    "1.1.sideways",
+    "1.1.",
+    "-1.1",
+    "1",
+    "",
+    `{"strip":`,
+    "{"9".repeat(30)}.1",
+  ] {
     tab.store(:local, "place/dodecahedron", "1.1")
     expect place(tab) == ("Strip B 2 of 6", 1)
     tab.store(:local, "place/dodecahedron", spoiled)
@@ -224,6 +236,9 @@ test "Weave opens with the remembered button and the ball in view, on a desktop 
   tab.resize(width, height)
   for label in ["Weave", "122 over A"] { tab.click(label) }
   tab.reload()
+
+  // On a phone, a reload keeps the page scrolled, with the tabs out of reach.
+  tab.scroll_by(css("#ball"), 0.0, -5000.0)
   tab.click("Weave")
   expect pressed(tab) == "A19: 122 over A" and shows_place(tab, width, height)
 }
@@ -239,13 +254,6 @@ test "a place that was saved with only a number opens at the earlier crossing th
   tab.store(:local, "place/{recipe}", saved)
   tab.reload()
   expect place(tab).0 == heading and tab.texts(css(pressed_button)) == [button]
-}
-
-fn press_chosen_label(tab: BrowserTab) {
-  side = tab.bounding_box(css("#ball")).width
-  tab.point_at(css("#ball"), 0.606 * side, 0.368 * side)
-  tab.pointer_down()
-  tab.pointer_up()
 }
 
 // Each of these balls has a strip that crosses itself.
@@ -266,15 +274,5 @@ test "any button is the only one pressed, and is brought back into view whatever
     tab.visit("/?ball={recipe}.{50 + rng.below(251)}&paper={paper}&strips={shape}")
     tab.click("Weave")
     expect tab.texts(css(pressed_button)) == [button] and shows_place(tab, width, height)
-
-    // Once it's in view, even off to one side, nothing scrolls.
-    for distance in [-20_000.0, 20_000.0, 0.0, 25.0] {
-      tab.scroll_by(css(pressed_button), 0.0, distance)
-      (before, was_in_view) =
-        (tab.bounding_box(css(pressed_button)), shows_place(tab, width, height))
-      press_chosen_label(tab)
-      expect tab.texts(css(pressed_button)) == [button] and shows_place(tab, width, height)
-      expect not was_in_view or tab.bounding_box(css(pressed_button)) == before
-    }
   }
 }

@@ -15,6 +15,7 @@ import ../rules/marks
 import ../state/guide
 import ../state/studio
 import ../state/viewer
+import ./guide_panel
 
 // The ball's radius, as a share of the canvas's side.
 const radius = 0.45
@@ -102,9 +103,11 @@ pub view Stage(is_guiding: Bool) {
   fn pick(event: PointerEvent) {
     point = vec2(event.x / event.width - 0.5, event.y / event.height - 0.5) / radius
     size = label_radius(document.element("canvas#ball"))
-    for label in current_labels(size, current_sight()) {
-      if (label.point - point).length() < size { return guide.choose_crossing(label.number) }
-    }
+    pressed = current_labels(size, current_sight())
+        .first_where(label => (label.point - point).length() < size)
+      else return
+    guide.choose_number(pressed.number)
+    guide_panel.show_pressed()
   }
 
   task redraw {
