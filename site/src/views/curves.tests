@@ -103,6 +103,10 @@ table Sample       | code: Str                                      | strip: Siz
   smallest_paper   | "cube-trim.120.10000&paper=a5"                 | 1
   curled           | "cube-swirl-carve.120.10000&paper=a3"          | 3
   uneven           | "tetrahedron-trim-trim.300.40000&paper=letter" | 0
+  // In these a tab starts a hundredth of a millimeter before a crossing.
+  near_tab         | "cube-carve-swirl-carve.50.40000&paper=letter" | 3
+  near_tab_in_bend | "tetrahedron-split-split-fan.50.29100&paper=letter" | 2
+  near_tab_on_a5   | "tetrahedron-trim-fan-trim-trim.165.40000&paper=a5" | 4
 }
 
 test "glued edge to edge, curved pieces have the ball's numbers, lengths, turns and slants" {
