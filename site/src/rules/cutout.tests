@@ -9,7 +9,7 @@ import ./patch { area, distance_to }
 import ./pattern
 import ./recipe { Recipe, every_recipe }
 import ./ribbon { Ribbon, crosses_itself }
-import ./rolling { Point, direction }
+import ./rolling { Point, direction, left_turn }
 import ./seeds { Seed }
 import ./tracing
 import ./weave { strip_name }
@@ -93,15 +93,65 @@ fn expect_whole(drawn: Cutout, sheet: Paper) {
   }
 }
 
+// Where a mark is once its strip is glued together, in millimeters and degrees to the left.
+data Glued { pass: tracing.Pass, along: F64, turned: F64 }
+
+fn degrees_left(forward: Point) -> F64 { -forward.y.atan2(forward.x).to_degrees() }
+
+// This goes by the shapes alone, as a person with a tape would. The first mark comes again last.
+fn glue(own: [Cutout]) -> List<Glued> {
+  var glued = List<Glued>(), along = 0.0, turned = 0.0
+  for drawn in own {
+    (middle, last) = (center_line(drawn.body), drawn.body.size - 1)
+    turned -= degrees_left(drawn.body[last] - drawn.body[0])
+    var found = 0
+    for i in 1..middle.size {
+      if drawn.patches.get(found) is some(Patch { mark, center, .. })
+          and distance_to(center.at, middle[i - 1..=i]) < 0.002 {
+        glued.push(Glued {
+          pass: mark.pass,
+          along: along + (center.at - middle[i - 1]).length(),
+          turned: turned + degrees_left(direction(center.heading).perpendicular()),
+        })
+
+        found += 1
+      }
+
+      along += (middle[i] - middle[i - 1]).length()
+    }
+
+    expect found == drawn.patches.size
+    turned += degrees_left(drawn.body[middle.size] - drawn.body[middle.size - 1])
+  }
+
+  glued + [Glued { ..glued[0], along: along + glued[0].along, turned: turned + glued[0].turned }]
+}
+
+fn expect_true_to_ball(cutouts: [Cutout], ball: Ball, diameter: Diameter) {
+  for strip in 0..ball.weave.strips.size {
+    glued = glue(cutouts.filter(drawn => drawn.piece.strip == strip))
+    for i in 1..glued.size {
+      (from, to) = (glued[i - 1], glued[i])
+      gap = ball.curve(from.pass.crossing, to.pass.crossing).length() * F64(diameter) / 2.0
+      expect (to.along - from.along).is_near(gap, 0.02)
+      error = to.turned - from.turned - left_turn(ball, from.pass, to.pass)
+      expect (error + 180.0).floor_mod(360.0).is_near(180.0, 0.5)
+    }
+  }
+}
+
 // The smallest ball has the longest tabs for its bends, and the largest has the largest pieces.
-test "every ball's widest curved pieces can be cut out whole, at the smallest and largest size" {
+test "every ball's widest curved pieces are whole and follow it, at the smallest and largest size" {
   set_time_limit(300s)
   for made in share_of_recipes(each(0..12)) {
     ball = Ball(made.solid())
     for (diameter, sheet) in [(50, Paper.a4), (300, Paper.letter)] {
       strip_width = design.strip_width(ball, diameter, design.widest)
       cut = pattern.cut_ball(ball, diameter, sheet, :curved(strip_width))
-      for drawn in draw(ball, cut, diameter, strip_width) { expect_whole(drawn, sheet) }
+      cutouts = draw(ball, cut, diameter, strip_width)
+      for drawn in cutouts { expect_whole(drawn, sheet) }
+
+      expect_true_to_ball(cutouts, ball, diameter)
     }
   }
 }
