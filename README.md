@@ -45,7 +45,7 @@ A *recipe* is a solid and its steps, and "every recipe" means all 1,295 that the
 
 **Strips too long for the paper are split between crossings.**
 - Proved: a straight strip that fits isn't split, and every cut is halfway between the centers of two crossings, to a micrometer.
-- Drawing a curved piece can move a cut or a crossing by up to 0.01 mm. That bound isn't proved.
+- Drawing a curved piece can move a cut by up to 0.01 mm. That bound isn't proved.
 - That a straight strip is cut into the fewest pieces is only tested, on generated strips of up to nine crossings.
 - The proofs know nothing of a mark's printed width or slant. That no cut reaches a mark on a straight strip's center line, or its number or words, is only tested, for every recipe at every size and width. That test assumes type no wider than Helvetica.
 - A cut can pass through the corner of a slanted mark, and that corner is then printed on the piece across the joint. That each piece knows the marks across its joints is proved. Drawing their corners is only tested.
@@ -66,7 +66,7 @@ A *recipe* is a solid and its steps, and "every recipe" means all 1,295 that the
 **Glued edge to edge, a strip's curved pieces follow the ball.**
 - The center line is the track that the ball leaves as it rolls along the strip. From each crossing to the next, across joints too, it has the ball's length to 0.1 mm and its sideways turn to 1°.
 - Cuts are square to the center line, and a tab has the curve of the end that covers it. A mark has straight sides, at its slant to the center line at its crossing.
-- Only tested: the track for every recipe, against turns that are worked out from areas on the sphere, and the printed pieces for six designs. That a mark's type stays on the strip and between its cuts is tested for every recipe, at the sizes where that's tightest.
+- Only tested, against turns that are worked out from areas on the sphere: the track for every recipe, the pieces for every recipe at its widest at 50 and 300 mm, and the printed sheets for ten designs. That a mark's type stays on the strip and between its cuts is tested for every recipe, at the sizes where that's tightest.
 
 **Every curved piece can be cut out whole.**
 - Each piece is given a rectangular box on its sheet. That the box is small enough for the paper is checked at run time.

@@ -45,16 +45,12 @@ fn draw_piece(piece: Piece, flat: Ribbon, from: Size, strip_width: F64) -> Cutou
   body = ribs[flat.cuts[from] - flat.tabs[from]..]
   (start, end) = (body[0].pose, body[body.size - 1].pose)
 
-  previous = Patch(
-    flat.ribs,
-    piece.previous,
-    start.along - in_millimeters(piece.previous.after),
-    strip_width,
-  )
-  next = Patch(flat.ribs, piece.next, end.along + in_millimeters(piece.next.before), strip_width)
+  previous =
+    Patch(flat.ribs, piece.previous, flat.pose_past(from, -piece.previous.after), strip_width)
+  next = Patch(flat.ribs, piece.next, flat.pose_past(to, piece.next.before), strip_width)
   var patches = List<Patch>()
   for i, position in piece.positions() {
-    whole = Patch(flat.ribs, piece.marks[i], start.along + in_millimeters(position), strip_width)
+    whole = Patch(flat.ribs, piece.marks[i], flat.pose_past(from, position), strip_width)
     patches.push(laid(whole, frame))
   }
 

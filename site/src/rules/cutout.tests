@@ -209,7 +209,7 @@ test "on every ball, a curved mark's type is on its strip, between the cuts on e
         flat = Ribbon(ball, unrolled, strip_width)
         for i, mark in unrolled {
           own = flat.ribs[flat.cuts[i]..=flat.cuts[i + 1]]
-          center = own[ribbon.rib_at(own, own[0].pose.along + in_millimeters(mark.before))].pose
+          center = flat.pose_past(i, mark.before)
           (paper, turn) = (ribbon.outline(own), direction(center.heading))
           for corner in type_corners(mark, in_millimeters(strip_width)) {
             expect is_on(paper, center.at + corner.rotate(turn))

@@ -13,16 +13,14 @@ const tip_share = 0.7
 // The `outline` is where a straight strip would lie across this one, at the mark's slant.
 pub data Patch { mark: Mark, center: Pose, outline: List<Point> }
 
-// The mark's crossing is `along` the strip.
-pub fn Patch.new(ribs: [Rib], mark: Mark, along: F64, strip_width: F64) -> Patch {
-  middle = rib_at(ribs, along)
-  center = ribs[middle].pose
+pub fn Patch.new(ribs: [Rib], mark: Mark, center: Pose, strip_width: F64) -> Patch {
+  middle = rib_at(ribs, center.along)
   forward = direction(center.heading - F64(mark.slant).to_radians()).perpendicular()
   front = Side { at: center.at + forward * (strip_width / 2.0), inward: forward * -1.0 }
   back = Side { at: center.at - forward * (strip_width / 2.0), inward: forward }
   straight = Imprint(mark.slant, strip_width).corner_reach()
-  earliest = along - max(straight, tip_share * in_millimeters(2 * mark.before))
-  latest = along + max(straight, tip_share * in_millimeters(2 * mark.after))
+  earliest = center.along - max(straight, tip_share * in_millimeters(2 * mark.before))
+  latest = center.along + max(straight, tip_share * in_millimeters(2 * mark.after))
   var first = middle, last = middle
   while first > 0 and ribs[first].pose.along > earliest and back.keeps(ribs[first]) { first -= 1 }
   while last + 1 < ribs.size and ribs[last].pose.along < latest and front.keeps(ribs[last]) {

@@ -3,7 +3,6 @@ import ./imprint { Imprint }
 import ./marks { Mark }
 import ./ribbon { Ribbon, crosses_itself, ribbon_of }
 import ./rolling { Point, direction }
-import ./width { in_millimeters }
 
 pub fn area(corners: [Point]) -> F64 {
   var twice = 0.0
@@ -26,8 +25,7 @@ pub fn distance_to(point: Point, line: [Point]) -> F64 {
 fn width_of(flat: Ribbon) -> F64 { (flat.ribs[0].left - flat.ribs[0].right).length() }
 
 fn patch_of(flat: Ribbon, strip: [Mark], index: Size) -> Patch {
-  along = flat.ribs[flat.cuts[index]].pose.along + in_millimeters(strip[index].before)
-  Patch(flat.ribs, strip[index], along, width_of(flat))
+  Patch(flat.ribs, strip[index], flat.pose_past(index, strip[index].before), width_of(flat))
 }
 
 test "on a straight strip, a mark has the outline that straight sheets give it" {

@@ -25,6 +25,9 @@ pub type Ribbon {
   pub readonly cuts: List<Size>,
   pub readonly tabs: List<Size>,
   clear_from: List<Size>,
+  track: List<Pose>,
+  // How far along the track each cut is, in micrometers.
+  joints: List<Int>,
 }
 
 // On a few tiny balls a strip curls so tightly that a full tab would run into the first mark after
@@ -58,7 +61,15 @@ fn widen(poses: [Pose], strip: [Mark], strip_width: F64, tab: Int) -> Ribbon {
     tabs: tabs.map(along => rib_at(ribs, along)),
     clear_from: clear_stretches(ribs, strip_width),
     ribs,
+    track: poses,
+    joints,
   }
+}
+
+// Returns the point that's `offset` micrometers past a cut. It comes from the track, since there
+// may be no rib just there.
+pub fn Ribbon.pose_past(self, cut: Size, offset: Int) -> Pose {
+  rolling.pose_at(@track, in_millimeters(@joints[cut] + offset))
 }
 
 pub fn rib_at(ribs: [Rib], along: F64) -> Size {
