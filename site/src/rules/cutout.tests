@@ -74,6 +74,15 @@ pub fn is_on(corners: [Point], point: Point) -> Bool {
   is_inside or distance_to(point, corners + [corners[0]]) < 0.002
 }
 
+// A side can leave the paper between two corners that are on it, unless it's part of the edge.
+pub fn lies_on(body: [Point], outline: [Point]) -> Bool {
+  every i, from in outline {
+    to = outline[(i + 1) % outline.size]
+    (body.find(from) is some(at) and body[(at + 1) % body.size] == to)
+      or (every step in 0..8 { is_on(body, from.mix(to, F64(step) / 8.0)) })
+  }
+}
+
 // All the recipes, in twelve shares that can be tested side by side.
 fn share_of_recipes(share: Int) -> List<Recipe> {
   recipes = Seed.all.flat_map(seed => every_recipe(seed))

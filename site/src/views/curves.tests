@@ -2,10 +2,10 @@
 import test_tabs { BrowserTab, css }
 import vectors { vec2 }
 import ../rules/ball { Ball }
-import ../rules/cutout { center_line }
+import ../rules/cutout { center_line, lies_on }
 import ../rules/design
 import ../rules/link
-import ../rules/patch { distance_to }
+import ../rules/patch { area, distance_to }
 import ../rules/rolling { Point, direction, left_turn }
 import ../rules/sphere
 import ../rules/tracing { Pass }
@@ -181,4 +181,20 @@ test "the corner that a cut takes off a curved mark is printed across the joint"
   on_joint = corner.filter(point => distance_to(point, joint) < 0.002)
   expect taped(on_joint).to_fixed(1) == "2.0" and on_joint[0] == body[0]
   expect corner.any(point => distance_to(point, joint) > 1.0)
+}
+
+// The mark before each of these pieces curls so far that its other end is level with the joint.
+test "after a tight bend, a mark's corner is printed across the joint, and nothing beside it" {
+  set_time_limit(120s)
+  tab = open_sheets("tetrahedron-fan-trim-trim-trim.289.10000&paper=a4&strips=curved")
+  for (name, sheet) in [("D2", 9), ("G2", 19), ("I2", 25)] {
+    index = tab.texts(css(".sheet:nth-child({sheet}) .name")).find(name) else panic("it's there")
+    piece = ".sheet:nth-child({sheet}) > :nth-child({index + 1} of .piece)"
+    (body, corner) = (corners(tab, "{piece} .body"), corners(tab, "{piece} .body + polygon"))
+    expect corner.any(point => distance_to(point, [body[0], body[body.size - 1]]) < 0.002)
+    expect area(corner) > 0.0 and lies_on(body, corner)
+    for mark in 1..=tab.count(css("{piece} .mark")) {
+      expect lies_on(body, corners(tab, "{piece} :nth-child({mark} of .mark) polygon"))
+    }
+  }
 }
