@@ -165,6 +165,61 @@ test "every ball's widest curved pieces are whole and follow it, at the smallest
   }
 }
 
+// Each piece has one mark, so these have every cut that any paper could call for.
+fn cut_everywhere(strip: Size, unrolled: [marks.Mark]) -> List<pattern.Piece> {
+  List.filled_by(unrolled.size, part => pattern.Piece {
+    strip,
+    part,
+    marks: [unrolled[part]],
+    previous: unrolled[(part + unrolled.size - 1) % unrolled.size],
+    next: unrolled[(part + 1) % unrolled.size],
+  })
+}
+
+// Marks reach farthest at the size where the strips are widest for their ball.
+test "wherever any ball's strips are cut, all of each mark is printed, and none of it off a piece" {
+  set_time_limit(300s)
+  for made in share_of_recipes(each(0..12)) {
+    ball = Ball(made.solid())
+    var diameter: Diameter = 50, strip_width = design.strip_width(ball, 50, design.widest)
+    for size in marks.smallest..=marks.largest {
+      widest = design.strip_width(ball, size, design.widest)
+      if widest * diameter > strip_width * size {
+        diameter = size
+        strip_width = widest
+      }
+    }
+
+    var cut = List<pattern.Piece>(), uncut = Map<tracing.Pass, F64>()
+    for strip, passes in ball.weave.strips {
+      unrolled = marks.unroll(ball, passes, diameter)
+      flat = Ribbon(ball, unrolled, strip_width)
+      cut += cut_everywhere(strip, unrolled)
+      for i, mark in unrolled {
+        whole = Patch(flat.ribs, mark, flat.pose_past(i, mark.before), in_millimeters(strip_width))
+        uncut[mark.pass] = area(whole.outline)
+      }
+    }
+
+    var printed = Map<tracing.Pass, F64>()
+    for drawn in draw(ball, cut, diameter, strip_width) {
+      for part in drawn.patches + drawn.overhangs {
+        expect lies_on(drawn.body, part.outline)
+        printed.get_or_insert(part.mark.pass, 0.0) += area(part.outline)
+      }
+    }
+
+    // The cut that opens a loop is at both ends of the track. Only one end has tabs' ribs near it,
+    // so a tip that reaches across can be blunted at another rib.
+    for passes in ball.weave.strips {
+      for i, pass in passes {
+        slack = if 0 < i < passes.size - 1 { 1e-6 } else { 0.01 * uncut[pass] }
+        expect printed[pass].is_near(uncut[pass], slack)
+      }
+    }
+  }
+}
+
 // A mark and its tab can only be too large for a sheet on the balls with the fewest crossings.
 // Lying level, a piece is at most half as high as it's long, plus its width, so one that takes
 // 176 mm with its width fits even A5's 190 by 114.
