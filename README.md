@@ -68,6 +68,10 @@ A *recipe* is a solid and its steps, and "every recipe" means all 1,295 that the
 - Cuts are square to the center line, and a tab has the curve of the end that covers it. A mark has straight sides, at its slant to the center line at its crossing.
 - Only tested, against turns that are worked out from areas on the sphere: the track for every recipe, the pieces for every recipe at its widest at 50 and 300 mm, and the printed sheets for ten designs. That a mark's type stays on the strip and between its cuts is tested for every recipe, at the sizes where that's tightest.
 
+**Every curved mark lies within its piece.**
+- Only the dots that sit on the edge reach past it. A corner that a cut takes off is printed on the piece across the joint.
+- Only tested, for every recipe with every possible cut, at the size where its strips are widest for the ball.
+
 **Every curved piece can be cut out whole.**
 - Each piece is given a rectangular box on its sheet. That the box is small enough for the paper is checked at run time.
 - Proved: the boxes are inside the margins, below the heading and at least 3 mm apart. On a sheet, a piece only begins a row if there's no room for it beside the one before.

@@ -43,20 +43,20 @@ fn draw_piece(piece: Piece, flat: Ribbon, from: Size, strip_width: F64) -> Cutou
   frame = Frame(flat.piece(from, to))
   ribs = flat.piece(from, to).map(rib => frame.laid_rib(rib))
   body = ribs[flat.cuts[from] - flat.tabs[from]..]
-  (start, end) = (body[0].pose, body[body.size - 1].pose)
 
-  previous =
-    Patch(flat.ribs, piece.previous, flat.pose_past(from, -piece.previous.after), strip_width)
-  next = Patch(flat.ribs, piece.next, flat.pose_past(to, piece.next.before), strip_width)
+  // A mark is only given the piece's own ribs, so it ends at the cuts.
   var patches = List<Patch>()
   for i, position in piece.positions() {
-    whole = Patch(flat.ribs, piece.marks[i], flat.pose_past(from, position), strip_width)
-    patches.push(laid(whole, frame))
+    center = frame.laid_pose(flat.pose_past(from, position))
+    patches.push(Patch(body, piece.marks[i], center, strip_width))
   }
 
-  patches[0] = patches[0].after(start)
-  patches[patches.size - 1] = patches[patches.size - 1].before(end)
-  overhangs = [laid(previous, frame).after(start), laid(next, frame).before(end)]
+  behind = frame.laid_pose(flat.pose_past(from, -piece.previous.after))
+  ahead = frame.laid_pose(flat.pose_past(to, piece.next.before))
+  overhangs = [
+    Patch(body, piece.previous, behind, strip_width),
+    Patch(body, piece.next, ahead, strip_width),
+  ]
   Cutout {
     piece,
     across: frame.across,
@@ -65,15 +65,10 @@ fn draw_piece(piece: Piece, flat: Ribbon, from: Size, strip_width: F64) -> Cutou
     body: ribbon.outline(body),
     tab_middle: rolling.pose_at(
       ribs.map(rib => rib.pose),
-      (ribs[0].pose.along + start.along) / 2.0,
+      (ribs[0].pose.along + body[0].pose.along) / 2.0,
     ),
     joint: body[0],
     patches,
     overhangs: overhangs.filter(corner => not corner.outline.is_empty()),
   }
-}
-
-fn laid(whole: Patch, frame: Frame) -> Patch {
-  outline = whole.outline.map(point => frame.laid(point))
-  Patch { mark: whole.mark, center: frame.laid_pose(whole.center), outline }
 }

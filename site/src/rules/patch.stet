@@ -13,8 +13,10 @@ const tip_share = 0.7
 // The `outline` is where a straight strip would lie across this one, at the mark's slant.
 pub data Patch { mark: Mark, center: Pose, outline: List<Point> }
 
+// Returns as much of the mark as lies on these ribs, which may be none of it. Its `center` may be
+// beyond their ends.
 pub fn Patch.new(ribs: [Rib], mark: Mark, center: Pose, strip_width: F64) -> Patch {
-  middle = rib_at(ribs, center.along)
+  middle = min(rib_at(ribs, center.along), ribs.size - 1)
   forward = direction(center.heading - F64(mark.slant).to_radians()).perpendicular()
   front = Side { at: center.at + forward * (strip_width / 2.0), inward: forward * -1.0 }
   back = Side { at: center.at - forward * (strip_width / 2.0), inward: forward }
@@ -27,17 +29,8 @@ pub fn Patch.new(ribs: [Rib], mark: Mark, center: Pose, strip_width: F64) -> Pat
     last += 1
   }
 
+  if first == last { return Patch { mark, center, outline: [] } }
   Patch { mark, center, outline: back.clip(front.clip(ribbon.outline(ribs[first..=last]))) }
-}
-
-// These keep the part that's on one side of a cut, which may be nothing.
-pub fn Patch.after(self, cut: Pose) -> Patch {
-  Patch { ..self, outline: Side { at: cut.at, inward: direction(cut.heading) }.clip(@outline) }
-}
-
-pub fn Patch.before(self, cut: Pose) -> Patch {
-  inward = direction(cut.heading) * -1.0
-  Patch { ..self, outline: Side { at: cut.at, inward }.clip(@outline) }
 }
 
 // One side of a straight line.
