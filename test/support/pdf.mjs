@@ -3,7 +3,7 @@ import { inflateSync } from "node:zlib";
 
 const millimetersPerPoint = 25.4 / 72;
 
-// Returns each page's size, and the straight-sided shapes that are painted on it.
+// Returns each page's size, its drawing commands, and the straight-sided shapes that are painted on it.
 export function readPages(bytes) {
   const found = bytes.toString("latin1").matchAll(/^(\d+) 0 obj\n([^]*?)\nendobj$/gm);
   const objects = new Map([...found].map(([, id, body]) => [id, body]));
@@ -12,7 +12,8 @@ export function readPages(bytes) {
       .map(points => points * millimetersPerPoint);
     const contents = objects.get(page.match(/\/Contents (\d+)/)[1]);
     const packed = Buffer.from(contents.match(/stream\n([^]*)\nendstream/)[1], "latin1");
-    return { across, down, shapes: readShapes(inflateSync(packed).toString(), down, objects) };
+    const drawing = packed.length === 0 ? "" : inflateSync(packed).toString();
+    return { across, down, drawing, shapes: readShapes(drawing, down, objects) };
   });
 }
 
