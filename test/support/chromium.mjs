@@ -115,6 +115,10 @@ async function openTab(sendToBrowser, origin) {
       }, label);
       await settle();
     },
+    async hover(selector) {
+      const { x, y } = await run(s => document.querySelector(s).getBoundingClientRect().toJSON(), selector);
+      await send("Input.dispatchMouseEvent", { type: "mouseMoved", x: x + 5, y: y + 5 });
+    },
     // Presses the mouse at the first point of the ball's canvas, and lets go at the last.
     async press(...points) {
       const box = await run(() => document.querySelector("#ball").getBoundingClientRect().toJSON());
