@@ -113,6 +113,9 @@ A *recipe* is a solid and its steps, and "every recipe" means all 1,295 that the
 - Proved: a saved place that the ball has is read back unchanged, and one with only a number is read as the earlier one. Whatever the browser holds, even nonsense, the place that's read is exactly one of its strip's overs and unders, and is either the one saved or the start.
 - Saving the place under the right recipe, showing it and scrolling to it are only tested.
 
+**A print has one page for each sheet, and no notice adds a page or appears on one.**
+- Only tested, in real PDFs: with the notice that storage is full or blocked on all four papers, and with a toast or a tooltip on A5.
+
 **Strips under 3 mm still print, and every such sheet says "Too narrow to cut and read."**
 - The words are in the heading, and no piece moves for them. That they're inside the margins and clear of everything else is only tested, on all four papers.
 

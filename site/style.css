@@ -105,5 +105,8 @@ h1 { margin: 0; font-size: 1.45rem; }
   body:has(.paper-letter) { page: letter; }
   body:has(.paper-a3) { page: a3; }
   .app { background: none; }
-  .app > header, .panel { display: none; }
+
+  /* Only the sheets are printed. Stet's look pads the page to make room for a notice. */
+  body > :not(.app), .app > :not(main), .panel { display: none; }
+  body { padding: 0; }
 }
