@@ -129,6 +129,8 @@ These use a few designs each, and not every recipe.
 - test/print.mjs prints real PDFs on all four papers, and measures their pages, ruler, cutting lines and shading. It measures one design's width and length, curved on A4 and in both shapes on A5.
 - test/dots.mjs checks the over marks' dots against the colors beneath them.
 - test/numbers.mjs follows the guide, and compares its lists and the text that's painted on the canvas with the sheets. Each number has to lie on the color of the strip that the sheets put on top.
+- test/presses.mjs presses the ball where its numbers are painted, and checks the guide's button and its scrolling.
+- test/keys.mjs holds an arrow key on the real clock, and test/notices.mjs prints with notices showing.
 
 ## Other limits
 - A ball has at most 500 crossings. Choosing a larger solid takes off the last steps if they no longer fit, and says so.
@@ -137,12 +139,15 @@ These use a few designs each, and not every recipe.
 - Straight paper can't curve sideways without buckling. Balls whose strips do are still offered, with the right lengths along the center line, and the page rates how hard they'll be with *Straight*. That rating is a guess, with limits of 20° and 35° at a crossing. By it only 29 recipes weave smoothly, and 873 are hard.
 - Each piece starts with a 10 mm glue tab, which isn't part of the strip's length. But four recipes, at 65 mm or less, have curved rings so small that such a tab would go right round and into its own piece. Those rings, which are under 1 mm wide, get tabs of 7 to 9 mm.
 - A mark is outlined as if both strips ran straight. So on some 30 recipes, near the cap, neighboring outlines overlap by up to 2.6 mm at the strip's edge.
-- On a curved piece that overlap can be larger, since in a tight bend the inner edge curves away from a mark's side. There the mark's tip is blunted 70% of the way to the next crossing, unless it would reach farther on a straight strip.
-- The largest balls' curved sheets take about a second to show, and can number dozens.
+- On a curved piece marks can overlap by 3.3 mm, since in a tight bend the inner edge curves away from a mark's side. There the mark's tip is blunted 70% of the way to the next crossing, unless it would reach farther on a straight strip.
+- A ball can take over a hundred sheets, and the largest balls' curved sheets take about a second to show.
+- The sheets' heading needs type no wider than Helvetica. On a computer that has none, it can run into the margin, the ruler or "Paper color".
+- The ball is small on a short phone that's held sideways, and its numbers may be too small to read or press.
+- A drag of a slider is one step to undo, but each repeat of a held key is a step of its own.
 - A part of a link that can't be read gets its default. An unknown step is skipped, and steps past 500 crossings are taken off, with no notice.
 - After a long drag of a slider the address can be half a second behind, so a reload just then loses the end of the drag. *Copy link* doesn't lag.
 
 ## The code
-In site/src, rules/ has the geometry and the claims, picture/ paints the canvas, state/ has the vars, and views/ has the markup. A curved piece goes through rolling, ribbon, pieces, cutout and layout in rules/. The sheets are SVG, so that they print to scale. The scripts in test/ drive Chromium themselves, since a page test can't print a PDF or read a canvas's text.
+In site/src, rules/ has the geometry and the claims, picture/ paints the canvas, state/ has the vars, and views/ has the markup. A curved piece goes through rolling, ribbon, pieces, cutout and layout in rules/. The sheets are SVG, so that they print to scale. The scripts in test/ drive Chromium themselves, since a page test can't print a PDF, read a canvas's text or use the real clock.
 
 Of Stet's parts, it uses the look, icons, tabs, toasts, tooltips, shortcuts, sortable, data_table, gestures and undo. It leaves out zoomable, since the ball is turned and not panned, and the sheets have to flow onto printed pages.
