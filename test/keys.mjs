@@ -18,7 +18,31 @@ async function openPrint(tab, code) {
   await tab.click("Print");
 }
 
+// Runs in the page. A browser takes what it prints inside the call to `print`, and so does this.
+async function printDuringSlide(sizes) {
+  const printed = new Promise(resolve => {
+    window.print = () => {
+      dispatchEvent(new Event("beforeprint"));
+      resolve(document.querySelector(".heading text").textContent);
+      dispatchEvent(new Event("afterprint"));
+    };
+  });
+
+  const slider = document.querySelector("#diameter");
+  for (const size of sizes) {
+    slider.value = size;
+    slider.dispatchEvent(new Event("input", { bubbles: true }));
+    await new Promise(requestAnimationFrame);
+  }
+
+  document.querySelector(".panel .primary").click();
+  return printed;
+}
+
 await withTab(async tab => {
+  await openPrint(tab, "cube.150.10000");
+  assert.match(await tab.run(printDuringSlide, [160, 170, 180]), /180 mm ball/);
+
   for (const [recipe, shape, repeats] of [
     ["prism-trim-trim-trim", "curved", 150],
     ["prism-quarter-carve-split", "straight", 90],
