@@ -11,6 +11,15 @@ import ../rules/width
 import ../state/printing
 import ../state/studio
 
+// The page isn't redrawn inside a handler, so hearing `beforeprint` would be too late here.
+action print_sheets() {
+  skip if running
+
+  printing.catch_up()
+  await next_draw()
+  Window.print()
+}
+
 pub view Setup() {
   <section>
     <h2>"Paper"</h2>
@@ -38,7 +47,7 @@ pub view Setup() {
         </button>
       }
     </div>
-    <button class="primary" disabled={not printing.can_cut} on.click={Window.print()}>
+    <button class="primary" disabled={not printing.can_cut} on.click={print_sheets()}>
       <Icon name={icons.printer}/>"Print {printing.sheet_count.with_noun("sheet", "sheets")}"
     </button>
     <p class="hint">
