@@ -141,6 +141,19 @@ async function pressAfterScrolling(tab, width, height) {
   assert.equal(seen.size, 2);
 }
 
+// The first scroll lifts the ball, so a button comes to be where a finger on its foot was.
+async function tapOnPhone(tab) {
+  await tab.resize(360, 640);
+  await openGuide(tab, "prism-trim-trim.200.10000&paper=a4");
+  for (let round = 0; round < 5; round++) {
+    await tab.run(() => scrollTo(0, 0));
+    await tab.settle();
+    const [lowest] = (await tab.run(() => window.painted)).sort((a, b) => b.y - a.y);
+    await tab.tap(lowest);
+    assert.equal(parseInt((await tab.run(readPlace))[1]), Number(lowest.number));
+  }
+}
+
 await withTab(async tab => {
   await pressAnywhere(tab, "icosahedron-trim", ["Next strip", "Next strip"]);
   await pressAnywhere(tab, "octahedron-fan-fan.120.3000", ["Show the later strips too", "Solid"]);
@@ -149,4 +162,5 @@ await withTab(async tab => {
   await pressPrism(tab);
   await pressAfterScrolling(tab, 1280, 800);
   await pressAfterScrolling(tab, 360, 640);
+  await tapOnPhone(tab);
 });

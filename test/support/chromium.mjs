@@ -131,6 +131,17 @@ async function openTab(sendToBrowser, origin) {
       await mouse("mouseReleased", points.at(-1));
       await settle();
     },
+    // Taps a point of the ball's canvas, and waits for any click that the browser makes of that.
+    async tap({ x, y }) {
+      const box = await run(() => document.querySelector("#ball").getBoundingClientRect().toJSON());
+      for (const touchPoints of [[{ x: box.x + x, y: box.y + y }], []]) {
+        const type = touchPoints.length > 0 ? "touchStart" : "touchEnd";
+        await send("Input.dispatchTouchEvent", { type, touchPoints });
+      }
+
+      await sleep(400);
+      await settle();
+    },
     // Sends a key's repeats at 30 a second, as a keyboard does, without waiting for the page. Once
     // the page has taken them all, this returns the time at which the key was let go.
     async hold(selector, key, repeats) {
