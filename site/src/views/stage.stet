@@ -134,6 +134,8 @@ pub view Stage(is_guiding: Bool) {
         on.pointerdown={if event.button == 0 { @pointers.press(event) }}
         on.pointermove={drag(event)}
         on.pointerup={if @pointers.lift(event) and is_guiding { pick(event) }}
+        // A tap can scroll the page, and its click would then press whatever came under the finger.
+        on.touchend.prevent={}
         on.pointercancel={@pointers.cancel(event)}
         on.keydown.left.prevent={viewer.roll(-key_roll, 0.0)}
         on.keydown.right.prevent={viewer.roll(key_roll, 0.0)}
