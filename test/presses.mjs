@@ -53,7 +53,16 @@ async function pressTakraw(tab) {
     assert.deepEqual(await tab.run(readPlace), ["E", "13 under B"]);
   }
 
-  await tab.press(await findLabel(tab, 27));
+  // A number only takes the left button, and only in Weave.
+  const twentySeven = await findLabel(tab, 27);
+  await tab.rightPress(twentySeven);
+  assert.deepEqual(await tab.run(readPlace), ["E", "13 under B"]);
+  await tab.click("Design");
+  await tab.press(twentySeven);
+  await tab.click("Weave");
+  assert.deepEqual(await tab.run(readPlace), ["E", "13 under B"]);
+
+  await tab.press(twentySeven);
   assert.deepEqual(await tab.run(readPlace), ["E", "27 over D"]);
   await openGuide(tab, takraw);
   assert.deepEqual(await tab.run(readPlace), ["E", "27 over D"]);

@@ -100,6 +100,19 @@ async function openTab(sendToBrowser, origin) {
     for (let frame = 0; frame < 3; frame++) await new Promise(requestAnimationFrame);
   });
 
+  // Presses a mouse button at the first point of the ball's canvas, and lets go at the last.
+  async function pressWith(button, points) {
+    const box = await run(() => document.querySelector("#ball").getBoundingClientRect().toJSON());
+    const mouse = (type, { x, y }) => send("Input.dispatchMouseEvent", {
+      type, x: box.x + x, y: box.y + y, button, clickCount: 1,
+      buttons: type === "mouseReleased" ? 0 : { left: 1, right: 2 }[button],
+    });
+    await mouse("mousePressed", points[0]);
+    for (const point of points.slice(1)) await mouse("mouseMoved", point);
+    await mouse("mouseReleased", points.at(-1));
+    await settle();
+  }
+
   return {
     run,
     settle,
@@ -119,18 +132,8 @@ async function openTab(sendToBrowser, origin) {
       const { x, y } = await run(s => document.querySelector(s).getBoundingClientRect().toJSON(), selector);
       await send("Input.dispatchMouseEvent", { type: "mouseMoved", x: x + 5, y: y + 5 });
     },
-    // Presses the mouse at the first point of the ball's canvas, and lets go at the last.
-    async press(...points) {
-      const box = await run(() => document.querySelector("#ball").getBoundingClientRect().toJSON());
-      const mouse = (type, { x, y }) => send("Input.dispatchMouseEvent", {
-        type, x: box.x + x, y: box.y + y, button: "left", clickCount: 1,
-        buttons: type === "mouseReleased" ? 0 : 1,
-      });
-      await mouse("mousePressed", points[0]);
-      for (const point of points.slice(1)) await mouse("mouseMoved", point);
-      await mouse("mouseReleased", points.at(-1));
-      await settle();
-    },
+    press: (...points) => pressWith("left", points),
+    rightPress: point => pressWith("right", [point]),
     // Taps a point of the ball's canvas, and waits for any click that the browser makes of that.
     async tap({ x, y }) {
       const box = await run(() => document.querySelector("#ball").getBoundingClientRect().toJSON());

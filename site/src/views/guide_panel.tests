@@ -276,3 +276,18 @@ test "any button is the only one pressed, and is brought back into view whatever
     expect tab.texts(css(pressed_button)) == [button] and shows_place(tab, width, height)
   }
 }
+
+test "strip AA comes after Z, and each strip opens at its first crossing" {
+  set_time_limit(120s)
+  tab = open_still("/?ball=dodecahedron-split.300.20000&paper=a4")
+  tab.click("Weave")
+  for _ in 0..26 { tab.click("Next strip") }
+  expect place(tab).0 == "Strip AA 27 of 30" and pressed(tab) == "AA1: 115 over AB"
+  expect tab.texts(css(".run strong")) == ["AA1", "AA2"]
+  tab.click("116 over AB")
+  expect tab.texts(css(pressed_button)) == ["116 over AB"]
+  tab.click("Previous strip")
+  expect place(tab).0 == "Strip Z 26 of 30" and pressed(tab) == "Z1: 63 under M"
+  tab.click("Next strip")
+  expect pressed(tab) == "AA1: 115 over AB"
+}

@@ -80,3 +80,14 @@ test "so does one that needs coaxing, but not one that weaves smoothly" {
   for label in ["Print", "Curved"] { tab.click(label) }
   expect tab.texts(css(".ease")) == ["Cut to the curve. The pieces needn't bend sideways."]
 }
+
+test "strips that are too narrow at every size need a step taken off" {
+  set_time_limit(120s)
+  tab = open_still("/?ball=tetrahedron-fan-trim-trim-trim.120.10000")
+  expect tab.texts(css("output"))[1] == "0.9 mm" and tab.is_disabled("Strip width")
+  expect tab.texts(css(".alert"))
+    == ["That's too narrow to cut and read. No size is large enough, so take off a step."]
+  expect tab.count(css(".alert button")) == 0
+  tab.click("Remove step 4")
+  expect tab.count(css(".alert")) == 0 and tab.texts(css("output"))[1] == "3.5 mm"
+}

@@ -232,3 +232,15 @@ test "the four papers' buttons fit side by side on a phone" {
   expect buttons.all(box => box.y == buttons[0].y and 0.0 <= box.x and box.x + box.width <= 320.0)
   expect not tab.overflows_horizontally(css("[aria-label='Paper size']"))
 }
+
+test "the cut list can be sorted by length, and the sheets keep their order" {
+  tab = open_still("/?ball=prism-carve.120.10000&paper=a4")
+  tab.click("Print")
+  short = ["A", "B", "C", "D", "E"].map(strip => "{strip} 8 321.7 mm 2")
+  long = ["F", "G"].map(strip => "{strip} 10 360.0 mm 2")
+  for presses, rows in [short + long, short + long, long + short, short + long] {
+    if presses > 0 { tab.click("Length") }
+    expect tab.texts(css("tbody tr:has(.dot)")) == rows
+    expect tab.texts(css(".name")).join(" ") == "A1 A2 B1 B2 C1 C2 D1 D2 E1 E2 F1 F2 G1 G2"
+  }
+}
