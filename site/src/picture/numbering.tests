@@ -4,9 +4,10 @@ import ../rules/ball { Ball }
 import ../rules/link
 import ../rules/recipe { every_recipe }
 import ../rules/seeds { Seed }
+import ../support/scenes { strip_at }
 import ./bands
 import ./camera
-import ./scene { Pose, Scene, strip_at }
+import ./scene { Pose, Scene }
 
 fn ball_for(code: Str) -> Ball { Ball(link.parse(code).recipe.solid()) }
 

@@ -5,30 +5,9 @@ import ../rules/operations { Operation }
 import ../rules/recipe { Recipe }
 import ../rules/sphere
 import ../rules/tracing { Pass }
+import ../support/scenes { strip_at }
 import ./bands
-import ./camera { Point }
-
-// Returns the strip that shows at a point on the near side of the ball.
-pub fn strip_at(seen: Scene, point: Point) -> Size? {
-  if seen.near_over.last_where(patch => patch.covers(point)) is some(patch) { return patch.strip }
-  seen.near_under.last_where(patch => patch.covers(point))?.strip
-}
-
-fn Patch.covers(self, point: Point) -> Bool {
-  encloses(@outline(), point) and not @ridges.any(ridge => encloses(ridge, point))
-}
-
-// A point is inside if a ray from it crosses the outline an odd number of times.
-fn encloses(outline: [Point], point: Point) -> Bool {
-  var is_inside = false
-  for i, from in outline {
-    to = outline[(i + 1) % outline.size]
-    if (from.y > point.y) == (to.y > point.y) { continue }
-    if from.mix(to, (point.y - from.y) / (to.y - from.y)).x > point.x { is_inside = not is_inside }
-  }
-
-  is_inside
-}
+import ./camera
 
 test "the upper strip hides the lower one, right out to the corners of their crossing" {
   ball = Ball(Recipe { seed: :cube, steps: [each(Operation.all)] }.solid())

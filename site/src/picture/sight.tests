@@ -4,13 +4,8 @@ import extra/space/shapes
 import ../rules/recipe { every_recipe }
 import ../rules/seeds { Seed }
 import ../rules/solid { Solid }
-import ./rays { Target }
-
-fn encloses(part: [Point], point: Point) -> Bool {
-  List
-    .filled_by(part.size, i => (part[(i + 1) % part.size] - part[i]).cross(point - part[i]))
-    .all(side => side <= 0.0)
-}
+import ../support/plane { is_in_convex }
+import ../support/rays { Target }
 
 fn runs_through(line: [Point], point: Point) -> Bool {
   (spot, ends) = (Vec3.of(point, 0.0), line.map(end => Vec3.of(end, 0.0)))
@@ -46,7 +41,7 @@ test "on every solid, just those faces, edges and strips show that a ray from th
     stretches = stretches_on(shape)
     for _ in 0..60 {
       point = vec2(2.0 * rng.float() - 1.0, 2.0 * rng.float() - 1.0)
-      painted = faces.filter(face => parts[face].any(part => encloses(part, point)))
+      painted = faces.filter(face => parts[face].any(part => is_in_convex(part, point)))
       expect painted.size <= 1 and painted.first() == target.hits(turn, point).first()?.face
 
       (a, b) = edges[rng.below(edges.size)]
@@ -57,7 +52,7 @@ test "on every solid, just those faces, edges and strips show that a ray from th
       (from, to) = stretches[rng.below(stretches.size)]
       on_strip = midpoints[from].mix(midpoints[to], rng.float())
       is_clear = seen.over_strip(from, to) is some(ridges)
-        and not ridges.any(ridge => encloses(ridge, camera.project(turn.rotate(on_strip))))
+        and not ridges.any(ridge => is_in_convex(ridge, camera.project(turn.rotate(on_strip))))
       expect is_clear == target.shows(turn, on_strip)
       expect seen.shows_midpoint(from) == target.shows(turn, midpoints[from])
     }

@@ -2,7 +2,7 @@ import math { tau }
 import ./recipe { Recipe, every_recipe }
 import ./seeds { Seed }
 import ./solid
-import ./sphere { Vector }
+import ./sphere
 import ./width
 
 test "a dodecahedron's strips are great circles, with ten even stretches" {

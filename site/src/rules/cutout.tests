@@ -1,15 +1,16 @@
 import vectors
+import ../support/plane { area, center_line, crosses_itself, distance_to, is_on, lies_on }
+import ../support/turning { left_turn }
 import ./ball { Ball }
 import ./design
 import ./imprint { Imprint }
 import ./link
 import ./marks { Diameter }
 import ./paper { Paper }
-import ./patch { area, distance_to }
 import ./pattern
 import ./recipe { Recipe, every_recipe }
-import ./ribbon { Ribbon, crosses_itself }
-import ./rolling { Point, direction, left_turn }
+import ./ribbon { Ribbon }
+import ./rolling { Point, direction }
 import ./seeds { Seed }
 import ./tracing
 import ./weave { strip_name }
@@ -21,11 +22,6 @@ pub fn cutouts_of(code: Str, sheet: Paper) -> List<Cutout> {
   strip_width = design.strip_width(ball, chosen.diameter, chosen.wanted_width)
   cut = pattern.cut_ball(ball, chosen.diameter, sheet, :curved(strip_width))
   draw(ball, cut, chosen.diameter, strip_width)
-}
-
-// An outline goes out along one edge and back along the other.
-pub fn center_line(outline: [Point]) -> List<Point> {
-  List.filled_by(outline.size / 2, i => outline[i].mix(outline[outline.size - 1 - i], 0.5))
 }
 
 test "a piece lies level in its box, with its tab on the left" {
@@ -59,28 +55,6 @@ test "what a cut takes off a mark is on the piece across the joint, and nothing 
   }
 
   expect areas.all((_, difference) => difference.abs() < 1e-6)
-}
-
-pub fn is_on(corners: [Point], point: Point) -> Bool {
-  var is_inside = false
-  for i, a in corners {
-    b = corners[(i + 1) % corners.size]
-    if (a.y > point.y) != (b.y > point.y)
-        and point.x < a.x + (b.x - a.x) * (point.y - a.y) / (b.y - a.y) {
-      is_inside = not is_inside
-    }
-  }
-
-  is_inside or distance_to(point, corners + [corners[0]]) < 0.002
-}
-
-// A side can leave the paper between two corners that are on it, unless it's part of the edge.
-pub fn lies_on(body: [Point], outline: [Point]) -> Bool {
-  every i, from in outline {
-    to = outline[(i + 1) % outline.size]
-    (body.find(from) is some(at) and body[(at + 1) % body.size] == to)
-      or (every step in 0..8 { is_on(body, from.mix(to, F64(step) / 8.0)) })
-  }
 }
 
 // All the recipes, in twelve shares that can be tested side by side.

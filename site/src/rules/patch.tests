@@ -1,26 +1,9 @@
 import vectors
+import ../support/plane { area, crosses_itself, distance_to }
 import ./imprint { Imprint }
 import ./marks { Mark }
-import ./ribbon { Ribbon, crosses_itself, ribbon_of }
+import ./ribbon { Ribbon, ribbon_of }
 import ./rolling { Point, direction }
-
-pub fn area(corners: [Point]) -> F64 {
-  var twice = 0.0
-  for i, corner in corners { twice += corner.cross(corners[(i + 1) % corners.size]) }
-
-  twice / 2.0
-}
-
-pub fn distance_to(point: Point, line: [Point]) -> F64 {
-  var nearest = F64.infinity()
-  for i in 1..line.size {
-    (step, toward) = (line[i] - line[i - 1], point - line[i - 1])
-    share = (toward.dot(step) / step.length_squared()).clamp(0.0, 1.0)
-    nearest = nearest.min_ignoring_nan((toward - step * share).length())
-  }
-
-  nearest
-}
 
 fn width_of(flat: Ribbon) -> F64 { (flat.ribs[0].left - flat.ribs[0].right).length() }
 

@@ -1,6 +1,6 @@
 import ./marks { Mark }
 import ./paper { Paper }
-import ./ribbon { Frame, Ribbon, ribbon_of }
+import ./ribbon { Frame, ribbon_of }
 import ./tracing { Pass }
 
 // Splits marks of these lengths for 250 mm of room, and returns the lengths of the runs.

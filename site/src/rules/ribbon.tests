@@ -1,8 +1,8 @@
+import ../support/plane { crosses_itself }
 import ./ball { Ball }
 import ./design
 import ./link
 import ./marks { Mark }
-import ./rolling { Point }
 
 // Returns a strip of the design that has this link, with its marks.
 pub fn ribbon_of(code: Str, strip: Size = 0) -> (Ribbon, List<Mark>) {
@@ -11,24 +11,6 @@ pub fn ribbon_of(code: Str, strip: Size = 0) -> (Ribbon, List<Mark>) {
   unrolled = marks.unroll(ball, ball.weave.strips[strip], chosen.diameter)
   strip_width = design.strip_width(ball, chosen.diameter, chosen.wanted_width)
   (Ribbon(ball, unrolled, strip_width), unrolled)
-}
-
-// Tries every two sides of a polygon that overlap from left to right.
-pub fn crosses_itself(corners: [Point]) -> Bool {
-  sides = List
-    .filled_by(corners.size, i => (corners[i], corners[(i + 1) % corners.size]))
-    .sorted_by(((a, b)) => min(a.x, b.x))
-  for i, (a, b) in sides {
-    for (c, d) in sides[i + 1..] {
-      if min(c.x, d.x) > max(a.x, b.x) { break }
-      if (b - a).cross(c - a) * (b - a).cross(d - a) < -1e-18
-          and (d - c).cross(a - c) * (d - c).cross(b - c) < -1e-18 {
-        return true
-      }
-    }
-  }
-
-  false
 }
 
 test "a carved cube's whole strip takes about 296 by 100 mm, which fits A3 and not A4" {

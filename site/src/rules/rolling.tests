@@ -1,10 +1,10 @@
+import ../support/plane { angle_between }
+import ../support/turning { left_turn }
 import ./ball { Ball }
 import ./link
 import ./marks { Mark }
 import ./recipe { every_recipe }
 import ./seeds { Seed }
-import ./sphere
-import ./tracing { Pass }
 import ./width { in_millimeters }
 
 // Returns the track's pose at each crossing, and then at the first again.
@@ -29,7 +29,7 @@ test "a trimmed cube's strip turns right twice, goes straight on, and turns left
   centers = crossings_of("cube-trim.120", 0).map(pose => pose.at)
   right_turns = List.filled_by(5, i => {
     (arriving, leaving) = (centers[i + 1] - centers[i], centers[i + 2] - centers[i + 1])
-    arriving.cross(leaving).atan2(arriving.dot(leaving)).to_degrees().round()
+    angle_between(arriving, leaving).to_degrees().round()
   })
 
   expect right_turns == [51.0, 51.0, 0.0, -51.0, -51.0]
@@ -49,21 +49,6 @@ test "a great circle leaves a straight track" {
   poses = crossings_of("dodecahedron.130", each(0..6))
   expect (poses[10].at - poses[0].at).length().to_fixed(1) == "408.4"
   expect poses.all(pose => pose.at.y.abs() < 1e-6)
-}
-
-// How far a strip turns left between two crossings, in degrees, found without rolling. By Gauss and
-// Bonnet, it's the angles that the strip makes with the direct route, less the area between them.
-pub fn left_turn(ball: Ball, from: Pass, to: Pass) -> F64 {
-  (start, end) = (ball.place(from.crossing), ball.place(to.crossing))
-  points = ball.curve(from.crossing, to.crossing).points(12)
-  var turn = sphere.turn(start, ball.way(from).heading, sphere.heading(start, end))
-    + sphere.turn(end, sphere.heading(end, start) * -1.0, ball.way(to).heading)
-  for i in 1..12 {
-    (a, b) = (points[i], points[i + 1])
-    turn -= 2.0 * start.dot(a.cross(b)).atan2(1.0 + start.dot(a) + a.dot(b) + b.dot(start))
-  }
-
-  turn.to_degrees()
 }
 
 test "on every ball, the track has the strip's length and turn from each crossing to the next" {

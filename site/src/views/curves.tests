@@ -2,14 +2,14 @@
 import test_tabs { BrowserTab, css }
 import vectors { vec2 }
 import ../rules/ball { Ball }
-import ../rules/cutout { center_line, lies_on }
 import ../rules/design
 import ../rules/link
-import ../rules/patch { area, distance_to }
-import ../rules/rolling { Point, direction, left_turn }
+import ../rules/rolling { Point, direction }
 import ../rules/sphere
 import ../rules/tracing { Pass }
 import ../rules/weave { strip_name }
+import ../support/plane { angle_between, area, center_line, distance_to, lies_on, taped }
+import ../support/turning { left_turn }
 import ./sheets { open_sheets }
 
 with test_tabs
@@ -60,15 +60,6 @@ fn read_strip(tab: BrowserTab, letter: Str) -> List<PrintedPiece> {
 
   pieces
 }
-
-fn taped(line: [Point]) -> F64 {
-  var total = 0.0
-  for i in 1..line.size { total += (line[i] - line[i - 1]).length() }
-
-  total
-}
-
-fn angle_between(from: Point, to: Point) -> F64 { from.cross(to).atan2(from.dot(to)) }
 
 // Lays a piece with its tab under the end of the one before, edge to edge.
 fn glued_to(piece: PrintedPiece, before: PrintedPiece) -> PrintedPiece {

@@ -1,4 +1,4 @@
-import test_tabs { css }
+import test_tabs
 import ../app { caption, open_still }
 
 with test_tabs

@@ -3,11 +3,11 @@ import test_tabs { BrowserTab, TestColor, css }
 import vectors { vec2 }
 import ../app { open_still }
 import ../picture/camera { Point, Turn }
-import ../picture/rays { Target }
 import ../rules/ball { Ball }
 import ../rules/link
 import ../rules/solid
 import ../rules/sphere { Vector }
+import ../support/rays { Target }
 
 with test_tabs
 

@@ -3,9 +3,9 @@ import vectors { vec3 }
 import extra/space
 import extra/space/bvh
 import extra/space/shapes { Ray }
+import ../picture/camera { Point, Turn }
 import ../rules/solid { Solid }
 import ../rules/sphere { Vector }
-import ./camera { Point, Turn }
 
 data Triangle { face: Size, a: Vector, b: Vector, c: Vector }
 
