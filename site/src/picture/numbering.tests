@@ -1,19 +1,16 @@
 import vectors { vec3 }
 import extra/space
 import ../rules/ball { Ball }
-import ../rules/link
-import ../rules/recipe { every_recipe }
 import ../rules/seeds { Seed }
+import ../support/balls { ball_of, every_recipe }
 import ../support/scenes { strip_at }
 import ./bands
 import ./camera
 import ./scene { Pose, Scene }
 
-fn ball_for(code: Str) -> Ball { Ball(link.parse(code).recipe.solid()) }
-
 test "each label is where the two strips that carry its number are drawn to cross" {
   set_time_limit(120s)
-  ball = ball_for(each("prism", "cube-split-fan", "dodecahedron-split"))
+  ball = ball_of(each("prism", "cube-split-fan", "dodecahedron-split"))
   woven = bands.of_ball(ball, 0.85 * (ball.opening_widths().min() else 0.0))
   passes = ball.weave.strips.flat_map(strip => strip)
   for strip in ball.weave.strips {
@@ -31,7 +28,7 @@ test "each label is where the two strips that carry its number are drawn to cros
 }
 
 test "on the solid, each label is at the midpoint of its crossing's edge" {
-  ball = ball_for(each("prism", "cube-split-fan", "dodecahedron-split"))
+  ball = ball_of(each("prism", "cube-split-fan", "dodecahedron-split"))
   (corners, ends) = (ball.solid.corners, ball.solid.edges().ends)
   for strip in ball.weave.strips {
     turn = camera.facing(camera.first_turn(), ball.place(strip[1].crossing))
@@ -48,7 +45,7 @@ test "on the solid, each label is at the midpoint of its crossing's edge" {
 // These labels used to cover each other's digits, and even the chosen one's.
 test "on a crowded ball no labels touch, and any crossing's shows when it's chosen" {
   set_time_limit(120s)
-  ball = ball_for("prism-trim-trim-trim")
+  ball = ball_of("prism-trim-trim-trim")
   for chosen in 1..=405 {
     pose = Pose { turn: camera.facing(camera.first_turn(), ball.place(chosen)) }
     shown = of_strip(ball, ball.weave.strips[0], chosen, pose, 0.05)
@@ -61,7 +58,7 @@ test "on a crowded ball no labels touch, and any crossing's shows when it's chos
 
 // The crossings are 36 degrees apart, so the next ones out are 72 degrees from the eye.
 test "a great circle with ten crossings shows the nearest three, and none from the far side" {
-  ball = ball_for("dodecahedron")
+  ball = ball_of("dodecahedron")
   turn = space.Quat.rotation_between(ball.place(1), vec3(0.0, 0.0, 1.0)) else panic("no turn")
   shown = of_strip(ball, ball.weave.strips[0], 6, Pose { turn }, 0.05)
   expect shown.map(label => label.number).sorted() == [1, 2, 10]

@@ -1,9 +1,9 @@
 import random
 import vectors { Vec3, vec2 }
 import extra/space/shapes
-import ../rules/recipe { every_recipe }
 import ../rules/seeds { Seed }
 import ../rules/solid { Solid }
+import ../support/balls { every_recipe }
 import ../support/plane { is_in_convex }
 import ../support/rays { Target }
 

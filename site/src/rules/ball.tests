@@ -1,5 +1,6 @@
 import math { tau }
-import ./recipe { Recipe, every_recipe }
+import ../support/balls { every_recipe }
+import ./recipe { Recipe }
 import ./seeds { Seed }
 import ./solid
 import ./sphere

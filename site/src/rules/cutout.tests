@@ -1,28 +1,19 @@
 import vectors
+import ../support/balls { cutouts_of, share_of_recipes }
 import ../support/plane { area, center_line, crosses_itself, distance_to, is_on, lies_on }
 import ../support/turning { left_turn }
 import ./ball { Ball }
 import ./design
 import ./imprint { Imprint }
-import ./link
 import ./marks { Diameter }
 import ./paper { Paper }
 import ./pattern
-import ./recipe { Recipe, every_recipe }
+import ./recipe { Recipe }
 import ./ribbon { Ribbon }
 import ./rolling { Point, direction }
-import ./seeds { Seed }
 import ./tracing
 import ./weave { strip_name }
 import ./width { in_millimeters }
-
-pub fn cutouts_of(code: Str, sheet: Paper) -> List<Cutout> {
-  chosen = link.parse(code)
-  ball = Ball(chosen.recipe.solid())
-  strip_width = design.strip_width(ball, chosen.diameter, chosen.wanted_width)
-  cut = pattern.cut_ball(ball, chosen.diameter, sheet, :curved(strip_width))
-  draw(ball, cut, chosen.diameter, strip_width)
-}
 
 test "a piece lies level in its box, with its tab on the left" {
   for drawn in cutouts_of(each("cube-trim", "cube-swirl-carve", "prism.300.40000"), :a4) {
@@ -55,12 +46,6 @@ test "what a cut takes off a mark is on the piece across the joint, and nothing 
   }
 
   expect areas.all((_, difference) => difference.abs() < 1e-6)
-}
-
-// All the recipes, in twelve shares that can be tested side by side.
-fn share_of_recipes(share: Int) -> List<Recipe> {
-  recipes = Seed.all.flat_map(seed => every_recipe(seed))
-  recipes.chunks(12).filter_map(chunk => chunk.get(share))
 }
 
 fn expect_whole(drawn: Cutout, sheet: Paper) {

@@ -1,7 +1,7 @@
+import ../support/balls { every_recipe }
 import ./ball { Ball }
 import ./design
 import ./marks { Mark, largest, smallest }
-import ./recipe { every_recipe }
 import ./seeds { Seed }
 import ./width { in_millimeters }
 

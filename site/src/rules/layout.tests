@@ -1,4 +1,4 @@
-import ./cutout { cutouts_of }
+import ../support/balls { cutouts_of }
 
 fn names(sheets: [List<Spot>]) -> List<Text> {
   sheets.map(spots => spots.map(spot => spot.drawn.piece.name()).join(" "))

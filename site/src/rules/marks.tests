@@ -1,5 +1,6 @@
+import ../support/balls { every_recipe }
 import ./ball { Ball }
-import ./recipe { Recipe, every_recipe }
+import ./recipe { Recipe }
 import ./seeds { Seed }
 import ./sphere { Vector }
 

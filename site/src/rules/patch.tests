@@ -1,8 +1,9 @@
 import vectors
+import ../support/balls { ribbon_of }
 import ../support/plane { area, crosses_itself, distance_to }
 import ./imprint { Imprint }
 import ./marks { Mark }
-import ./ribbon { Ribbon, ribbon_of }
+import ./ribbon { Ribbon }
 import ./rolling { Point, direction }
 
 fn width_of(flat: Ribbon) -> F64 { (flat.ribs[0].left - flat.ribs[0].right).length() }

@@ -1,9 +1,7 @@
+import ../support/balls { SizedBall, every_recipe }
 import ./ball { Ball }
-import ./design
-import ./link
 import ./marks { Mark }
 import ./paper { Paper }
-import ./recipe { every_recipe }
 import ./seeds { Seed }
 import ./tracing { Pass }
 import ./width
@@ -61,10 +59,7 @@ test "only the plain tetrahedron, from 230 mm, has marks too long for A5" {
 
 // Returns how many marks each curved piece has.
 fn curved_sizes(code: Str, sheet: Paper) -> List<Int> {
-  chosen = link.parse(code)
-  ball = Ball(chosen.recipe.solid())
-  strip_width = design.strip_width(ball, chosen.diameter, chosen.wanted_width)
-  cut_ball(ball, chosen.diameter, sheet, :curved(strip_width)).map(piece => Int(piece.marks.size))
+  SizedBall(code).curved_pieces(sheet).map(piece => Int(piece.marks.size))
 }
 
 test "a curved strip is cut where it's too large for the paper, or would cross itself" {

@@ -1,6 +1,7 @@
+import ../support/balls { ribbon_of }
 import ./marks { Mark }
 import ./paper { Paper }
-import ./ribbon { Frame, ribbon_of }
+import ./ribbon { Frame }
 import ./tracing { Pass }
 
 // Splits marks of these lengths for 250 mm of room, and returns the lengths of the runs.

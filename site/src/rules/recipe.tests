@@ -1,22 +1,7 @@
+import ../support/balls { every_recipe }
 import ./operations { Operation }
 import ./seeds { Seed }
 import ./solid
-
-// Every recipe that the page allows for this seed.
-pub fn every_recipe(seed: Seed) -> List<Recipe> {
-  var recipes: List<Recipe> = [Recipe { seed }]
-  var done = 0
-  while done < recipes.size {
-    for step in Operation.all {
-      steps = recipes[done].steps + [step]
-      if fits(seed, steps) { recipes.push(Recipe { seed, steps }) }
-    }
-
-    done += 1
-  }
-
-  recipes
-}
 
 expect Seed.all.sum(seed => Int(every_recipe(seed).size)) == 1295
 

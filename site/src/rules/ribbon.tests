@@ -1,17 +1,7 @@
+import ../support/balls { ball_of, ribbon_of }
 import ../support/plane { crosses_itself }
-import ./ball { Ball }
 import ./design
-import ./link
-import ./marks { Mark }
-
-// Returns a strip of the design that has this link, with its marks.
-pub fn ribbon_of(code: Str, strip: Size = 0) -> (Ribbon, List<Mark>) {
-  chosen = link.parse(code)
-  ball = Ball(chosen.recipe.solid())
-  unrolled = marks.unroll(ball, ball.weave.strips[strip], chosen.diameter)
-  strip_width = design.strip_width(ball, chosen.diameter, chosen.wanted_width)
-  (Ribbon(ball, unrolled, strip_width), unrolled)
-}
+import ./marks
 
 test "a carved cube's whole strip takes about 296 by 100 mm, which fits A3 and not A4" {
   (ribbon, _) = ribbon_of("cube-carve.120.10000")
@@ -61,7 +51,7 @@ fn tab_lengths(ribbon: Ribbon) -> List<F64> {
 
 test "a tab is 10 mm long, unless that would take it right round a tiny ring" {
   for (diameter, shortest) in [(50, "7.0"), (60, "9.0"), (70, "10.0")] {
-    ball = Ball(link.parse("tetrahedron-fan-split-trim-carve").recipe.solid())
+    ball = ball_of("tetrahedron-fan-split-trim-carve")
     strip_width = design.strip_width(ball, diameter, 3000)
     lengths = ball.weave.strips.flat_map(strip => {
       tab_lengths(Ribbon(ball, marks.unroll(ball, strip, diameter), strip_width))

@@ -1,9 +1,8 @@
+import ../support/balls { SizedBall, every_recipe }
 import ../support/plane { angle_between }
 import ../support/turning { left_turn }
 import ./ball { Ball }
-import ./link
 import ./marks { Mark }
-import ./recipe { every_recipe }
 import ./seeds { Seed }
 import ./width { in_millimeters }
 
@@ -19,10 +18,9 @@ fn at_crossings(poses: [Pose], strip: [Mark]) -> List<Pose> {
 }
 
 fn crossings_of(code: Str, strip: Size) -> List<Pose> {
-  chosen = link.parse(code)
-  ball = Ball(chosen.recipe.solid())
-  unrolled = marks.unroll(ball, ball.weave.strips[strip], chosen.diameter)
-  at_crossings(track(ball, unrolled), unrolled)
+  sized = SizedBall(code)
+  unrolled = sized.unrolled(strip)
+  at_crossings(track(sized.ball, unrolled), unrolled)
 }
 
 test "a trimmed cube's strip turns right twice, goes straight on, and turns left twice" {

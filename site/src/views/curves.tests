@@ -1,13 +1,14 @@
 // Reads curved sheets back, glues their pieces edge to edge, and compares them with the ball.
 import test_tabs { BrowserTab, css }
 import vectors { vec2 }
-import ../rules/ball { Ball }
+import ../rules/ball
 import ../rules/design
 import ../rules/link
 import ../rules/rolling { Point, direction }
 import ../rules/sphere
 import ../rules/tracing { Pass }
 import ../rules/weave { strip_name }
+import ../support/balls { SizedBall }
 import ../support/plane { angle_between, area, center_line, distance_to, lies_on, taped }
 import ../support/turning { left_turn }
 import ./sheets { open_sheets }
@@ -103,9 +104,8 @@ table Sample       | code: Str                                      | strip: Siz
 test "glued edge to edge, curved pieces have the ball's numbers, lengths, turns and slants" {
   set_time_limit(300s)
   sample = each(Sample.all)
-  chosen = link.parse(sample.code.cut('&').0)
-  ball = Ball(chosen.recipe.solid())
-  width = F64(design.strip_width(ball, chosen.diameter, chosen.wanted_width)) / 1000.0
+  SizedBall { ball, diameter, strip_width } = SizedBall(sample.code.cut('&').0)
+  width = F64(strip_width) / 1000.0
   glued = glue(read_strip(open_sheets("{sample.code}&strips=curved"), strip_name(sample.strip)))
   for i, piece in glued[1..] {
     // The tab is 10 mm long, and both of its edges lie under those of the piece before.
@@ -129,7 +129,7 @@ test "glued edge to edge, curved pieces have the ball's numbers, lengths, turns 
   )
   for i, mark in marks[..passes.size] {
     next = marks[i + 1]
-    gap = ball.curve(mark.pass.crossing, next.pass.crossing).length() * F64(chosen.diameter) / 2.0
+    gap = ball.curve(mark.pass.crossing, next.pass.crossing).length() * F64(diameter) / 2.0
     expect taped(middle[places[i]..=places[i + 1]]).is_near(gap, 0.02)
     turn = -angle_between(mark.forward, next.forward).to_degrees()
     expect turn.is_near(left_turn(ball, mark.pass, next.pass), 0.2)

@@ -1,9 +1,10 @@
 // Reads the sheets back as they print, with a ruler, and compares them with the ball.
 import test_tabs { BoundingBox, BrowserTab, css }
-import ../rules/ball { Ball }
+import ../rules/ball
 import ../rules/design
 import ../rules/link
 import ../rules/tracing { Pass }
+import ../support/balls { SizedBall }
 import ./sheets { open_sheets, pixels_per_millimeter }
 
 with test_tabs
@@ -133,16 +134,15 @@ table Sample          | code: Str                                      | paper: 
 test "glued together, the printed pieces have the ball's numbers, shading, distances and slants" {
   set_time_limit(300s)
   sample = each(Sample.all)
-  chosen = link.parse(sample.code)
-  ball = Ball(chosen.recipe.solid())
-  width = F64(design.strip_width(ball, chosen.diameter, chosen.wanted_width)) / 1000.0
+  SizedBall { ball, diameter, strip_width } = SizedBall(sample.code)
+  width = F64(strip_width) / 1000.0
   loops = glue(read_pieces(print_on(sample.paper, sample.code)))
   expect loops.map(glued => glued.marks.map(mark => mark.pass)) == ball.weave.strips
   for glued in loops {
     places = glued.places + [glued.length + glued.places[0]]
     for i, mark in glued.marks {
       next = glued.marks[(i + 1) % glued.marks.size]
-      gap = ball.curve(mark.pass.crossing, next.pass.crossing).length() * F64(chosen.diameter) / 2.0
+      gap = ball.curve(mark.pass.crossing, next.pass.crossing).length() * F64(diameter) / 2.0
       expect (places[i + 1] - places[i]).is_near(gap, tolerance)
 
       (own, other) = (ball.way(mark.pass), ball.crossed(mark.pass))

@@ -4,9 +4,9 @@ import vectors { vec2 }
 import ../app { open_still }
 import ../picture/camera { Point, Turn }
 import ../rules/ball { Ball }
-import ../rules/link
 import ../rules/solid
 import ../rules/sphere { Vector }
+import ../support/balls { ball_of }
 import ../support/rays { Target }
 
 with test_tabs
@@ -96,7 +96,7 @@ test "however a solid is turned, a point shows the nearest face, or an edge or a
     each(("tetrahedron-fan-fan.120.10000", 0.06), ("tetrahedron-trim-swirl.120.5000", 0.04))
   tab = open_solid(code)
   side = tab.bounding_box(css("#ball")).width
-  ball = Ball(link.parse(code).recipe.solid())
+  ball = ball_of(code)
   var model = Model { target: Target(ball.solid), ball, turn: camera.first_turn(), reach }
   var lines =
     ball.solid.edges().ends.map(((a, b)) => (ball.solid.corners[a], ball.solid.corners[b]))
@@ -132,7 +132,7 @@ test "in the guide, a crossing that's behind a ridge has no number, and can't be
   for label in ["Weave", "Show the later strips too"] { tab.click(label) }
   start = tab.texts(css(".marks [aria-pressed='true']"))
   side = tab.bounding_box(css("#ball")).width
-  ball = Ball(link.parse("octahedron-fan-fan").recipe.solid())
+  ball = ball_of("octahedron-fan-fan")
   turn = camera.facing(camera.first_turn(), ball.place(1))
   var model = Model { target: Target(ball.solid), ball, turn, reach: 0.03 }, hidden_count = 0
   for press in 0..84 {
