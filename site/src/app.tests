@@ -1,28 +1,13 @@
 import random
-import test_tabs { BrowserTab, css, open_blank_tab, open_tab, wait }
+import test_tabs { BrowserTab, css, open_tab, wait }
+import ./support/page { canvas_side, caption, colors_across, open_still }
 
 with test_tabs
-
-// With reduced motion, the ball is whole at once and doesn't spin.
-pub fn open_still(address: Str = "/", browser: Str = "tab") -> BrowserTab {
-  tab = open_blank_tab(browser: browser)
-  tab.set_reduced_motion(true)
-  tab.visit(address)
-  tab
-}
-
-// Returns the colors along a line across the picture.
-pub fn sample(tab: BrowserTab) -> List<test_tabs.TestColor> {
-  side = tab.bounding_box(css("#ball")).width
-  List.filled_by(7, i => tab.color_at(css("#ball"), side * (0.2 + 0.1 * F64(i)), side / 2.0))
-}
-
-pub fn caption(tab: BrowserTab) -> List<Text> { tab.texts(css(".stage hgroup > *")) }
 
 test "the page opens on a ball" {
   tab = open_still()
   expect caption(tab) == ["Icosahedron, trim", "10 strips · 90 crossings · 120 mm"]
-  middle = tab.bounding_box(css("#ball")).width / 2.0
+  middle = canvas_side(tab) / 2.0
   expect tab.color_at(css("#ball"), middle, middle).a == 255
   expect tab.color_at(css("#ball"), 10.0, 10.0).a == 0
 }
@@ -58,34 +43,34 @@ test "the ball spins until it's dragged, and then stays where it's put" {
   tab = open_tab("/")
   tab.set_frame_rate(10)
   wait(2s)
-  first = sample(tab)
+  first = colors_across(tab)
   wait(1s)
-  expect sample(tab) != first
+  expect colors_across(tab) != first
   tab.point_at(css("#ball"), 300.0, 300.0)
   tab.pointer_down()
   tab.point_at(css("#ball"), 380.0, 330.0)
   tab.pointer_up()
-  dragged = sample(tab)
+  dragged = colors_across(tab)
   tab.point_at(css("#ball"), 200.0, 200.0)
   wait(1s)
-  expect sample(tab) == dragged and tab.attribute("Spin", "aria-pressed") == "false"
+  expect colors_across(tab) == dragged and tab.attribute("Spin", "aria-pressed") == "false"
 }
 
 test "a touch that's interrupted doesn't spoil the next, and the arrow keys turn the ball too" {
   tab = open_still()
-  first = sample(tab)
+  first = colors_across(tab)
   tab.press_in(css("#ball"), "left")
-  expect sample(tab) != first
+  expect colors_across(tab) != first
   tab.press("right")
-  expect sample(tab) == first
+  expect colors_across(tab) == first
   tab.finger_down(css("#ball"), 300.0, 300.0)
   tab.finger_move(css("#ball"), 396.0, 300.0)
   tab.cancel_touch()
-  expect sample(tab) != first
+  expect colors_across(tab) != first
   tab.finger_down(css("#ball"), 396.0, 300.0)
   tab.finger_move(css("#ball"), 300.0, 300.0)
   tab.finger_up()
-  expect sample(tab) == first
+  expect colors_across(tab) == first
 }
 
 test "a ball that's changed while it grows still ends up whole" {
@@ -100,12 +85,12 @@ test "a ball that's changed while it grows still ends up whole" {
     wait(300ms)
   }
 
-  expect sample(tab) != sample(still)
+  expect colors_across(tab) != colors_across(still)
   wait(2s)
-  expect sample(tab) == sample(still)
+  expect colors_across(tab) == colors_across(still)
   tab.click("Solid")
   wait(1s)
-  expect sample(tab) != sample(still)
+  expect colors_across(tab) != colors_across(still)
 }
 
 test "each change is one step to undo, even a long drag, and a repeated choice is none" {

@@ -1,6 +1,6 @@
 import random
 import test_tabs { BrowserTab, css, wait }
-import ../views/sheets { open_sheets }
+import ../support/page { nth_piece, open_sheets }
 
 with test_tabs
 
@@ -8,7 +8,7 @@ fn title(tab: BrowserTab) -> Text { tab.texts(css(".heading text"))[0] }
 
 // Returns the sheets' words, the first line to cut, the button's count and the cut list.
 fn printed(tab: BrowserTab) -> List<Text> {
-  first = css(".sheet:first-child > :nth-child(1 of .piece) > .cut")
+  first = css("{nth_piece(1, 1)} > .cut")
   tab.texts(css(".sheet text, .panel .primary, tbody tr"))
     + ["points", "width", "height"].map(name => tab.attribute(first, name) else "")
 }

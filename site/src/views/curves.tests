@@ -9,21 +9,15 @@ import ../rules/sphere
 import ../rules/tracing { Pass }
 import ../rules/weave { strip_name }
 import ../support/balls { SizedBall }
+import ../support/page { nth_piece, numbers_in, open_sheets }
 import ../support/plane { angle_between, area, center_line, distance_to, lies_on, taped }
 import ../support/turning { left_turn }
-import ./sheets { open_sheets }
 
 with test_tabs
 
 // Every length here is in millimeters. `forward` is the way that the mark's type reads.
 data PrintedMark { pass: Pass, at: Point, forward: Point, outline: List<Point> }
 data PrintedPiece { cut: List<Point>, body: List<Point>, marks: List<PrintedMark> }
-
-fn numbers_in(tab: BrowserTab, selector: Str, name: Str) -> List<F64> {
-  text = tab.attribute(css(selector), name) else panic("it has this attribute")
-  spaced = text.replace(",", " ").replace("(", " ").replace(")", " ")
-  spaced.words().list().filter_map(word => word.to_float())
-}
 
 fn corners(tab: BrowserTab, selector: Str) -> List<Point> {
   numbers_in(tab, selector, "points").chunks(2).map(pair => vec2(pair[0], pair[1]))
@@ -34,7 +28,7 @@ fn read_strip(tab: BrowserTab, letter: Str) -> List<PrintedPiece> {
   var found = Map<Text, Text>()
   for sheet in 1..=tab.count(css(".sheet")) {
     for i, name in tab.texts(css(".sheet:nth-child({sheet}) .name")) {
-      found[name] = ".sheet:nth-child({sheet}) > :nth-child({i + 1} of .piece)"
+      found[name] = nth_piece(sheet, i + 1)
     }
   }
 
@@ -165,7 +159,7 @@ test "Takraw's curved pieces have straight edges" {
 // Strip A ends with a shaded mark, whose corner reaches past the cut that opens the loop.
 test "the corner that a cut takes off a curved mark is printed across the joint" {
   tab = open_sheets("dodecahedron-trim-trim.300.40000&strips=curved")
-  piece = ".sheet:first-child > :nth-child(1 of .piece)"
+  piece = nth_piece(1, 1)
   expect tab.texts(css("{piece} .name")) == ["A1"]
   (body, corner) = (corners(tab, "{piece} .body"), corners(tab, "{piece} .body + .goes-under"))
   joint = [body[0], body[body.size - 1]]
@@ -180,7 +174,7 @@ test "after a tight bend, a mark's corner is printed across the joint, and nothi
   tab = open_sheets("tetrahedron-fan-trim-trim-trim.289.10000&paper=a4&strips=curved")
   for (name, sheet) in [("D2", 9), ("G2", 19), ("I2", 25)] {
     index = tab.texts(css(".sheet:nth-child({sheet}) .name")).find(name) else panic("it's there")
-    piece = ".sheet:nth-child({sheet}) > :nth-child({index + 1} of .piece)"
+    piece = nth_piece(sheet, index + 1)
     (body, corner) = (corners(tab, "{piece} .body"), corners(tab, "{piece} .body + polygon"))
     expect corner.any(point => distance_to(point, [body[0], body[body.size - 1]]) < 0.002)
     expect area(corner) > 0.0 and lies_on(body, corner)

@@ -1,5 +1,5 @@
 import test_tabs { BrowserTab, css }
-import ../app { open_still }
+import ../support/page { open_still }
 
 with test_tabs
 

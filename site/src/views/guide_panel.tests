@@ -1,12 +1,12 @@
 import random
 import test_tabs { BrowserTab, css }
-import ../app { caption, open_still }
+import ../support/page { canvas_side, caption, open_still, pressed_button, pressed_buttons }
 
 with test_tabs
 
 // Returns a spot beside the chosen crossing's label, which is above and right of the middle.
 fn chosen_spot(tab: BrowserTab) -> (F64, F64) {
-  side = tab.bounding_box(css("#ball")).width
+  side = canvas_side(tab)
   (0.606 * side + 30.0, 0.368 * side)
 }
 
@@ -63,7 +63,7 @@ test "the guide starts again if Undo brings back a ball with fewer strips" {
 // Returns the guide's heading, and how far along the strip the pressed crossing is, from 1.
 fn place(tab: BrowserTab) -> (Text, Int) {
   tab.click("Weave")
-  pressed = tab.texts(css(".marks [aria-pressed='true']"))[0]
+  pressed = pressed_buttons(tab)[0]
   index = tab.texts(css(".marks button")).find(pressed) else panic("it's one of them")
   (tab.texts(css(".panel h2"))[0], index + 1)
 }
@@ -98,7 +98,7 @@ test "each recipe's place outlasts a reload and other choices, until it alone is
 
 // Only the pressed crossing's label is this light, and it's here when it faces the eye.
 fn faces_pressed_crossing(tab: BrowserTab) -> Bool {
-  side = tab.bounding_box(css("#ball")).width
+  side = canvas_side(tab)
   color = tab.color_at(css("#ball"), 0.606 * side, 0.368 * side - 9.0)
   (color.r, color.g, color.b) == (0xff, 0xf8, 0xea)
 }
@@ -197,8 +197,6 @@ test "whatever is done in two tabs, each shows the place where its recipe was la
   }
 }
 
-const pressed_button = ".marks [aria-pressed='true']"
-
 // Returns each pressed button, after the name of its piece.
 fn pressed(tab: BrowserTab) -> Text {
   tab.texts(css(".run:has([aria-pressed='true']) strong, {pressed_button}")).join(": ")
@@ -215,7 +213,7 @@ test "where a strip crosses itself, only the button that was pressed is pressed,
   tab.click("Weave")
   expect pressed(tab) == "A3: 3 under A"
   for label in ["Print", "A5", "Curved", "Weave"] { tab.click(label) }
-  expect tab.texts(css(pressed_button)) == ["3 under A"]
+  expect pressed_buttons(tab) == ["3 under A"]
   tab.click("Start over")
   expect pressed(tab) == "A1: 1 over A"
 }
@@ -253,7 +251,7 @@ test "a place that was saved with only a number opens at the earlier crossing th
   tab = open_still("/?ball={recipe}.200")
   tab.store(:local, "place/{recipe}", saved)
   tab.reload()
-  expect place(tab).0 == heading and tab.texts(css(pressed_button)) == [button]
+  expect place(tab).0 == heading and pressed_buttons(tab) == [button]
 }
 
 // Each of these balls has a strip that crosses itself.
@@ -273,7 +271,7 @@ test "any button is the only one pressed, and is brought back into view whatever
     shape = ["straight", "curved"][rng.below(2)]
     tab.visit("/?ball={recipe}.{50 + rng.below(251)}&paper={paper}&strips={shape}")
     tab.click("Weave")
-    expect tab.texts(css(pressed_button)) == [button] and shows_place(tab, width, height)
+    expect pressed_buttons(tab) == [button] and shows_place(tab, width, height)
   }
 }
 
@@ -285,7 +283,7 @@ test "strip AA comes after Z, and each strip opens at its first crossing" {
   expect place(tab).0 == "Strip AA 27 of 30" and pressed(tab) == "AA1: 115 over AB"
   expect tab.texts(css(".run strong")) == ["AA1", "AA2"]
   tab.click("116 over AB")
-  expect tab.texts(css(pressed_button)) == ["116 over AB"]
+  expect pressed_buttons(tab) == ["116 over AB"]
   tab.click("Previous strip")
   expect place(tab).0 == "Strip Z 26 of 30" and pressed(tab) == "Z1: 63 under M"
   tab.click("Next strip")

@@ -1,5 +1,5 @@
 import test_tabs { css }
-import ../app { open_still, sample }
+import ../support/page { canvas_side, colors_across, cut_list, open_still }
 
 with test_tabs
 
@@ -20,7 +20,7 @@ test "the width is capped as the ball shrinks, and comes back as it grows" {
 // Returns which points along a line across the picture have a strip on them.
 fn coverage(code: Str) -> List<Bool> {
   tab = open_still("/?ball={code}")
-  side = tab.bounding_box(css("#ball")).width
+  side = canvas_side(tab)
   List.filled_by(
     40,
     i => tab.color_at(css("#ball"), side * (0.1 + 0.02 * F64(i)), side / 2.0).a > 0,
@@ -48,12 +48,12 @@ test "strips that are too narrow to cut come with a way out" {
 
 test "the ball takes the colors that are chosen" {
   tab = open_still()
-  expect sample(tab).any(color => color.b > color.r)
+  expect colors_across(tab).any(color => color.b > color.r)
   tab.click("Rattan")
-  expect sample(tab).all(color => color.r >= color.g >= color.b)
+  expect colors_across(tab).all(color => color.r >= color.g >= color.b)
   tab.click("Lagoon")
   tab.click("By length")
-  expect sample(tab).all(color => color.b >= color.g >= color.r)
+  expect colors_across(tab).all(color => color.b >= color.g >= color.r)
 }
 
 test "a ball that's hard in paper offers curved strips, which are no step to undo" {
@@ -66,7 +66,7 @@ test "a ball that's hard in paper offers curved strips, which are no step to und
   expect tab.is_disabled("Undo")
   tab.click("Print")
   expect tab.is_visible("8 pieces to cut")
-  expect tab.texts(css("tbody tr:has(.dot)"))
+  expect cut_list(tab)
     == ["A 18 556.7 mm 2", "B 18 556.7 mm 2", "C 18 556.7 mm 2", "D 18 556.7 mm 2"]
   tab.click("Straight")
   expect tab.has_text(css(".ease"), "Hard in paper") and tab.is_visible("12 pieces to cut")

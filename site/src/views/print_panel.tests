@@ -1,6 +1,6 @@
 import random
 import test_tabs { BrowserTab, css }
-import ../app { caption, open_still }
+import ../support/page { caption, cut_list, nth_piece, open_still, pressed_buttons }
 
 with test_tabs
 
@@ -114,7 +114,7 @@ test "the paper and ink are no steps to undo, and outlast an idea, Undo, Redo an
 fn cutting_lines(tab: BrowserTab) -> List<Text?> {
   range_of(tab.count(css(".sheet"))).flat_map(sheet => {
     range_of(tab.count(css(".sheet:nth-child({sheet}) .piece"))).flat_map(row => {
-      piece = ".sheet:nth-child({sheet}) > :nth-child({row} of .piece)"
+      piece = nth_piece(sheet, row)
       [tab.attribute(css(piece), "transform"), tab.attribute(css("{piece} .cut"), "points")]
     })
   })
@@ -136,7 +136,7 @@ test "curved pieces are in the guide and the link, and outlast an idea, Undo and
   listed = tab.texts(css(".run :is(strong, button)")).map(text => Text(text.cut(' ').0))
   expect listed == printed
   expect listed.join(" ") == "A1 1 2 3 4 5 6 7 8 9 A2 10 11 12 13 14 15 16 17 18"
-  expect tab.texts(css(".run [aria-pressed='true']")) == ["8 under B"]
+  expect pressed_buttons(tab) == ["8 under B"]
 
   address = copy_link(tab)
   expect address.ends_with("&ink=color&strips=curved")
@@ -159,8 +159,7 @@ test "A5 comes before A4, is no step to undo, and outlasts an idea, Undo and Red
   expect setup(tab)[0] == "A4" and tab.is_visible("12 pieces to cut")
   tab.click("A5")
   expect tab.is_visible("18 pieces to cut") and tab.is_visible("Print 5 sheets")
-  expect tab.texts(css("tbody tr:has(.dot)"))
-    == ["A", "B", "C", "D", "E", "F"].map(strip => "{strip} 10 408.4 mm 3")
+  expect cut_list(tab) == ["A", "B", "C", "D", "E", "F"].map(strip => "{strip} 10 408.4 mm 3")
   expect tab.count(css(":nth-child(4 of .mark)")) == 12
   expect tab.count(css(":nth-child(5 of .mark)")) == 0
   expect tab.address().contains("&paper=a5&") and copy_link(tab).contains("&paper=a5&")
@@ -193,7 +192,7 @@ test "on A5 the guide lists the printed pieces, and keeps its place" {
   expect tab.texts(css(".run strong")) == ["A1", "A2", "A3", "A4"]
   listed = tab.texts(css(".run :is(strong, button)")).map(text => Text(text.cut(' ').0))
   expect listed + ["B1"] == printed[..23]
-  expect tab.texts(css(".run [aria-pressed='true']")) == ["8 under B"]
+  expect pressed_buttons(tab) == ["8 under B"]
 }
 
 test "a ball that's too large for A5 has no sheets, says why, and can be shrunk to fit" {
@@ -217,7 +216,7 @@ test "with a ball that's too large for A5, the guide keeps its place, and printi
   for label in ["Weave", "Next strip", "3 under A", "Print", "A5", "Weave"] { tab.click(label) }
   expect tab.has_text(css(".panel"), "too large for A5") and tab.count(css(".run")) == 0
   expect tab.texts(css(".marks button")) == ["1 under A", "5 over C", "3 under A", "6 over C"]
-  expect tab.texts(css(".marks [aria-pressed='true']")) == ["3 under A"]
+  expect pressed_buttons(tab) == ["3 under A"]
   tab.click("Design")
   tab.set_printing(true)
   expect tab.is_visible(css(".too-large")) and tab.count(css(".sheet")) == 0
@@ -240,7 +239,7 @@ test "the cut list can be sorted by length, and the sheets keep their order" {
   long = ["F", "G"].map(strip => "{strip} 10 360.0 mm 2")
   for presses, rows in [short + long, short + long, long + short, short + long] {
     if presses > 0 { tab.click("Length") }
-    expect tab.texts(css("tbody tr:has(.dot)")) == rows
+    expect cut_list(tab) == rows
     expect tab.texts(css(".name")).join(" ") == "A1 A2 B1 B2 C1 C2 D1 D2 E1 E2 F1 F2 G1 G2"
   }
 }

@@ -5,7 +5,7 @@ import ../rules/design
 import ../rules/link
 import ../rules/tracing { Pass }
 import ../support/balls { SizedBall }
-import ./sheets { open_sheets, pixels_per_millimeter }
+import ../support/page { boxes, open_sheets }
 
 with test_tabs
 
@@ -38,16 +38,6 @@ fn print_on(paper: Str, code: Str, ink: Str = "In color") -> BrowserTab {
   tab.click(paper)
   tab.set_printing(true)
   tab
-}
-
-fn boxes(tab: BrowserTab, selector: Str) -> List<BoundingBox> {
-  if tab.count(css(selector)) == 0 { return [] }
-  tab.bounding_boxes(css(selector)).map(box => BoundingBox {
-    x: box.x / pixels_per_millimeter,
-    y: box.y / pixels_per_millimeter,
-    width: box.width / pixels_per_millimeter,
-    height: box.height / pixels_per_millimeter,
-  })
 }
 
 fn read_pieces(tab: BrowserTab) -> List<PrintedPiece> {

@@ -1,5 +1,5 @@
 import test_tabs
-import ../app { caption, open_still }
+import ../support/page { caption, open_still }
 
 with test_tabs
 

@@ -1,15 +1,7 @@
 import test_tabs { BrowserTab, css }
-import ../app { open_still }
+import ../support/page { boxes, cut_list, nth_piece, numbers_in, open_sheets, open_still }
 
 with test_tabs
-
-pub const pixels_per_millimeter = 96.0 / 25.4
-
-pub fn open_sheets(code: Str) -> BrowserTab {
-  tab = open_still("/?ball={code}")
-  tab.click("Print")
-  tab
-}
 
 data Printed { strip: Text, number: Int, level: Text, other: Text }
 
@@ -53,10 +45,8 @@ test "each number is printed once over and once under, and they alternate round 
 
 // Returns the left, top, width and height of each match, in millimeters.
 fn measured(tab: BrowserTab, selector: Str) -> List<Text> {
-  tab.bounding_boxes(css(selector)).map(box => {
-    [box.x, box.y, box.width, box.height]
-      .map(pixels => (pixels / pixels_per_millimeter).to_fixed(1))
-      .join(" ")
+  boxes(tab, selector).map(box => {
+    [box.x, box.y, box.width, box.height].map(length => length.to_fixed(1)).join(" ")
   })
 }
 
@@ -82,8 +72,7 @@ test "strips are only split if they're too long for the paper, which is remember
   tab.reload()
   tab.click("Print")
   expect tab.texts(css(".name")) == ["A1", "A2", "B1", "B2", "C1", "C2"]
-  expect tab.texts(css("tbody tr:has(.dot)"))
-    == ["A 4 257.6 mm 2", "B 4 257.6 mm 2", "C 4 257.6 mm 2"]
+  expect cut_list(tab) == ["A 4 257.6 mm 2", "B 4 257.6 mm 2", "C 4 257.6 mm 2"]
   expect tab.is_visible("6 pieces to cut") and tab.is_visible("Print 1 sheet")
 }
 
@@ -98,10 +87,8 @@ test "for colored paper, each color has its own sheet, and the strips take no in
 // other strip leaves on that side at 63 degrees, leaning forward.
 test "a mark leans as the other strip does, and a piece has its strip's color" {
   tab = open_sheets("dodecahedron.80.10000")
-  points = tab.attribute(css(".piece:last-child .mark:first-of-type .goes-under"), "points") else ""
-  numbers =
-    points.replace(",", " ").words().list().map(word => (word.to_float() else 0.0).to_fixed(1))
-  expect numbers.join(" ") == "-3.1 -5.0 8.2 -5.0 3.1 5.0 -8.2 5.0"
+  points = numbers_in(tab, ".piece:last-child .mark:first-of-type .goes-under", "points")
+  expect points.map(number => number.to_fixed(1)).join(" ") == "-3.1 -5.0 8.2 -5.0 3.1 5.0 -8.2 5.0"
   expect tab.attribute(css(".piece:last-child .body"), "fill") == "#c46bb8ff"
 }
 
@@ -127,11 +114,11 @@ test "strips are printed at the capped width, and not the one that was asked for
 test "the corner that a cut takes off a shaded mark is printed on the next piece" {
   tab = open_sheets("tetrahedron-trim-trim.300.40000")
   tab.set_printing(true)
-  piece = ".sheet:first-child > :nth-child(5 of .piece)"
+  piece = nth_piece(1, 5)
   expect tab.texts(css("{piece} .name")) == ["A5"]
-  start = tab.bounding_box(css("{piece} .body")).x
-  corners = tab.bounding_boxes(css("{piece} .goes-under")).filter(box => box.x < start)
-  lengths = corners.map(box => (box.x + box.width - start) / pixels_per_millimeter)
+  start = boxes(tab, "{piece} .body")[0].x
+  corners = boxes(tab, "{piece} .goes-under").filter(box => box.x < start)
+  lengths = corners.map(box => box.x + box.width - start)
   expect lengths.map(length => length.to_fixed(1)) == ["1.6"]
 }
 
@@ -189,9 +176,9 @@ test "curled strips make the same pieces for colored paper, with one color to a 
 test "on A5, a strip is whole up to 180 mm" {
   tab = open_sheets("cube.57.10000&paper=a5")
   expect tab.texts(css(".name")) == ["A1", "B1", "C1", "D1"] and tab.is_visible("Print 1 sheet")
-  expect tab.texts(css("tbody tr:has(.dot)"))[0] == "A 6 179.1 mm 1"
+  expect cut_list(tab)[0] == "A 6 179.1 mm 1"
   tab.type("Ball size", "58")
-  expect tab.texts(css("tbody tr:has(.dot)"))[0] == "A 6 182.2 mm 2"
+  expect cut_list(tab)[0] == "A 6 182.2 mm 2"
   expect tab.count(css(".piece")) == 8 and tab.count(css(":nth-child(3 of .mark)")) == 8
   tab.click("A4")
   expect tab.texts(css(".name")) == ["A1", "B1", "C1", "D1"]
@@ -203,8 +190,7 @@ test "on A5, both shapes have whole strips, with each number once over and once 
   tab = open_sheets("cube-trim.120.10000&paper=a5")
   tab.click(shape)
   expect tab.count(css(".piece")) == count and tab.is_visible("{count} pieces to cut")
-  expect tab.texts(css("tbody tr:has(.dot)"))
-    == ["A", "B", "C", "D"].map(strip => "{strip} 18 556.7 mm {count / 4}")
+  expect cut_list(tab) == ["A", "B", "C", "D"].map(strip => "{strip} 18 556.7 mm {count / 4}")
   for level in ["over", "under"] {
     numbers = tab.texts(css(".mark:has(.goes-{level}) .crossing")).filter_map(text => text.to_int())
     expect numbers.sorted() == List.filled_by(36, i => Int(i) + 1)
@@ -233,6 +219,5 @@ test "each A5 heading has all of A4's words, in the same type, and leaves the pi
     expect tab.count(css(".sheet > g:not(.piece) text[font-size='{size}']")) == lines
   }
 
-  expect tab.attribute(css(".sheet:first-child > :nth-child(1 of .piece)"), "transform")
-    == "translate(10 24)"
+  expect tab.attribute(css(nth_piece(1, 1)), "transform") == "translate(10 24)"
 }

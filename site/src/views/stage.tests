@@ -1,12 +1,12 @@
 import random
 import test_tabs { BrowserTab, TestColor, css }
 import vectors { vec2 }
-import ../app { open_still }
 import ../picture/camera { Point, Turn }
 import ../rules/ball { Ball }
 import ../rules/solid
 import ../rules/sphere { Vector }
 import ../support/balls { ball_of }
+import ../support/page { canvas_side, open_still, pressed_buttons }
 import ../support/rays { Target }
 
 with test_tabs
@@ -24,7 +24,7 @@ fn is_bare(color: TestColor) -> Bool {
 
 test "a strip that's behind a ridge doesn't show through the face in front" {
   tab = open_solid("tetrahedron-fan-fan.120.10000")
-  side = tab.bounding_box(css("#ball")).width
+  side = canvas_side(tab)
   expect is_bare(tab.color_at(css("#ball"), 0.297 * side, 0.735 * side))
 }
 
@@ -95,7 +95,7 @@ test "however a solid is turned, a point shows the nearest face, or an edge or a
   (code, reach) =
     each(("tetrahedron-fan-fan.120.10000", 0.06), ("tetrahedron-trim-swirl.120.5000", 0.04))
   tab = open_solid(code)
-  side = tab.bounding_box(css("#ball")).width
+  side = canvas_side(tab)
   ball = ball_of(code)
   var model = Model { target: Target(ball.solid), ball, turn: camera.first_turn(), reach }
   var lines =
@@ -130,8 +130,8 @@ test "in the guide, a crossing that's behind a ridge has no number, and can't be
   set_time_limit(120s)
   tab = open_solid("octahedron-fan-fan.120.3000")
   for label in ["Weave", "Show the later strips too"] { tab.click(label) }
-  start = tab.texts(css(".marks [aria-pressed='true']"))
-  side = tab.bounding_box(css("#ball")).width
+  start = pressed_buttons(tab)
+  side = canvas_side(tab)
   ball = ball_of("octahedron-fan-fan")
   turn = camera.facing(camera.first_turn(), ball.place(1))
   var model = Model { target: Target(ball.solid), ball, turn, reach: 0.03 }, hidden_count = 0
@@ -149,7 +149,7 @@ test "in the guide, a crossing that's behind a ridge has no number, and can't be
       tab.pointer_down()
       tab.pointer_up()
       expect tab.texts(css(".panel h2"))[0] == "Strip A 1 of 4"
-      expect tab.texts(css(".marks [aria-pressed='true']")) == start
+      expect pressed_buttons(tab) == start
       hidden_count += 1
     }
   }
