@@ -8,26 +8,26 @@ import ../rules/sphere { Vector }
 import ../rules/tracing { Level, Pass }
 
 // A line across a strip.
-pub data Rib { left: Vector, right: Vector, normal: Vector }
+pub data Rung { left: Vector, right: Vector, normal: Vector }
 
 // One place on a strip, both on the solid's flat faces and on the round ball. `height` runs from -1
 // under a crossing to 1 over one, and `along` from 0 to 1 round the strip.
-pub data Station { flat: Rib, round: Rib, height: F64, along: F64 = 0.0 }
+pub data Station { flat: Rung, round: Rung, height: F64, along: F64 = 0.0 }
 
 // The part of a strip that goes through one crossing. Drawing all the lower bands and then all the
 // upper ones weaves them. On the solid it comes from the first of its `edges`, folds over the
 // second at its middle station, and heads for the third.
 pub data Band { strip: Size, level: Level, stations: List<Station>, edges: (Int, Int, Int) }
 
-pub fn Rib.mix(self, other: Rib, share: F64) -> Rib {
-  Rib {
+pub fn Rung.mix(self, other: Rung, share: F64) -> Rung {
+  Rung {
     left: @left.mix(other.left, share),
     right: @right.mix(other.right, share),
     normal: @normal.mix(other.normal, share),
   }
 }
 
-fn Rib.flipped(self) -> Rib { Rib { left: @right, right: @left, normal: @normal } }
+fn Rung.flipped(self) -> Rung { Rung { left: @right, right: @left, normal: @normal } }
 
 // Neighboring bands overlap by this distance, so that no hairline shows between them.
 const overlap = 0.005
@@ -87,13 +87,13 @@ fn Loom.outward(self, ball: Ball, pass: Pass, to: Int) -> List<Station> {
     (left, right) = (share * left_end, share * right_end)
     t = (left + right) / 2.0
     tilt = curve.left(t).cross(curve.at(t)) * (0.2 * sign * (pi * t).sin())
-    round = Rib {
+    round = Rung {
       left: @edge(curve, left, @half_width, sign),
       right: @edge(curve, right, -@half_width, sign),
       normal: sphere.unit(curve.at(t) + tilt),
     }
 
-    Station { flat: @flat_rib(ball, from, to, t), round, height: sign * (pi * t).cos() }
+    Station { flat: @flat_rung(ball, from, to, t), round, height: sign * (pi * t).cos() }
   })
 }
 
@@ -104,10 +104,10 @@ fn Loom.edge(self, curve: Curve, t: F64, offset: F64, sign: F64) -> Vector {
 }
 
 // On the solid the strips are narrow, so that its faces and edges show.
-fn Loom.flat_rib(self, ball: Ball, from: Int, to: Int, t: F64) -> Rib {
+fn Loom.flat_rung(self, ball: Ball, from: Int, to: Int, t: F64) -> Rung {
   (start, end, normal) = (ball.midpoint(from), ball.midpoint(to), @face_normals[(from, to)])
   side = sphere.unit(normal.cross(end - start)) * min(0.03, 0.4 * @half_width)
-  Rib { left: start.mix(end, t) + side, right: start.mix(end, t) - side, normal }
+  Rung { left: start.mix(end, t) + side, right: start.mix(end, t) - side, normal }
 }
 
 // Returns the normal of the face that lies between each two neighboring crossings.

@@ -2,7 +2,7 @@
 import ../rules/ball { Ball }
 import ../rules/tracing { Pass }
 import ./camera { Point }
-import ./scene { Pose }
+import ./scene { Appearance }
 
 // Nearer the rim than this, a crossing is seen too nearly edge on to label.
 const least_depth = 0.42
@@ -10,10 +10,10 @@ const least_depth = 0.42
 // `depth` is how far the crossing is toward the eye, in radii of the ball from its middle.
 pub data Label { number: Int, point: Point, depth: F64 }
 
-fn label_for(ball: Ball, number: Int, pose: Pose) -> Label {
+fn label_for(ball: Ball, number: Int, appearance: Appearance) -> Label {
   claim result.number == number
 
-  seen = pose.turn.rotate(ball.midpoint(number).mix(ball.place(number), pose.roundness))
+  seen = appearance.turn.rotate(ball.midpoint(number).mix(ball.place(number), appearance.roundness))
   Label { number, point: camera.project(seen), depth: seen.z }
 }
 
@@ -24,10 +24,16 @@ fn Label.overlaps(self, other: Label, radius: F64) -> Bool {
 }
 
 // Where labels of this radius are crowded, the chosen one wins, and then those nearest the eye.
-pub fn of_strip(ball: Ball, strip: [Pass], chosen: Int, pose: Pose, radius: F64) -> List<Label> {
+pub fn of_strip(
+  ball: Ball,
+  strip: [Pass],
+  chosen: Int,
+  appearance: Appearance,
+  radius: F64,
+) -> List<Label> {
   claim every label in result {
     label.faces_eye()
-      and any pass in strip { identical(label, label_for(ball, pass.crossing, pose)) }
+      and any pass in strip { identical(label, label_for(ball, pass.crossing, appearance)) }
   }
 
   // A label that's partly covered reads as another number, such as 85 for 185.
@@ -37,7 +43,7 @@ pub fn of_strip(ball: Ball, strip: [Pass], chosen: Int, pose: Pose, radius: F64)
 
   // One that faces the eye is only left out for want of room, and never if it's the chosen one.
   claim every pass in strip {
-    wanted = label_for(ball, pass.crossing, pose)
+    wanted = label_for(ball, pass.crossing, appearance)
     if wanted.faces_eye() {
       any label in result {
         label.number == wanted.number
@@ -46,7 +52,8 @@ pub fn of_strip(ball: Ball, strip: [Pass], chosen: Int, pose: Pose, radius: F64)
     }
   }
 
-  labels = strip.map(pass => label_for(ball, pass.crossing, pose)).sorted_by(label => -label.depth)
+  labels =
+    strip.map(pass => label_for(ball, pass.crossing, appearance)).sorted_by(label => -label.depth)
   var shown = List<Label>()
   if labels.first_where(label => label.number == chosen and label.faces_eye()) is some(label) {
     shown.push(label)

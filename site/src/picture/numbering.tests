@@ -6,7 +6,7 @@ import ../support/balls { ball_of, every_recipe }
 import ../support/scenes { strip_at }
 import ./bands
 import ./camera
-import ./scene { Pose, Scene }
+import ./scene { Appearance, Scene }
 
 test "each label is where the two strips that carry its number are drawn to cross" {
   set_time_limit(120s)
@@ -15,13 +15,13 @@ test "each label is where the two strips that carry its number are drawn to cros
   passes = ball.weave.strips.flat_map(strip => strip)
   for strip in ball.weave.strips {
     chosen = strip[1].crossing
-    pose = Pose { turn: camera.facing(camera.first_turn(), ball.place(chosen)) }
-    shown = of_strip(ball, strip, chosen, pose, 0.03)
+    appearance = Appearance { turn: camera.facing(camera.first_turn(), ball.place(chosen)) }
+    shown = of_strip(ball, strip, chosen, appearance, 0.03)
     expect shown.size > 1
     for label in shown {
       for i, pass in passes {
         if pass.crossing != label.number { continue }
-        expect strip_at(Scene([woven[i]], pose), label.point) == ball.way(pass).strip
+        expect strip_at(Scene([woven[i]], appearance), label.point) == ball.way(pass).strip
       }
     }
   }
@@ -32,7 +32,7 @@ test "on the solid, each label is at the midpoint of its crossing's edge" {
   (corners, ends) = (ball.solid.corners, ball.solid.edges().ends)
   for strip in ball.weave.strips {
     turn = camera.facing(camera.first_turn(), ball.place(strip[1].crossing))
-    shown = of_strip(ball, strip, strip[1].crossing, Pose { turn, roundness: 0.0 }, 0.03)
+    shown = of_strip(ball, strip, strip[1].crossing, Appearance { turn, roundness: 0.0 }, 0.03)
     expect shown.size > 1
     for label in shown {
       (a, b) = ends[ball.weave.edges[label.number - 1]]
@@ -47,8 +47,8 @@ test "on a crowded ball no labels touch, and any crossing's shows when it's chos
   set_time_limit(120s)
   ball = ball_of("prism-trim-trim-trim")
   for chosen in 1..=405 {
-    pose = Pose { turn: camera.facing(camera.first_turn(), ball.place(chosen)) }
-    shown = of_strip(ball, ball.weave.strips[0], chosen, pose, 0.05)
+    appearance = Appearance { turn: camera.facing(camera.first_turn(), ball.place(chosen)) }
+    shown = of_strip(ball, ball.weave.strips[0], chosen, appearance, 0.05)
     expect shown.size > 20 and shown.count(label => label.number == chosen) == 1
     for i, label in shown {
       expect shown[..i].all(other => (other.point - label.point).length() >= 0.1)
@@ -60,7 +60,7 @@ test "on a crowded ball no labels touch, and any crossing's shows when it's chos
 test "a great circle with ten crossings shows the nearest three, and none from the far side" {
   ball = ball_of("dodecahedron")
   turn = space.Quat.rotation_between(ball.place(1), vec3(0.0, 0.0, 1.0)) else panic("no turn")
-  shown = of_strip(ball, ball.weave.strips[0], 6, Pose { turn }, 0.05)
+  shown = of_strip(ball, ball.weave.strips[0], 6, Appearance { turn }, 0.05)
   expect shown.map(label => label.number).sorted() == [1, 2, 10]
 }
 
@@ -74,7 +74,7 @@ test "on every ball and solid, a crossing that's been turned to faces the eye" {
     for number in 1..=ball.crossing_count() {
       turn = camera.facing(turn, ball.place(number))
       for roundness in [0.0, 1.0] {
-        expect label_for(ball, number, Pose { turn, roundness }).faces_eye()
+        expect label_for(ball, number, Appearance { turn, roundness }).faces_eye()
       }
     }
   }

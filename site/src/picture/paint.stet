@@ -3,7 +3,7 @@ import browser
 import colors { Color }
 import ./camera { Point }
 import ./outlines { Outline }
-import ./scene { Patch, Scene }
+import ./scene { Scene, Swath }
 
 pub type Pen = CanvasRenderingContext2D
 
@@ -28,55 +28,55 @@ pub fn start(canvas: HTMLCanvasElement, pixels: Int, radius: F64) -> Pen? {
 }
 
 pub fn far_side(pen: Pen, seen: Scene, tints: [Color]) {
-  for patch in seen.far_over {
-    flat_patch(pen, patch, shade(tints[patch.strip], 0.93 * inside_light))
+  for swath in seen.far_over {
+    flat_swath(pen, swath, shade(tints[swath.strip], 0.93 * inside_light))
   }
 
   edges(pen, seen.far_over)
-  for patch in seen.far_under {
-    flat_patch(pen, patch, shade(tints[patch.strip], inside_light))
+  for swath in seen.far_under {
+    flat_swath(pen, swath, shade(tints[swath.strip], inside_light))
   }
 
   edges(pen, seen.far_under)
 }
 
 pub fn near_side(pen: Pen, seen: Scene, tints: [Color]) {
-  for patch in seen.near_under { lit_patch(pen, patch, tints[patch.strip]) }
+  for swath in seen.near_under { lit_swath(pen, swath, tints[swath.strip]) }
   edges(pen, seen.near_under)
   shadows(pen, seen.near_over)
-  for patch in seen.near_over { lit_patch(pen, patch, tints[patch.strip]) }
+  for swath in seen.near_over { lit_swath(pen, swath, tints[swath.strip]) }
   edges(pen, seen.near_over)
 }
 
-fn flat_patch(pen: Pen, patch: Patch, color: Str) {
+fn flat_swath(pen: Pen, swath: Swath, color: Str) {
   pen.fill_style = color
   pen.begin_path()
-  follow(pen, patch.outline())
+  follow(pen, swath.outline())
   pen.fill()
 }
 
-fn lit_patch(pen: Pen, patch: Patch, tint: Color) {
-  (from, to) = (patch.slices[0].middle(), patch.slices[patch.slices.size - 1].middle())
+fn lit_swath(pen: Pen, swath: Swath, tint: Color) {
+  (from, to) = (swath.slices[0].middle(), swath.slices[swath.slices.size - 1].middle())
   span = max((to - from).length_squared(), 1e-12)
   gradient = pen.create_linear_gradient(from.x, from.y, to.x, to.y)
-  for slice in patch.slices {
+  for slice in swath.slices {
     share = (slice.middle() - from).dot(to - from) / span
     gradient.add_color_stop(share.clamp(0.0, 1.0), shade(tint, slice.light))
   }
 
   pen.fill_style = gradient
-  trace(pen, outlines.uncovered(patch.outline(), patch.ridges))
+  trace(pen, outlines.uncovered(swath.outline(), swath.ridges))
   pen.fill()
 }
 
 // A line down each side tells apart two strips of one color.
-fn edges(pen: Pen, patches: [Patch]) {
+fn edges(pen: Pen, swaths: [Swath]) {
   pen.stroke_style = "rgb(30 16 8 / 0.4)"
   pen.line_width = 0.003
-  for patch in patches {
+  for swath in swaths {
     pen.begin_path()
-    follow_behind(pen, patch.slices.map(slice => slice.left), patch.ridges)
-    follow_behind(pen, patch.slices.map(slice => slice.right), patch.ridges)
+    follow_behind(pen, swath.slices.map(slice => slice.left), swath.ridges)
+    follow_behind(pen, swath.slices.map(slice => slice.right), swath.ridges)
     pen.stroke()
   }
 }
@@ -89,13 +89,13 @@ fn follow_behind(pen: Pen, points: [Point], ridges: [Outline]) {
 }
 
 // A few faint fringes make a soft shadow, far more cheaply than a blur does.
-fn shadows(pen: Pen, patches: [Patch]) {
-  layers = (360 / (patches.size + 1)).clamp(2, 10)
+fn shadows(pen: Pen, swaths: [Swath]) {
+  layers = (360 / (swaths.size + 1)).clamp(2, 10)
   pen.global_composite_operation = :source_atop
   pen.fill_style = "rgb(20 8 0 / {0.4 / F64(layers)})"
-  for patch in patches {
+  for swath in swaths {
     for layer in 1..=layers {
-      trace(pen, outlines.uncovered(fringes(patch, 0.26 * F64(layer) / F64(layers)), patch.ridges))
+      trace(pen, outlines.uncovered(fringes(swath, 0.26 * F64(layer) / F64(layers)), swath.ridges))
       pen.fill()
     }
   }
@@ -103,10 +103,10 @@ fn shadows(pen: Pen, patches: [Patch]) {
   pen.global_composite_operation = :source_over
 }
 
-// Returns the outline of a patch that's widened by `reach` of its width where it's highest. Its
+// Returns the outline of a swath that's widened by `reach` of its width where it's highest. Its
 // ends are left off, or they'd darken the seams with the next bands.
-fn fringes(patch: Patch, reach: F64) -> List<Point> {
-  var wider = Patch { strip: patch.strip, slices: patch.slices.filter(slice => slice.height > 0.1) }
+fn fringes(swath: Swath, reach: F64) -> List<Point> {
+  var wider = Swath { strip: swath.strip, slices: swath.slices.filter(slice => slice.height > 0.1) }
   for edit slice in wider.slices {
     across = slice.left - slice.right
     spread = across * (reach * slice.height.sqrt() / max(1.0, 4.0 * across.length()))

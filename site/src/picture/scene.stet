@@ -1,36 +1,36 @@
-// Flattens the bands into patches of the picture, in the order that they're painted.
+// Flattens the bands into swaths of the picture, in the order that they're painted.
 import ./bands { Band }
 import ./camera { Point, Turn }
 import ./outlines { Outline }
 import ./sight { Sight }
 
-// A rib as it's seen. `light` is 1 where the strip shows its own color.
+// A rung as it's seen. `light` is 1 where the strip shows its own color.
 pub data Slice { left: Point, right: Point, light: F64, height: F64 }
 
 // A run of one band that all faces the same way. `ridges` are parts of the solid in front of it.
-pub data Patch { strip: Size, slices: List<Slice>, ridges: List<Outline> = [] }
+pub data Swath { strip: Size, slices: List<Slice>, ridges: List<Outline> = [] }
 
 // From back to front. The far side is seen from within, so there the lower bands are nearer.
 pub data Scene {
-  far_over: List<Patch> = [],
-  far_under: List<Patch> = [],
-  near_under: List<Patch> = [],
-  near_over: List<Patch> = [],
+  far_over: List<Swath> = [],
+  far_under: List<Swath> = [],
+  near_under: List<Swath> = [],
+  near_over: List<Swath> = [],
 }
 
 // `roundness` is 0 on the solid and 1 on the ball, and `grown` is how much of each strip there is.
-pub data Pose { turn: Turn, roundness: F64 = 1.0, grown: F64 = 1.0 }
+pub data Appearance { turn: Turn, roundness: F64 = 1.0, grown: F64 = 1.0 }
 
 pub fn Slice.middle(self) -> Point { @left.mix(@right, 0.5) }
 
-pub fn Patch.outline(self) -> List<Point> {
+pub fn Swath.outline(self) -> List<Point> {
   @slices.map(slice => slice.right) + @slices.reversed().map(slice => slice.left)
 }
 
-pub fn Scene.new(shown: [Band], pose: Pose) -> Scene {
+pub fn Scene.new(shown: [Band], appearance: Appearance) -> Scene {
   var scene = Scene {}
   for band in shown {
-    slices = slices_of(band, pose)
+    slices = slices_of(band, appearance)
     var start = 0
     for end in 1..slices.size {
       is_near = shows_outside(slices[end - 1], slices[end])
@@ -48,13 +48,13 @@ pub fn Scene.new(shown: [Band], pose: Pose) -> Scene {
 
 // On the solid, a strip is on the near side wherever the surface under it shows. A band that's
 // wholly out of sight is left out.
-pub fn Scene.on_solid(shown: [Band], pose: Pose, solid: Sight) -> Scene {
+pub fn Scene.on_solid(shown: [Band], appearance: Appearance, solid: Sight) -> Scene {
   var scene = Scene {}
   for band in shown {
     (before, edge, after) = band.edges
     (behind, ahead) = (solid.over_strip(edge, before), solid.over_strip(edge, after))
     if behind is none and ahead is none { continue }
-    slices = slices_of(band, pose)
+    slices = slices_of(band, appearance)
     if slices.size < 2 { continue }
     fold = band.stations.size / 2
     if behind == ahead or slices.size <= fold + 1 {
@@ -75,25 +75,25 @@ fn Scene.add(
   slices: [Slice],
   take ridges: List<Outline> = [],
 ) {
-  patch = Patch { strip: band.strip, slices, ridges }
+  swath = Swath { strip: band.strip, slices, ridges }
   match (is_near, band.level) {
-    (false, :over) => @far_over.push(patch)
-    (false, :under) => @far_under.push(patch)
-    (true, :under) => @near_under.push(patch)
-    (true, :over) => @near_over.push(patch)
+    (false, :over) => @far_over.push(swath)
+    (false, :under) => @far_under.push(swath)
+    (true, :under) => @near_under.push(swath)
+    (true, :over) => @near_over.push(swath)
   }
 }
 
-fn slices_of(band: Band, pose: Pose) -> List<Slice> {
+fn slices_of(band: Band, appearance: Appearance) -> List<Slice> {
   var slices = List<Slice>()
   for station in band.stations {
-    if station.along > pose.grown { break }
-    rib = station.flat.mix(station.round, pose.roundness)
-    relief = 0.09 * station.height * pose.roundness
+    if station.along > appearance.grown { break }
+    rung = station.flat.mix(station.round, appearance.roundness)
+    relief = 0.09 * station.height * appearance.roundness
     slices.push(Slice {
-      left: camera.project(pose.turn.rotate(rib.left)),
-      right: camera.project(pose.turn.rotate(rib.right)),
-      light: (0.42 + 0.6 * camera.light_on(pose.turn.rotate(rib.normal))) * (0.97 + relief),
+      left: camera.project(appearance.turn.rotate(rung.left)),
+      right: camera.project(appearance.turn.rotate(rung.right)),
+      light: (0.42 + 0.6 * camera.light_on(appearance.turn.rotate(rung.normal))) * (0.97 + relief),
       height: station.height,
     })
   }

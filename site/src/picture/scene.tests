@@ -16,7 +16,7 @@ test "the upper strip hides the lower one, right out to the corners of their cro
   for crossing in 1..=ball.crossing_count() {
     place = ball.place(crossing)
     turn = space.Quat.rotation_between(place, vec3(0.0, 0.0, 1.0)) else panic("no turn")
-    seen = Scene(woven, Pose { turn })
+    seen = Scene(woven, Appearance { turn })
     pass = Pass { crossing, level: :over }
     (upper, lower) = (ball.way(pass), ball.crossed(pass))
     reach = 0.35 * width / upper.heading.cross(lower.heading).length()

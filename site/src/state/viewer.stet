@@ -1,13 +1,13 @@
 // How the ball is being looked at.
 import ../picture/camera
-import ../picture/scene { Pose }
+import ../picture/scene { Appearance }
 import ../rules/sphere { Vector }
 import ./studio
 
 // In radians a second.
 const spin_speed = 0.16
 
-pub var pose = Pose { turn: camera.first_turn() }
+pub var appearance = Appearance { turn: camera.first_turn() }
 pub var is_spinning = not prefers_stillness()
 pub var shows_solid = false
 
@@ -20,7 +20,7 @@ pub fn show_solid(is_on: Bool) { @shows_solid = is_on }
 pub fn roll(right: F64, down: F64) {
   face.stop()
   @is_spinning = false
-  @pose.turn = camera.rolled(@pose.turn, right, down)
+  @appearance.turn = camera.rolled(@appearance.turn, right, down)
 }
 
 // Turns the ball until this point of it faces the eye.
@@ -28,8 +28,8 @@ pub action face(point: Vector) {
   restart if running
 
   @is_spinning = false
-  (from, to) = (@pose.turn, camera.facing(@pose.turn, point))
-  await ease(450.0, share => @pose.turn = from.slerp(to, share))
+  (from, to) = (@appearance.turn, camera.facing(@appearance.turn, point))
+  await ease(450.0, share => @appearance.turn = from.slerp(to, share))
 }
 
 task spin {
@@ -41,7 +41,7 @@ task spin {
 
     // A hidden tab gets no frames, so a long gap counts as a short one.
     seconds = min(now - last_frame, 100.0) / 1000.0
-    @pose.turn = camera.rolled(@pose.turn, spin_speed * seconds, 0.0)
+    @appearance.turn = camera.rolled(@appearance.turn, spin_speed * seconds, 0.0)
     last_frame = now
   }
 }
@@ -51,20 +51,20 @@ task regrow {
   restart on studio.shape
 
   if prefers_stillness() {
-    @pose.grown = 1.0
+    @appearance.grown = 1.0
     return
   }
 
-  @pose = Pose { ..@pose, grown: 0.0, roundness: 0.0 }
-  await ease(700.0, share => @pose.grown = share)
+  @appearance = Appearance { ..@appearance, grown: 0.0, roundness: 0.0 }
+  await ease(700.0, share => @appearance.grown = share)
 }
 
 task swell {
-  run while @pose.grown == 1.0
+  run while @appearance.grown == 1.0
   restart on @shows_solid
 
-  (from, to) = (@pose.roundness, if @shows_solid { 0.0 } else { 1.0 })
-  await ease(500.0, share => @pose.roundness = from * (1.0 - share) + to * share)
+  (from, to) = (@appearance.roundness, if @shows_solid { 0.0 } else { 1.0 })
+  await ease(500.0, share => @appearance.roundness = from * (1.0 - share) + to * share)
 }
 
 // Calls `show` on each frame, with a share that eases from 0 to exactly 1.

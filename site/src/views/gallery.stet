@@ -3,7 +3,7 @@ import browser
 import ../picture/bands
 import ../picture/camera
 import ../picture/paint
-import ../picture/scene { Pose, Scene }
+import ../picture/scene { Appearance, Scene }
 import ../rules/ball { Ball }
 import ../rules/design { Design }
 import ../rules/ideas { Idea }
@@ -13,9 +13,10 @@ import ../state/studio
 fn draw(canvas: HTMLCanvasElement, shown: Design) {
   pen = paint.start(canvas, 160, 0.47) else return
   woven = Ball(shown.recipe.solid())
-  seen = Scene(bands.of_ball(woven, marks.on_sphere(shown.wanted_width, shown.diameter)), Pose {
-    turn: camera.first_turn(),
-  })
+  seen = Scene(
+    bands.of_ball(woven, marks.on_sphere(shown.wanted_width, shown.diameter)),
+    Appearance { turn: camera.first_turn() },
+  )
 
   tints = shown.coloring.choose(woven).map(choice => shown.scheme.colors()[choice])
   paint.far_side(pen, seen, tints)

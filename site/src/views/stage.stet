@@ -41,16 +41,20 @@ fn measure(canvas: HTMLCanvasElement) {
 
 // Returns none once the solid has faded away.
 fn current_sight() -> Sight? {
-  if viewer.pose.roundness < 1.0 { Sight(@solid_surface, viewer.pose.turn) } else { none }
+  if viewer.appearance.roundness < 1.0 {
+    Sight(@solid_surface, viewer.appearance.turn)
+  } else {
+    none
+  }
 }
 
 fn current_scene(is_guiding: Bool, solid: Sight?) -> Scene {
   shows_all = not is_guiding or guide.shows_later_strips
   shown = @all_bands[..@all_bands.partition_point(band => shows_all or band.strip <= guide.strip)]
-  if viewer.pose.roundness == 0.0 and solid is some(in_sight) {
-    Scene.on_solid(shown, viewer.pose, in_sight)
+  if viewer.appearance.roundness == 0.0 and solid is some(in_sight) {
+    Scene.on_solid(shown, viewer.appearance, in_sight)
   } else {
-    Scene(shown, viewer.pose)
+    Scene(shown, viewer.appearance)
   }
 }
 
@@ -61,7 +65,7 @@ fn draw(canvas: HTMLCanvasElement, is_guiding: Bool) {
   tints = if is_guiding { @guide_tints } else { studio.tints }
   paint.far_side(pen, seen, tints)
   if solid is some(in_sight) {
-    pen.global_alpha = 1.0 - viewer.pose.roundness
+    pen.global_alpha = 1.0 - viewer.appearance.roundness
     faces.draw(pen, studio.woven.solid, in_sight, 0.005)
     pen.global_alpha = 1
   }
@@ -82,7 +86,7 @@ fn current_labels(size: F64, solid: Sight?) -> List<Label> {
     pass.crossing == guide.crossing or in_sight.shows_midpoint(studio.woven.edge(pass.crossing))
   })
 
-  numbering.of_strip(studio.woven, passes, guide.crossing, viewer.pose, size)
+  numbering.of_strip(studio.woven, passes, guide.crossing, viewer.appearance, size)
 }
 
 fn draw_numbers(pen: Pen, size: F64, solid: Sight?) {
@@ -113,7 +117,7 @@ pub view Stage(is_guiding: Bool) {
   task redraw {
     restart on @pixels,
       studio.chosen,
-      viewer.pose,
+      viewer.appearance,
       is_guiding,
       guide.strip,
       guide.crossing,
