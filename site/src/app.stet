@@ -12,7 +12,7 @@ import ./views/gallery { Gallery }
 import ./views/guide_panel
 import ./views/look_panel
 import ./views/print_panel
-import ./views/shape_panel
+import ./views/recipe_panel
 import ./views/sheets { Sheets }
 import ./views/stage { Stage }
 
@@ -103,8 +103,8 @@ view Controls() {
   match @job {
     :design => {
       <Gallery/>
-      <shape_panel.Seeds/>
-      <shape_panel.Steps/>
+      <recipe_panel.Seeds/>
+      <recipe_panel.Steps/>
       <look_panel.Ease/>
       <look_panel.Sizes/>
       <look_panel.Colors/>

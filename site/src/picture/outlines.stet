@@ -1,4 +1,4 @@
-// Cuts shapes of the picture out of each other.
+// Cuts parts of the picture out of each other.
 import ./camera { Point }
 
 // A polygon, or just a line or a point. One that's used as a cover has to be convex, and

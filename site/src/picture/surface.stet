@@ -1,6 +1,6 @@
 // Divides a solid's faces into triangles, since most faces with more sides than that aren't flat.
 import vectors { vec3 }
-import ../rules/solid { Solid }
+import ../rules/solid { Solid, bends }
 import ../rules/sphere { Vector }
 
 // These are indexes of the surface's points. `lines` are the sides that lie on the solid's edges.
@@ -16,24 +16,24 @@ pub type Surface {
   pub readonly at_edge: List<List<Int>>,
 }
 
-pub fn Surface.new(shape: Solid) -> Surface {
-  edges = shape.edges()
+pub fn Surface.new(solid: Solid) -> Surface {
+  edges = solid.edges()
   var surface = Surface {
-    points: copy shape.corners + shape.midpoints(),
-    corner_count: shape.corners.size,
-    of_face: List.filled(shape.faces.size, List<Int>()),
+    points: copy solid.corners + solid.midpoints(),
+    corner_count: solid.corners.size,
+    of_face: List.filled(solid.faces.size, List<Int>()),
     at_edge: List.filled(edges.ends.size, List<Int>()),
   }
 
-  for index, face in shape.faces {
+  for index, face in solid.faces {
     var total = vec3(0.0, 0.0, 0.0)
-    for corner in face { total += shape.corners[corner] }
+    for corner in face { total += solid.corners[corner] }
 
     middle = surface.points.size
     surface.points.push(total / F64(face.size))
-    for (before, corner, after) in solid.bends(face) {
+    for (before, corner, after) in bends(face) {
       (from, to) = (edges.between(before, corner), edges.between(corner, after))
-      pair = surface.crease(middle, shape.corners.size + from, corner, shape.corners.size + to)
+      pair = surface.crease(middle, solid.corners.size + from, corner, solid.corners.size + to)
       for facet in take pair {
         surface.of_face[index].push(surface.facets.size)
         for edge in [from, to] { surface.at_edge[edge].push(surface.facets.size) }

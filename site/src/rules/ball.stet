@@ -2,7 +2,7 @@
 import ./curve { Curve }
 import ./evening { even_out }
 import ./openings { Clearance }
-import ./solid { Solid }
+import ./solid { Solid, bends, sides }
 import ./sphere { Vector }
 import ./tracing { Level, Pass, Wiring }
 import ./weave { Weave }
@@ -24,17 +24,17 @@ pub type Ball {
   clearances: Map<(Int, Int), Clearance> = Map(),
 }
 
-pub fn Ball.new(shape: Solid) -> Ball {
-  woven = Weave(Wiring.of_solid(shape))
+pub fn Ball.new(solid: Solid) -> Ball {
+  woven = Weave(Wiring.of_solid(solid))
   var numbers = List.filled(woven.edges.size, 0)
   for place, edge in woven.edges { numbers[edge] = place + 1 }
 
   // On the sphere the crossings slide until the openings are even. Otherwise a thin face would
   // leave an opening so flat that its curved sides would touch.
-  midpoints = shape.midpoints()
-  settled = even_out(Solid { corners: midpoints.map(sphere.unit), faces: shape.edge_rings() })
+  midpoints = solid.midpoints()
+  settled = even_out(Solid { corners: midpoints.map(sphere.unit), faces: solid.edge_rings() })
   var ball = Ball {
-    solid: copy shape,
+    solid: copy solid,
     openings: settled.faces.map(ring => ring.map(edge => numbers[edge])),
     midpoints: woven.edges.map(edge => midpoints[edge]),
     places: woven.edges.map(edge => settled.corners[edge]),
@@ -49,7 +49,7 @@ pub fn Ball.new(shape: Solid) -> Ball {
 
 fn Ball.lay_strip(edit self, index: Size) {
   strip = copy @weave.strips[index]
-  for i, (before, here, after) in solid.bends(strip.map(pass => pass.crossing)) {
+  for i, (before, here, after) in bends(strip.map(pass => pass.crossing)) {
     @ways[strip[i]] = way_through(index, @place(before), @place(here), @place(after))
   }
 
@@ -70,9 +70,9 @@ fn way_through(strip: Size, before: Vector, here: Vector, after: Vector) -> Way 
 
 fn Ball.measure_openings(edit self) {
   for ring in @openings {
-    sides = solid.sides(ring)
-    for i, side in sides {
-      (before, after) = (sides[(i + sides.size - 1) % sides.size], sides[(i + 1) % sides.size])
+    walls = sides(ring)
+    for i, side in walls {
+      (before, after) = (walls[(i + walls.size - 1) % walls.size], walls[(i + 1) % walls.size])
       @clearances[side] = openings.clearance(@curves[before], @curves[side], @curves[after])
     }
   }
@@ -102,7 +102,7 @@ pub fn Ball.clearance(self, from: Int, to: Int) -> Clearance { @clearances[(from
 // Returns the width of strip that would shut each opening, at its tightest.
 pub fn Ball.opening_widths(self) -> List<F64> {
   @openings.map(ring => {
-    widths = solid.sides(ring).map(side => @clearances[side].diameter)
+    widths = sides(ring).map(side => @clearances[side].diameter)
     widths.min() else panic("an opening has at least three sides")
   })
 }

@@ -2,7 +2,7 @@ import math { tau }
 import ../support/balls { every_recipe }
 import ./recipe { Recipe }
 import ./seeds { Seed }
-import ./solid
+import ./solid { sides }
 import ./sphere
 import ./width
 
@@ -10,7 +10,7 @@ test "a dodecahedron's strips are great circles, with ten even stretches" {
   ball = Ball(Seed.dodecahedron.solid())
   expect ball.sharpest_bend() < 1e-6
   for strip in ball.weave.strips {
-    for (from, to) in solid.sides(strip.map(pass => pass.crossing)) {
+    for (from, to) in sides(strip.map(pass => pass.crossing)) {
       expect ball.curve(from, to).length().is_near(tau / 10.0, 1e-6)
     }
   }
@@ -23,11 +23,11 @@ test "three rings leave eight octants, each of which holds a circle of 70.5 degr
 }
 
 test "every crossing starts at the midpoint of its own edge, and settles near it" {
-  shape = Recipe { seed: :prism, steps: [:trim] }.solid()
-  ball = Ball(shape)
+  solid = Recipe { seed: :prism, steps: [:trim] }.solid()
+  ball = Ball(solid)
   for place, edge in ball.weave.edges {
-    (a, b) = shape.edges().ends[edge]
-    midpoint = (shape.corners[a] + shape.corners[b]) / 2.0
+    (a, b) = solid.edges().ends[edge]
+    midpoint = (solid.corners[a] + solid.corners[b]) / 2.0
     expect (ball.midpoint(place + 1) - midpoint).length() < 1e-9
     expect sphere.distance(ball.place(place + 1), midpoint) < 0.2
   }
@@ -36,7 +36,7 @@ test "every crossing starts at the midpoint of its own edge, and settles near it
 // Finds the width of an opening in a different way, by walking away from its nearest wall. It stops
 // early if the opening is wider than `enough`.
 fn searched_width(ball: Ball, ring: [Int], enough: F64) -> F64 {
-  walls = solid.sides(ring).flat_map(((from, to)) => ball.curve(from, to).points(24))
+  walls = sides(ring).flat_map(((from, to)) => ball.curve(from, to).points(24))
   var spot = sphere.middle(ring.map(crossing => ball.place(crossing))), best = 0.0
   for round in 0..150 {
     wall = walls.max_by(point => point.dot(spot)) else panic("an opening has walls")
@@ -67,7 +67,7 @@ test "on every ball, the widest strips don't touch across an opening" {
     tightest = ball.opening_widths().min() else panic("a ball has openings")
     nearness = tightest.cos()
     for ring in ball.openings {
-      walls = solid.sides(ring).map(((from, to)) => ball.curve(from, to).points(12))
+      walls = sides(ring).map(((from, to)) => ball.curve(from, to).points(12))
       for i, wall in walls {
         for apart in 2..=walls.size / 2 {
           facing = walls[(i + apart) % walls.size]

@@ -1,4 +1,4 @@
-// Turns each curved piece into the shapes that are printed for it.
+// Turns each curved piece into the outlines that are printed for it.
 import ./ball { Ball }
 import ./marks { Diameter }
 import ./paper { StripWidth }

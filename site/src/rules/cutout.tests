@@ -66,7 +66,7 @@ data Glued { pass: tracing.Pass, along: F64, turned: F64 }
 
 fn degrees_left(forward: Point) -> F64 { -forward.y.atan2(forward.x).to_degrees() }
 
-// This goes by the shapes alone, as a person with a tape would. The first mark comes again last.
+// This goes by the outlines alone, as a person with a tape would. The first mark comes again last.
 fn glue(own: [Cutout]) -> List<Glued> {
   var glued = List<Glued>(), along = 0.0, turned = 0.0
   for drawn in own {

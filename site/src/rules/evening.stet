@@ -9,18 +9,18 @@ const rounds = 40
 
 // Slides the corners over the sphere until the faces are nearly regular. In each round every face
 // proposes places for its corners, and each corner takes the average.
-pub fn even_out(take shape: Solid) -> Solid {
+pub fn even_out(take solid: Solid) -> Solid {
   for _ in 0..rounds {
-    var totals = List.filled(shape.corners.size, vec3(0.0, 0.0, 0.0))
-    for face in shape.faces {
-      places = nearest_regular(face.map(corner => shape.corners[corner]))
+    var totals = List.filled(solid.corners.size, vec3(0.0, 0.0, 0.0))
+    for face in solid.faces {
+      places = nearest_regular(face.map(corner => solid.corners[corner]))
       for i, corner in face { totals[corner] += places[i] }
     }
 
-    shape.corners = totals.map(sphere.unit)
+    solid.corners = totals.map(sphere.unit)
   }
 
-  shape
+  solid
 }
 
 // Returns the regular polygon that lies closest to the points.

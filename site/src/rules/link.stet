@@ -8,13 +8,13 @@ import ./seeds { Seed }
 
 // An example is "cube-trim.120.10000.festival.strip".
 pub fn write(chosen: Design) -> Text {
-  shape = write_recipe(chosen.recipe)
-  "{shape}.{chosen.diameter}.{chosen.wanted_width}.{chosen.scheme.name}.{chosen.coloring.name}"
+  recipe = write_recipe(chosen.recipe)
+  "{recipe}.{chosen.diameter}.{chosen.wanted_width}.{chosen.scheme.name}.{chosen.coloring.name}"
 }
 
-pub fn write_recipe(shape: Recipe) -> Text {
-  var code: Text = shape.seed.name
-  for step in shape.steps { code += "-{step.name}" }
+pub fn write_recipe(recipe: Recipe) -> Text {
+  var code: Text = recipe.seed.name
+  for step in recipe.steps { code += "-{step.name}" }
 
   code
 }
@@ -24,7 +24,7 @@ pub fn parse(code: Str) -> Design {
   var chosen = Design {}
   for place, part in code.split('.').list() {
     match place {
-      0 => if parse_recipe(part) is some(shape) { chosen.recipe = shape }
+      0 => if parse_recipe(part) is some(recipe) { chosen.recipe = recipe }
       1 => chosen.diameter = Diameter.of(part.to_int() else continue) else continue
       2 => chosen.wanted_width = WantedWidth.of(part.to_int() else continue) else continue
       3 => chosen.scheme = Scheme.from_name(part) else continue

@@ -12,73 +12,73 @@ pub table Operation | label: Str | growth: Int | effect: Str {
   swirl             | "Swirl"    | 5           | "Divides each face into a pinwheel of pentagons."
 }
 
-pub fn Operation.apply(self, shape: Solid) -> Solid {
+pub fn Operation.apply(self, solid: Solid) -> Solid {
   match self {
-    :trim => trim(shape)
-    :carve => Solid { corners: edge_middles(shape), faces: shape.edge_rings() }
-    :split => split(shape)
-    :fan => fan(shape)
-    :quarter => quarter(shape)
-    :swirl => swirl(shape)
+    :trim => trim(solid)
+    :carve => Solid { corners: edge_middles(solid), faces: solid.edge_rings() }
+    :split => split(solid)
+    :fan => fan(solid)
+    :quarter => quarter(solid)
+    :swirl => swirl(solid)
   }
 }
 
-fn trim(shape: Solid) -> Solid {
-  edges = shape.edges()
+fn trim(solid: Solid) -> Solid {
+  edges = solid.edges()
   var faces = List<Face>()
-  for face in shape.faces {
+  for face in solid.faces {
     faces.push(sides(face).flat_map(((a, b)) => [edges.half(a, b), edges.half(b, a)]))
   }
 
-  for corner, ring in shape.neighbors() { faces.push(ring.map(other => edges.half(corner, other))) }
+  for corner, ring in solid.neighbors() { faces.push(ring.map(other => edges.half(corner, other))) }
 
-  Solid { corners: edge_thirds(shape), faces }
+  Solid { corners: edge_thirds(solid), faces }
 }
 
-fn split(shape: Solid) -> Solid {
-  edges = shape.edges()
-  first_middle = shape.corners.size
+fn split(solid: Solid) -> Solid {
+  edges = solid.edges()
+  first_middle = solid.corners.size
   var faces = List<Face>()
-  for face in shape.faces {
+  for face in solid.faces {
     inner = sides(face).map(((a, b)) => first_middle + edges.between(a, b))
     for i, (before, after, _) in bends(inner) { faces.push([before, face[i], after]) }
 
     faces.push(inner)
   }
 
-  Solid { corners: copy shape.corners + edge_middles(shape), faces }
+  Solid { corners: copy solid.corners + edge_middles(solid), faces }
 }
 
-fn fan(shape: Solid) -> Solid {
+fn fan(solid: Solid) -> Solid {
   var faces = List<Face>()
-  for index, face in shape.faces {
-    for (a, b) in sides(face) { faces.push([a, b, shape.corners.size + index]) }
+  for index, face in solid.faces {
+    for (a, b) in sides(face) { faces.push([a, b, solid.corners.size + index]) }
   }
 
-  Solid { corners: copy shape.corners + face_centers(shape), faces }
+  Solid { corners: copy solid.corners + face_centers(solid), faces }
 }
 
-fn quarter(shape: Solid) -> Solid {
-  edges = shape.edges()
-  first_middle = shape.corners.size
+fn quarter(solid: Solid) -> Solid {
+  edges = solid.edges()
+  first_middle = solid.corners.size
   first_center = first_middle + edges.ends.size
   var faces = List<Face>()
-  for index, face in shape.faces {
+  for index, face in solid.faces {
     middles = sides(face).map(((a, b)) => first_middle + edges.between(a, b))
     for i, (before, after, _) in bends(middles) {
       faces.push([before, face[i], after, first_center + index])
     }
   }
 
-  Solid { corners: copy shape.corners + edge_middles(shape) + face_centers(shape), faces }
+  Solid { corners: copy solid.corners + edge_middles(solid) + face_centers(solid), faces }
 }
 
-fn swirl(shape: Solid) -> Solid {
-  edges = shape.edges()
-  first_third = shape.corners.size
+fn swirl(solid: Solid) -> Solid {
+  edges = solid.edges()
+  first_third = solid.corners.size
   first_center = first_third + 2 * edges.ends.size
   var faces = List<Face>()
-  for index, face in shape.faces {
+  for index, face in solid.faces {
     center = first_center + index
     for (before, corner, after) in bends(face) {
       spoke = first_third + edges.half(before, corner)
@@ -88,16 +88,16 @@ fn swirl(shape: Solid) -> Solid {
     }
   }
 
-  Solid { corners: copy shape.corners + edge_thirds(shape) + face_centers(shape), faces }
+  Solid { corners: copy solid.corners + edge_thirds(solid) + face_centers(solid), faces }
 }
 
-fn face_centers(shape: Solid) -> List<Vector> { shape.faces.map(face => shape.center(face)) }
-fn edge_middles(shape: Solid) -> List<Vector> { shape.midpoints().map(sphere.unit) }
+fn face_centers(solid: Solid) -> List<Vector> { solid.faces.map(face => solid.center(face)) }
+fn edge_middles(solid: Solid) -> List<Vector> { solid.midpoints().map(sphere.unit) }
 
 // Returns a point for each half of each edge, a third of the way along from its corner.
-fn edge_thirds(shape: Solid) -> List<Vector> {
-  shape.edges().ends.flat_map(((a, b)) => {
-    (from, to) = (shape.corners[a], shape.corners[b])
+fn edge_thirds(solid: Solid) -> List<Vector> {
+  solid.edges().ends.flat_map(((a, b)) => {
+    (from, to) = (solid.corners[a], solid.corners[b])
     [sphere.unit(from.mix(to, 1.0 / 3.0)), sphere.unit(to.mix(from, 1.0 / 3.0))]
   })
 }

@@ -44,10 +44,10 @@ pub fn Recipe.fitting(seed: Seed, steps: [Operation]) -> Recipe {
 pub fn Recipe.has_room_for(self, step: Operation) -> Bool { fits(@seed, @steps + [step]) }
 
 pub fn Recipe.solid(self) -> Solid {
-  var shape = @seed.solid()
-  for step in @steps { shape = even_out(step.apply(shape)) }
+  var solid = @seed.solid()
+  for step in @steps { solid = even_out(step.apply(solid)) }
 
-  shape
+  solid
 }
 
 pub fn Recipe.title(self) -> Text {

@@ -1,7 +1,7 @@
 import ../support/balls { every_recipe }
 import ./operations { Operation }
 import ./seeds { Seed }
-import ./solid
+import ./solid { sides }
 
 expect Seed.all.sum(seed => Int(every_recipe(seed).size)) == 1295
 
@@ -10,7 +10,7 @@ fn census(seed: Seed, steps: [Operation]) -> List<(Int, Int)> {
   var counts = Map<Int, Int>()
   for face in (Recipe { seed, steps }).solid().faces { counts.get_or_insert(face.size, 0) += 1 }
 
-  counts.keys().sorted().map(sides => (sides, counts[sides]))
+  counts.keys().sorted().map(size => (size, counts[size]))
 }
 
 expect census(:icosahedron, [:trim]) == [(5, 12), (6, 20)]
@@ -32,23 +32,23 @@ test "an operation multiplies the edges as its table says" (seed: Seed, step: Op
 test "every recipe gives a closed surface whose faces look outward" {
   set_time_limit(120s)
   for recipe in every_recipe(each(Seed.all)) {
-    shape = recipe.solid()
-    sides = shape.faces.flat_map(face => solid.sides(face))
-    distinct = Set.of(sides)
-    expect distinct.size == sides.size and sides.all(((a, b)) => distinct.has((b, a)))
-    expect shape.corners.size - sides.size / 2 + shape.faces.size == 2
-    for face in shape.faces {
-      center = shape.center(face)
-      for (a, b) in solid.sides(face) {
-        expect shape.corners[a].cross(shape.corners[b]).dot(center) > 0.0
+    solid = recipe.solid()
+    halves = solid.faces.flat_map(face => sides(face))
+    distinct = Set.of(halves)
+    expect distinct.size == halves.size and halves.all(((a, b)) => distinct.has((b, a)))
+    expect solid.corners.size - halves.size / 2 + solid.faces.size == 2
+    for face in solid.faces {
+      center = solid.center(face)
+      for (a, b) in sides(face) {
+        expect solid.corners[a].cross(solid.corners[b]).dot(center) > 0.0
       }
     }
   }
 }
 
 test "a swirled tetrahedron evens out into a regular dodecahedron" {
-  shape = Recipe { seed: :tetrahedron, steps: [:swirl] }.solid()
-  for (a, b) in shape.edges().ends {
-    expect (shape.corners[a] - shape.corners[b]).length().is_near(0.7136, 0.001)
+  solid = Recipe { seed: :tetrahedron, steps: [:swirl] }.solid()
+  for (a, b) in solid.edges().ends {
+    expect (solid.corners[a] - solid.corners[b]).length().is_near(0.7136, 0.001)
   }
 }

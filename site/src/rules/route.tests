@@ -8,9 +8,9 @@ import ./solid { Solid }
 // For someone who has just walked from one corner to another, the next corner on each side.
 type Turns { left: Map<(Int, Int), Int> = Map(), right: Map<(Int, Int), Int> = Map() }
 
-fn Turns.new(shape: Solid) -> Turns {
+fn Turns.new(solid: Solid) -> Turns {
   var turns = Turns {}
-  for face in shape.faces {
+  for face in solid.faces {
     for i, a in face {
       (b, c) = (face[(i + 1) % face.size], face[(i + 2) % face.size])
       turns.left[(a, b)] = c
@@ -39,15 +39,15 @@ fn lower_first(edge: (Int, Int)) -> (Int, Int) { (min(edge.0, edge.1), max(edge.
 test "on every ball, each strip follows a zigzag of the solid's edges until it closes" {
   set_time_limit(300s)
   for made in every_recipe(each(Seed.all)) {
-    shape = made.solid()
-    (ball, turns, ends) = (Ball(shape), Turns(shape), shape.edges().ends)
+    solid = made.solid()
+    (ball, turns, ends) = (Ball(solid), Turns(solid), solid.edges().ends)
 
     // Each edge has one crossing, at its midpoint.
     edges = ball.weave.edges.map(edge => ends[edge])
     expect edges.sorted() == turns.left.keys().filter(((a, b)) => a < b).sorted()
     expect ball.crossing_count() == edges.size <= 500
     for place, (a, b) in edges {
-      midpoint = (shape.corners[a] + shape.corners[b]) / 2.0
+      midpoint = (solid.corners[a] + solid.corners[b]) / 2.0
       expect (ball.midpoint(place + 1) - midpoint).length() < 1e-9
     }
 

@@ -1,9 +1,9 @@
-import ./solid
+import ./solid { bends }
 import ./sphere
 
 fn counts(seed: Seed) -> (Int, Int, Int) {
-  shape = seed.solid()
-  (shape.corners.size, shape.edges().ends.size, shape.faces.size)
+  solid = seed.solid()
+  (solid.corners.size, solid.edges().ends.size, solid.faces.size)
 }
 
 expect counts(:tetrahedron) == (4, 6, 4)
@@ -14,17 +14,17 @@ expect counts(:dodecahedron) == (20, 30, 12)
 expect counts(:icosahedron) == (12, 30, 20)
 
 test "a seed has the edges that its table says, and they're all one length" (seed: Seed) {
-  shape = seed.solid()
-  lengths = shape.edges().ends.map(((a, b)) => sphere.distance(shape.corners[a], shape.corners[b]))
+  solid = seed.solid()
+  lengths = solid.edges().ends.map(((a, b)) => sphere.distance(solid.corners[a], solid.corners[b]))
   expect lengths.size == seed.edge_count
   expect lengths.all(length => length.is_near(lengths[0], 1e-9))
 }
 
 test "the edges round each face and corner go counterclockwise" (seed: Seed) {
-  shape = seed.solid()
-  points = shape.midpoints()
-  expect shape.edge_rings().size == shape.faces.size + shape.corners.size
-  for ring in shape.edge_rings() {
-    for (a, b, c) in solid.bends(ring) { expect points[a].cross(points[b]).dot(points[c]) > 0.0 }
+  solid = seed.solid()
+  points = solid.midpoints()
+  expect solid.edge_rings().size == solid.faces.size + solid.corners.size
+  for ring in solid.edge_rings() {
+    for (a, b, c) in bends(ring) { expect points[a].cross(points[b]).dot(points[c]) > 0.0 }
   }
 }

@@ -1,5 +1,5 @@
 // Follows each strip from crossing to crossing until it closes.
-import ./solid { Solid }
+import ./solid { Solid, bends }
 
 pub type Level = over | under
 
@@ -42,11 +42,11 @@ pub fn Wiring.crossing_count(self) -> Size { @joined.size / 4 }
 
 // Puts a crossing on each edge. Going counterclockwise round any face, the strip that leaves one
 // edge on top reaches the next edge underneath.
-pub fn Wiring.of_solid(shape: Solid) -> Wiring {
-  edges = shape.edges()
+pub fn Wiring.of_solid(solid: Solid) -> Wiring {
+  edges = solid.edges()
   var joined = List.filled(4 * edges.ends.size, Size(0))
-  for face in shape.faces {
-    for (before, corner, after) in solid.bends(face) {
+  for face in solid.faces {
+    for (before, corner, after) in bends(face) {
       upper = 4 * edges.between(before, corner) + edges.half(before, corner) % 2
       lower = 4 * edges.between(corner, after) + edges.half(corner, after) % 2 + 2
       joined[upper] = lower

@@ -17,7 +17,7 @@ var unsaved = Map<Text, Text>()
 
 pub var shows_later_strips = false
 
-live key = "{key_prefix}{link.write_recipe(studio.shape)}"
+live key = "{key_prefix}{link.write_recipe(studio.recipe)}"
 
 pub live current =
   Place.resume(studio.woven.weave, @unsaved.get(@key) else @saved.get(@key) else "")

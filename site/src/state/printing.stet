@@ -28,7 +28,7 @@ pub var strip_shape = StripShape.from_name(router.query("strips") else "") else 
 // size and width. They never stay at another recipe's.
 var held: Design? = none
 
-live shown = if @held is some(earlier) and earlier.recipe == studio.shape {
+live shown = if @held is some(earlier) and earlier.recipe == studio.recipe {
   earlier
 } else {
   studio.chosen

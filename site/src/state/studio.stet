@@ -25,8 +25,8 @@ pub live can_undo = @history.can_undo() or (@before_slide is some(before) and be
 pub live can_redo = @history.can_redo()
 
 // The recipe has a live value of its own, so that other changes don't weave the ball again.
-pub live shape = @chosen.recipe
-pub live woven = Ball(@shape.solid())
+pub live recipe = @chosen.recipe
+pub live woven = Ball(@recipe.solid())
 
 pub live width_cap = width.cap(pattern.openings(@woven, @chosen.diameter))
 pub live strip_width = design.strip_width(@woven, @chosen.diameter, @chosen.wanted_width)
@@ -60,8 +60,8 @@ pub fn redo_change() {
 }
 
 pub fn choose_seed(seed: Seed) {
-  next = Recipe.fitting(seed, @shape.steps)
-  dropped = @shape.steps.size - next.steps.size
+  next = Recipe.fitting(seed, @recipe.steps)
+  dropped = @recipe.steps.size - next.steps.size
   if dropped > 0 {
     toasts.show(
       "Took off {dropped.with_noun("step", "steps")} to stay within {max_crossings} crossings."
@@ -72,11 +72,13 @@ pub fn choose_seed(seed: Seed) {
 }
 
 pub fn set_steps(steps: [Operation]) {
-  change(Design { ..@chosen, recipe: Recipe.fitting(@shape.seed, steps) })
+  change(Design { ..@chosen, recipe: Recipe.fitting(@recipe.seed, steps) })
 }
 
-pub fn add_step(step: Operation) { set_steps(@shape.steps + [step]) }
+pub fn add_step(step: Operation) { set_steps(@recipe.steps + [step]) }
 
 pub fn remove_step(index: Size) {
-  if index < @shape.steps.size { set_steps(@shape.steps[..index] + @shape.steps[index + 1..]) }
+  if index < @recipe.steps.size {
+    set_steps(@recipe.steps[..index] + @recipe.steps[index + 1..])
+  }
 }

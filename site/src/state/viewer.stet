@@ -48,7 +48,7 @@ task spin {
 
 // Each new solid grows its strips, and then swells into a ball.
 task regrow {
-  restart on studio.shape
+  restart on studio.recipe
 
   if prefers_stillness() {
     @appearance.grown = 1.0

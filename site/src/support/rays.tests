@@ -4,7 +4,7 @@ import extra/space
 import extra/space/bvh
 import extra/space/shapes { Ray }
 import ../picture/camera { Point, Turn }
-import ../rules/solid { Solid }
+import ../rules/solid { Solid, bends }
 import ../rules/sphere { Vector }
 
 data Triangle { face: Size, a: Vector, b: Vector, c: Vector }
@@ -12,22 +12,22 @@ data Triangle { face: Size, a: Vector, b: Vector, c: Vector }
 pub type Target { triangles: List<Triangle>, tree: bvh.Tree }
 pub data Hit { face: Size, spot: Vector }
 
-pub fn points_inward(shape: Solid, before: Int, corner: Int, after: Int) -> Bool {
-  tip = shape.corners[corner]
-  (tip - shape.corners[before]).cross(shape.corners[after] - tip).dot(tip) < 0.0
+pub fn points_inward(solid: Solid, before: Int, corner: Int, after: Int) -> Bool {
+  tip = solid.corners[corner]
+  (tip - solid.corners[before]).cross(solid.corners[after] - tip).dot(tip) < 0.0
 }
 
 // A face that isn't flat is creased where its strips run, and from there to its middle.
-pub fn Target.new(shape: Solid) -> Target {
+pub fn Target.new(solid: Solid) -> Target {
   var triangles = List<Triangle>()
-  for face, ring in shape.faces {
+  for face, ring in solid.faces {
     var middle = vec3(0.0, 0.0, 0.0)
-    for corner in ring { middle += shape.corners[corner] / F64(ring.size) }
+    for corner in ring { middle += solid.corners[corner] / F64(ring.size) }
 
-    for (before, corner, after) in solid.bends(ring) {
-      tip = shape.corners[corner]
-      (a, b) = ((tip + shape.corners[before]) / 2.0, (tip + shape.corners[after]) / 2.0)
-      if points_inward(shape, before, corner, after) {
+    for (before, corner, after) in bends(ring) {
+      tip = solid.corners[corner]
+      (a, b) = ((tip + solid.corners[before]) / 2.0, (tip + solid.corners[after]) / 2.0)
+      if points_inward(solid, before, corner, after) {
         for c in [a, b] { triangles.push(Triangle { face, a: tip, b: middle, c }) }
       } else {
         for c in [tip, middle] { triangles.push(Triangle { face, a, b, c }) }

@@ -25,7 +25,7 @@ pub view CurrentStrip() {
 
   // Undo can change the ball while the guide is open, and another tab can move its place.
   task keep_facing {
-    restart on studio.shape, guide.crossing
+    restart on studio.recipe, guide.crossing
 
     guide.face_crossing()
   }

@@ -122,7 +122,7 @@ view Heading(number: Int) {
 
   <g class="heading" transform="translate({margin} {margin})">
     <text y={@heading.title} font-size="3.3" font-weight="bold">
-      "{studio.shape.title()} · {printing.diameter} mm ball · {width.written(printing.strip_width)} {strips}"
+      "{studio.recipe.title()} · {printing.diameter} mm ball · {width.written(printing.strip_width)} {strips}"
       " · sheet {number} of {printing.sheet_count}"
     </text>
     <text y={@heading.instructions} font-size="2.8">

@@ -156,7 +156,7 @@ view Caption() {
   strips = studio.woven.weave.strips.size.with_noun("strip", "strips")
 
   <hgroup>
-    <h2>{studio.shape.title()}</h2>
+    <h2>{studio.recipe.title()}</h2>
     <p role="status">
       "{strips} · {studio.woven.crossing_count()} crossings · {studio.chosen.diameter} mm"
     </p>

@@ -19,7 +19,7 @@ pub view Seeds() {
       for seed in Seed.all {
         <button
           class="plain tile"
-          aria-pressed={seed == studio.shape.seed}
+          aria-pressed={seed == studio.recipe.seed}
           on.click={studio.choose_seed(seed)}
         >
           <SolidIcon shown={Recipe { seed }}/>
@@ -38,7 +38,7 @@ pub view Steps() {
         <button
           class="plain tile"
           data-tip={step.effect}
-          disabled={not studio.shape.has_room_for(step)}
+          disabled={not studio.recipe.has_room_for(step)}
           on.click={studio.add_step(step)}
         >
           <SolidIcon shown={Recipe { seed: :cube, steps: [step] }}/>
@@ -47,7 +47,7 @@ pub view Steps() {
       }
     </div>
     <Stack/>
-    if Operation.all.any(step => not studio.shape.has_room_for(step)) {
+    if Operation.all.any(step => not studio.recipe.has_room_for(step)) {
       <p class="hint">"The dimmed steps would make more than {max_crossings} crossings."</p>
     }
   </section>
@@ -65,7 +65,7 @@ fn rows_of(steps: [Operation]) -> List<Row> {
 }
 
 view Stack() {
-  live rows = rows_of(studio.shape.steps)
+  live rows = rows_of(studio.recipe.steps)
 
   fn reorder(move: sortable.Move<Text>) {
     var moved = copy @rows
@@ -104,8 +104,8 @@ view Stack() {
 view SolidIcon(shown: Recipe) {
   fn draw(canvas: HTMLCanvasElement) {
     pen = paint.start(canvas, 120, 0.47) else return
-    shape = shown.solid()
-    faces.draw(pen, shape, Sight(Frozen.of(Surface(shape)), camera.first_turn()), 0.045)
+    solid = shown.solid()
+    faces.draw(pen, solid, Sight(Frozen.of(Surface(solid)), camera.first_turn()), 0.045)
   }
 
   <canvas aria-hidden="true" on.mount={draw(element)}></canvas>
