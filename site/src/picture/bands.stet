@@ -10,8 +10,8 @@ import ../rules/tracing { Level, Pass }
 // A line across a strip.
 pub data Rung { left: Vector, right: Vector, normal: Vector }
 
-// One place on a strip, both on the solid's flat faces and on the round ball. `height` runs from -1
-// under a crossing to 1 over one, and `along` from 0 to 1 round the strip.
+// One stop along a strip, both on the solid's flat faces and on the round ball. `height` runs
+// from -1 under a crossing to 1 over one, and `along` from 0 to 1 round the strip.
 pub data Station { flat: Rung, round: Rung, height: F64, along: F64 = 0.0 }
 
 // The part of a strip that goes through one crossing. Drawing all the lower bands and then all the
@@ -78,7 +78,7 @@ fn Loom.through(self, ball: Ball, before: Int, pass: Pass, after: Int) -> List<S
 fn Loom.outward(self, ball: Ball, pass: Pass, to: Int) -> List<Station> {
   from = pass.crossing
   curve = ball.curve(from, to)
-  extra = overlap / sphere.distance(ball.place(from), ball.place(to))
+  extra = overlap / sphere.distance(ball.location(from), ball.location(to))
   left_end = ball.clearance(from, to).touch + extra
   right_end = 1.0 - ball.clearance(to, from).touch + extra
   sign = if pass.level == :over { 1.0 } else { -1.0 }

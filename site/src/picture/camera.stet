@@ -3,7 +3,7 @@ import vectors { vec2, vec3 }
 import extra/space
 import ../rules/sphere { Vector }
 
-// A place in the picture, in radii of the ball from its middle. As on a canvas, y runs down.
+// A point in the picture, in radii of the ball from its middle. As on a canvas, y runs down.
 pub type Point = vectors.Vec2<F64>
 
 // Takes the ball's own axes to the viewer's, where x is right, y is up and z is toward the eye.

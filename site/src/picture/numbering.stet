@@ -13,7 +13,8 @@ pub data Label { number: Int, point: Point, depth: F64 }
 fn label_for(ball: Ball, number: Int, appearance: Appearance) -> Label {
   claim result.number == number
 
-  seen = appearance.turn.rotate(ball.midpoint(number).mix(ball.place(number), appearance.roundness))
+  seen =
+    appearance.turn.rotate(ball.midpoint(number).mix(ball.location(number), appearance.roundness))
   Label { number, point: camera.project(seen), depth: seen.z }
 }
 

@@ -15,7 +15,7 @@ test "each label is where the two strips that carry its number are drawn to cros
   passes = ball.weave.strips.flat_map(strip => strip)
   for strip in ball.weave.strips {
     chosen = strip[1].crossing
-    appearance = Appearance { turn: camera.facing(camera.first_turn(), ball.place(chosen)) }
+    appearance = Appearance { turn: camera.facing(camera.first_turn(), ball.location(chosen)) }
     shown = of_strip(ball, strip, chosen, appearance, 0.03)
     expect shown.size > 1
     for label in shown {
@@ -31,7 +31,7 @@ test "on the solid, each label is at the midpoint of its crossing's edge" {
   ball = ball_of(each("prism", "cube-split-fan", "dodecahedron-split"))
   (corners, ends) = (ball.solid.corners, ball.solid.edges().ends)
   for strip in ball.weave.strips {
-    turn = camera.facing(camera.first_turn(), ball.place(strip[1].crossing))
+    turn = camera.facing(camera.first_turn(), ball.location(strip[1].crossing))
     shown = of_strip(ball, strip, strip[1].crossing, Appearance { turn, roundness: 0.0 }, 0.03)
     expect shown.size > 1
     for label in shown {
@@ -47,7 +47,7 @@ test "on a crowded ball no labels touch, and any crossing's shows when it's chos
   set_time_limit(120s)
   ball = ball_of("prism-trim-trim-trim")
   for chosen in 1..=405 {
-    appearance = Appearance { turn: camera.facing(camera.first_turn(), ball.place(chosen)) }
+    appearance = Appearance { turn: camera.facing(camera.first_turn(), ball.location(chosen)) }
     shown = of_strip(ball, ball.weave.strips[0], chosen, appearance, 0.05)
     expect shown.size > 20 and shown.count(label => label.number == chosen) == 1
     for i, label in shown {
@@ -59,20 +59,20 @@ test "on a crowded ball no labels touch, and any crossing's shows when it's chos
 // The crossings are 36 degrees apart, so the next ones out are 72 degrees from the eye.
 test "a great circle with ten crossings shows the nearest three, and none from the far side" {
   ball = ball_of("dodecahedron")
-  turn = space.Quat.rotation_between(ball.place(1), vec3(0.0, 0.0, 1.0)) else panic("no turn")
+  turn = space.Quat.rotation_between(ball.location(1), vec3(0.0, 0.0, 1.0)) else panic("no turn")
   shown = of_strip(ball, ball.weave.strips[0], 6, Appearance { turn }, 0.05)
   expect shown.map(label => label.number).sorted() == [1, 2, 10]
 }
 
 // The claims only promise the chosen label if it faces the eye. The guide turns to a crossing's
-// place on the ball, which can be 32 degrees from its place on the solid.
+// location on the ball, which can be 32 degrees from its edge's midpoint on the solid.
 test "on every ball and solid, a crossing that's been turned to faces the eye" {
   set_time_limit(300s)
   for made in every_recipe(each(Seed.all)) {
     ball = Ball(made.solid())
     var turn = camera.first_turn()
     for number in 1..=ball.crossing_count() {
-      turn = camera.facing(turn, ball.place(number))
+      turn = camera.facing(turn, ball.location(number))
       for roundness in [0.0, 1.0] {
         expect label_for(ball, number, Appearance { turn, roundness }).faces_eye()
       }

@@ -14,15 +14,15 @@ test "the upper strip hides the lower one, right out to the corners of their cro
   width = 0.85 * (ball.opening_widths().min() else 0.0)
   woven = bands.of_ball(ball, width)
   for crossing in 1..=ball.crossing_count() {
-    place = ball.place(crossing)
-    turn = space.Quat.rotation_between(place, vec3(0.0, 0.0, 1.0)) else panic("no turn")
+    location = ball.location(crossing)
+    turn = space.Quat.rotation_between(location, vec3(0.0, 0.0, 1.0)) else panic("no turn")
     seen = Scene(woven, Appearance { turn })
     pass = Pass { crossing, level: :over }
     (upper, lower) = (ball.way(pass), ball.crossed(pass))
     reach = 0.35 * width / upper.heading.cross(lower.heading).length()
     for along in [-reach, 0.0, reach] {
       for across in [-reach, 0.0, reach] {
-        spot = place + upper.heading * along + lower.heading * across
+        spot = location + upper.heading * along + lower.heading * across
         expect strip_at(seen, camera.project(turn.rotate(spot))) == upper.strip
       }
     }

@@ -29,9 +29,9 @@ pub fn workable_diameter(ball: Ball) -> Diameter? {
 }
 
 // Returns the largest size at which the ball can be printed on this paper.
-pub fn printable_diameter(ball: Ball, sheet: Paper) -> Diameter? {
+pub fn printable_diameter(ball: Ball, paper: Paper) -> Diameter? {
   for diameter in reverse smallest..=largest {
-    if pattern.can_cut(ball, diameter, sheet) { return diameter }
+    if pattern.can_cut(ball, diameter, paper) { return diameter }
   }
 
   none

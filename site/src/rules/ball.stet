@@ -18,7 +18,7 @@ pub type Ball {
   // and after those, one at each corner.
   pub readonly openings: List<List<Int>>,
   midpoints: List<Vector>,
-  places: List<Vector>,
+  locations: List<Vector>,
   ways: Map<Pass, Way> = Map(),
   curves: Map<(Int, Int), Curve> = Map(),
   clearances: Map<(Int, Int), Clearance> = Map(),
@@ -27,7 +27,7 @@ pub type Ball {
 pub fn Ball.new(solid: Solid) -> Ball {
   woven = Weave(Wiring.of_solid(solid))
   var numbers = List.filled(woven.edges.size, 0)
-  for place, edge in woven.edges { numbers[edge] = place + 1 }
+  for index, edge in woven.edges { numbers[edge] = index + 1 }
 
   // On the sphere the crossings slide until the openings are even. Otherwise a thin face would
   // leave an opening so flat that its curved sides would touch.
@@ -37,7 +37,7 @@ pub fn Ball.new(solid: Solid) -> Ball {
     solid: copy solid,
     openings: settled.faces.map(ring => ring.map(edge => numbers[edge])),
     midpoints: woven.edges.map(edge => midpoints[edge]),
-    places: woven.edges.map(edge => settled.corners[edge]),
+    locations: woven.edges.map(edge => settled.corners[edge]),
     weave: woven,
   }
 
@@ -50,13 +50,13 @@ pub fn Ball.new(solid: Solid) -> Ball {
 fn Ball.lay_strip(edit self, index: Size) {
   strip = copy @weave.strips[index]
   for i, (before, here, after) in bends(strip.map(pass => pass.crossing)) {
-    @ways[strip[i]] = way_through(index, @place(before), @place(here), @place(after))
+    @ways[strip[i]] = way_through(index, @location(before), @location(here), @location(after))
   }
 
   for i, pass in strip {
     next = strip[(i + 1) % strip.size]
     (from, to) = (pass.crossing, next.crossing)
-    stretch = Curve(@place(from), @way(pass).heading, @place(to), @way(next).heading)
+    stretch = Curve(@location(from), @way(pass).heading, @location(to), @way(next).heading)
     @curves[(from, to)] = stretch
     @curves[(to, from)] = stretch.reversed()
   }
@@ -84,7 +84,7 @@ pub fn Ball.edge(self, crossing: Int) -> Int { @weave.edges[crossing - 1] }
 
 // The midpoint of the crossing's edge, and where it has settled on the sphere.
 pub fn Ball.midpoint(self, crossing: Int) -> Vector { @midpoints[crossing - 1] }
-pub fn Ball.place(self, crossing: Int) -> Vector { @places[crossing - 1] }
+pub fn Ball.location(self, crossing: Int) -> Vector { @locations[crossing - 1] }
 
 pub fn Ball.way(self, pass: Pass) -> Way { @ways[pass] }
 

@@ -25,11 +25,11 @@ test "three rings leave eight octants, each of which holds a circle of 70.5 degr
 test "every crossing starts at the midpoint of its own edge, and settles near it" {
   solid = Recipe { seed: :prism, steps: [:trim] }.solid()
   ball = Ball(solid)
-  for place, edge in ball.weave.edges {
+  for index, edge in ball.weave.edges {
     (a, b) = solid.edges().ends[edge]
     midpoint = (solid.corners[a] + solid.corners[b]) / 2.0
-    expect (ball.midpoint(place + 1) - midpoint).length() < 1e-9
-    expect sphere.distance(ball.place(place + 1), midpoint) < 0.2
+    expect (ball.midpoint(index + 1) - midpoint).length() < 1e-9
+    expect sphere.distance(ball.location(index + 1), midpoint) < 0.2
   }
 }
 
@@ -37,7 +37,7 @@ test "every crossing starts at the midpoint of its own edge, and settles near it
 // early if the opening is wider than `enough`.
 fn searched_width(ball: Ball, ring: [Int], enough: F64) -> F64 {
   walls = sides(ring).flat_map(((from, to)) => ball.curve(from, to).points(24))
-  var spot = sphere.middle(ring.map(crossing => ball.place(crossing))), best = 0.0
+  var spot = sphere.middle(ring.map(crossing => ball.location(crossing))), best = 0.0
   for round in 0..150 {
     wall = walls.max_by(point => point.dot(spot)) else panic("an opening has walls")
     best = max(best, sphere.distance(spot, wall))

@@ -34,7 +34,7 @@ test "what a cut takes off a mark is on the piece across the joint, and nothing 
   (small, large) = (cutouts_of(code, :letter), cutouts_of(code, :a3))
   expect small.any(drawn => not drawn.overhangs.is_empty())
 
-  // The papers have their cuts in different places, and a mark has the same area on both.
+  // The papers have different cuts, and a mark has the same area on both.
   var areas = Map<tracing.Pass, F64>()
   for (cutouts, sign) in [(small, 1.0), (large, -1.0)] {
     for drawn in cutouts {
@@ -48,8 +48,8 @@ test "what a cut takes off a mark is on the piece across the joint, and nothing 
   expect areas.all((_, difference) => difference.abs() < 1e-6)
 }
 
-fn expect_whole(drawn: Cutout, sheet: Paper) {
-  expect drawn.across <= sheet.room_across() and drawn.down <= sheet.room_down()
+fn expect_whole(drawn: Cutout, paper: Paper) {
+  expect drawn.across <= paper.room_across() and drawn.down <= paper.room_down()
   expect not crosses_itself(drawn.edge)
 
   // An edge that folded over would run backward.
@@ -113,11 +113,11 @@ test "every ball's widest curved pieces are whole and follow it, at the smallest
   set_time_limit(300s)
   for made in share_of_recipes(each(0..12)) {
     ball = Ball(made.solid())
-    for (diameter, sheet) in [(50, Paper.a4), (300, Paper.letter)] {
+    for (diameter, paper) in [(50, Paper.a4), (300, Paper.letter)] {
       strip_width = design.strip_width(ball, diameter, design.widest)
-      cut = pattern.cut_ball(ball, diameter, sheet, :curved(strip_width))
+      cut = pattern.cut_ball(ball, diameter, paper, :curved(strip_width))
       cutouts = draw(ball, cut, diameter, strip_width)
-      for drawn in cutouts { expect_whole(drawn, sheet) }
+      for drawn in cutouts { expect_whole(drawn, paper) }
 
       expect_true_to_ball(cutouts, ball, diameter)
     }
@@ -190,10 +190,10 @@ test "every ball with long marks prints at every size, on every paper that has r
     if unrolled.all(mark => mark.length() + 10_000 + design.widest <= 176_000) { continue }
     for diameter in marks.smallest..=marks.largest {
       strip_width = design.strip_width(ball, diameter, design.widest)
-      for sheet in Paper.all {
-        if sheet == :a5 and made == Recipe { seed: :tetrahedron } and diameter >= 230 { continue }
-        cut = pattern.cut_ball(ball, diameter, sheet, :curved(strip_width))
-        for drawn in draw(ball, cut, diameter, strip_width) { expect_whole(drawn, sheet) }
+      for paper in Paper.all {
+        if paper == :a5 and made == Recipe { seed: :tetrahedron } and diameter >= 230 { continue }
+        cut = pattern.cut_ball(ball, diameter, paper, :curved(strip_width))
+        for drawn in draw(ball, cut, diameter, strip_width) { expect_whole(drawn, paper) }
       }
     }
   }
@@ -233,9 +233,9 @@ test "on every ball, a curved mark's type is on its strip, between the cuts on e
         for i, mark in unrolled {
           own = flat.ribs[flat.cuts[i]..=flat.cuts[i + 1]]
           center = flat.pose_past(i, mark.before)
-          (paper, turn) = (ribbon.outline(own), direction(center.heading))
+          (outline, turn) = (ribbon.outline(own), direction(center.heading))
           for corner in type_corners(mark, in_millimeters(strip_width)) {
-            expect is_on(paper, center.at + corner.rotate(turn))
+            expect is_on(outline, center.at + corner.rotate(turn))
           }
         }
       }

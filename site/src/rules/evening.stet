@@ -8,13 +8,13 @@ import ./sphere { Vector }
 const rounds = 40
 
 // Slides the corners over the sphere until the faces are nearly regular. In each round every face
-// proposes places for its corners, and each corner takes the average.
+// proposes points for its corners, and each corner takes the average.
 pub fn even_out(take solid: Solid) -> Solid {
   for _ in 0..rounds {
     var totals = List.filled(solid.corners.size, vec3(0.0, 0.0, 0.0))
     for face in solid.faces {
-      places = nearest_regular(face.map(corner => solid.corners[corner]))
-      for i, corner in face { totals[corner] += places[i] }
+      proposed = nearest_regular(face.map(corner => solid.corners[corner]))
+      for i, corner in face { totals[corner] += proposed[i] }
     }
 
     solid.corners = totals.map(sphere.unit)
@@ -29,7 +29,7 @@ fn nearest_regular(points: [Vector]) -> List<Vector> {
   height = points.sum(point => point.dot(axis)) / F64(points.size)
   angle = tau / F64(points.size)
 
-  // Turning each point back to the first one's place shows where that should be.
+  // Turning each point back onto the first one shows where that should be.
   var first = vec3(0.0, 0.0, 0.0)
   for i, point in points {
     first += turned(point - axis * point.dot(axis), axis, -angle * F64(i))

@@ -5,11 +5,11 @@ import ./paper { Paper, heading_height, margin, row_gap }
 // Where the top left of a piece's box goes on its sheet, in micrometers.
 pub data Spot { drawn: Cutout, left: Int, top: Int }
 
-spec fn Spot.is_in_margins(self, sheet: Paper) -> Bool {
+spec fn Spot.is_in_margins(self, paper: Paper) -> Bool {
   margin <= @left
-    and @left + @drawn.across <= sheet.across - margin
+    and @left + @drawn.across <= paper.across - margin
     and margin + heading_height <= @top
-    and @top + @drawn.down <= sheet.down - margin
+    and @top + @drawn.down <= paper.down - margin
 }
 
 // The 3 mm is written out, so that a slip in a constant can't change the claim.
@@ -23,11 +23,11 @@ spec fn are_apart(spots: [Spot]) -> Bool {
 }
 
 // A piece only begins a row if there's no room for it beside the one before.
-spec fn share_rows(spots: [Spot], sheet: Paper) -> Bool {
+spec fn share_rows(spots: [Spot], paper: Paper) -> Bool {
   every i in 1..spots.size {
     (earlier, later) = (spots[i - 1], spots[i])
     earlier.top == later.top
-      or earlier.left + earlier.drawn.across + 3000 + later.drawn.across > sheet.across - margin
+      or earlier.left + earlier.drawn.across + 3000 + later.drawn.across > paper.across - margin
   }
 }
 
@@ -38,15 +38,15 @@ spec fn are_one_stock(spots: [Spot], stocks: [Int]) -> Bool {
 }
 
 // `stocks` has a kind of paper for each strip, and each sheet is of one kind.
-pub fn arrange(cutouts: [Cutout], sheet: Paper, stocks: [Int]) -> List<List<Spot>> {
+pub fn arrange(cutouts: [Cutout], paper: Paper, stocks: [Int]) -> List<List<Spot>> {
   require cutouts.all(
-    drawn => drawn.across <= sheet.room_across() and drawn.down <= sheet.room_down()
+    drawn => drawn.across <= paper.room_across() and drawn.down <= paper.room_down()
   )
   claim is_permutation(result.flat_map(spots => spots).map(spot => spot.drawn), cutouts)
   claim every spots in result { not spots.is_empty() and are_one_stock(spots, stocks) }
-  claim every spots in result { are_apart(spots) and share_rows(spots, sheet) }
+  claim every spots in result { are_apart(spots) and share_rows(spots, paper) }
   claim every spots in result {
-    every spot in spots { spot.is_in_margins(sheet) }
+    every spot in spots { spot.is_in_margins(paper) }
   }
 
   first_top = margin + heading_height
@@ -59,7 +59,7 @@ pub fn arrange(cutouts: [Cutout], sheet: Paper, stocks: [Int]) -> List<List<Spot
       sorted[..at],
     )
 
-    invariant are_one_stock(last, stocks) and are_apart(last) and share_rows(last, sheet)
+    invariant are_one_stock(last, stocks) and are_apart(last) and share_rows(last, paper)
 
     // Each piece so far is above the next row, and is above this one or to the left in it.
     invariant margin <= left and first_top <= top <= next_top
@@ -74,13 +74,13 @@ pub fn arrange(cutouts: [Cutout], sheet: Paper, stocks: [Int]) -> List<List<Spot
       left == margin and top == first_top
     }
 
-    if left + drawn.across > sheet.across - margin {
+    if left + drawn.across > paper.across - margin {
       left = margin
       top = next_top
     }
 
     is_other_stock = last.any(other => stocks[other.drawn.piece.strip] != stocks[drawn.piece.strip])
-    if is_other_stock or top + drawn.down > sheet.down - margin {
+    if is_other_stock or top + drawn.down > paper.down - margin {
       sheets.push(replace(edit last, []))
       left = margin
       top = first_top

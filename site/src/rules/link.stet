@@ -22,8 +22,8 @@ pub fn write_recipe(recipe: Recipe) -> Text {
 // A part that's missing or makes no sense keeps its default.
 pub fn parse(code: Str) -> Design {
   var chosen = Design {}
-  for place, part in code.split('.').list() {
-    match place {
+  for index, part in code.split('.').list() {
+    match index {
       0 => if parse_recipe(part) is some(recipe) { chosen.recipe = recipe }
       1 => chosen.diameter = Diameter.of(part.to_int() else continue) else continue
       2 => chosen.wanted_width = WantedWidth.of(part.to_int() else continue) else continue

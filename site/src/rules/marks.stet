@@ -59,6 +59,7 @@ pub fn unroll(ball: Ball, strip: [Pass], diameter: Diameter) -> List<Mark> {
 }
 
 fn slant(ball: Ball, pass: Pass) -> Int {
-  angle = sphere.turn(ball.place(pass.crossing), ball.way(pass).heading, ball.crossed(pass).heading)
+  angle =
+    sphere.turn(ball.location(pass.crossing), ball.way(pass).heading, ball.crossed(pass).heading)
   angle.to_degrees().floor_mod(180.0).round().to_int() else panic("an angle is finite")
 }

@@ -17,7 +17,7 @@ test "where the gaps are uneven, each lies between the right two marks" {
   marks = unroll(ball, ball.weave.strips[each(0..10)], 200)
   for i, mark in marks {
     next = marks[(i + 1) % marks.size]
-    straight = sphere.distance(ball.place(mark.pass.crossing), ball.place(next.pass.crossing))
+    straight = sphere.distance(ball.location(mark.pass.crossing), ball.location(next.pass.crossing))
     expect (F64(mark.after + next.before) / 100_000.0).is_near(straight, 0.001)
   }
 }
@@ -28,9 +28,9 @@ test "a mark leans toward the next crossing of the strip that it crosses" {
   for i, mark in marks {
     other = ball.weave.strips[mark.crossed]
     at = other.find_where(pass => pass.crossing == mark.pass.crossing) else panic("they cross")
-    here = ball.place(mark.pass.crossing)
-    forward = sphere.heading(here, ball.place(marks[(i + 1) % 6].pass.crossing))
-    toward = ball.place(other[(at + 1) % 6].crossing)
+    here = ball.location(mark.pass.crossing)
+    forward = sphere.heading(here, ball.location(marks[(i + 1) % 6].pass.crossing))
+    toward = ball.location(other[(at + 1) % 6].crossing)
     leans_forward = toward.dot(forward) * toward.dot(here.cross(forward)) > 0.0
     expect mark.slant == if leans_forward { 71 } else { 109 }
   }
@@ -39,7 +39,8 @@ test "a mark leans toward the next crossing of the strip that it crosses" {
 // Measures the center line that's drawn, as a tape would, in millimeters on a 300 mm ball.
 fn taped(ball: Ball, from: Int, to: Int) -> F64 {
   points = ball.curve(from, to).points(64)
-  expect (points[0] - ball.place(from)).length() + (points[64] - ball.place(to)).length() < 1e-9
+  expect (points[0] - ball.location(from)).length() + (points[64] - ball.location(to)).length()
+    < 1e-9
   var total = 0.0
   for i in 0..64 { total += (points[i + 1] - points[i]).length() }
 
@@ -60,7 +61,7 @@ test "on every ball, the marks have the distances, slants and partners of the st
         next = marks[(i + 1) % marks.size]
         (from, to) = (mark.pass.crossing, next.pass.crossing)
         expect (F64(mark.after + next.before) / 1000.0).is_near(taped(ball, from, to), 0.05)
-        forward = sphere.heading(ball.place(from), ball.curve(from, to).at(1e-5))
+        forward = sphere.heading(ball.location(from), ball.curve(from, to).at(1e-5))
         visits.get_or_insert(from, []).push(Visit { strip, mark, forward })
       }
     }
@@ -72,7 +73,8 @@ test "on every ball, the marks have the distances, slants and partners of the st
 
         // Laid on the ball, the printed line runs along the other strip, to half a degree.
         angle = F64(own.mark.slant).to_radians()
-        printed = own.forward * angle.cos() + ball.place(crossing).cross(own.forward) * angle.sin()
+        printed =
+          own.forward * angle.cos() + ball.location(crossing).cross(own.forward) * angle.sin()
         expect printed.cross(other.forward).length().to_degrees() < 0.51
       }
     }

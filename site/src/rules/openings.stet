@@ -4,7 +4,7 @@ import ./sphere { Vector }
 
 // The circle that touches one side of an opening and the sides before and after it. Strips as wide
 // as its `diameter` would all meet at its center, and shut that part of the opening. `touch` is how
-// far along the side it touches, which is the last place that the crossing strips leave uncovered.
+// far along the side it touches, which is the last point that the crossing strips leave uncovered.
 pub data Clearance { diameter: F64, touch: F64 }
 
 // The three sides go counterclockwise round the opening.

@@ -8,7 +8,7 @@ import ./tracing { Pass, times_made }
 import ./weave
 import ./width { Micrometers }
 
-// `part` is the piece's place along its strip, from 0. Once the strip is glued into a loop,
+// `part` counts the pieces along the strip, from 0. Once the strip is glued into a loop,
 // `previous` and `next` are the marks just beyond the piece's ends.
 pub data Piece { strip: Size, part: Size, marks: List<Mark>, previous: Mark, next: Mark }
 
@@ -48,8 +48,8 @@ pub spec fn times_marked(cut: [Piece], pass: Pass) -> Int {
   cut.sum(piece => piece.marks.count(mark => mark.pass == pass))
 }
 
-pub spec fn Piece.fits(self, sheet: Paper) -> Bool {
-  margin + tab_length + paper_for(@marks) <= sheet.across - margin
+pub spec fn Piece.fits(self, paper: Paper) -> Bool {
+  margin + tab_length + paper_for(@marks) <= paper.across - margin
 }
 
 pub spec fn pieces_of(cut: [Piece], strip: Int) -> [Piece] {
@@ -62,31 +62,31 @@ pub spec fn Piece.leads_to(self, other: Piece) -> Bool {
 
 // Whether these pieces are numbered in order, have exactly these marks, know their neighbors, and
 // if they're straight, weren't split without need.
-pub spec fn make_up(own: [Piece], unrolled: [Mark], sheet: Paper, cutting: Cutting) -> Bool {
+pub spec fn make_up(own: [Piece], unrolled: [Mark], paper: Paper, cutting: Cutting) -> Bool {
   own.flat_map(piece => piece.marks) == unrolled
     and (every part, piece in own { piece.part == part and not piece.marks.is_empty() })
     and (every part, piece in own { piece.leads_to(own[(part + 1) % own.size]) })
     and (cutting != :straight
       or own.size <= 1
-      or margin + tab_length + paper_for(unrolled) > sheet.across - margin)
+      or margin + tab_length + paper_for(unrolled) > paper.across - margin)
 }
 
-spec fn each_mark_fits(ball: Ball, diameter: Diameter, sheet: Paper) -> Bool {
+spec fn each_mark_fits(ball: Ball, diameter: Diameter, paper: Paper) -> Bool {
   every strip in ball.weave.strips {
     every mark in marks.unroll(ball, strip, diameter) {
-      margin + tab_length + mark.before + mark.after <= sheet.across - margin
+      margin + tab_length + mark.before + mark.after <= paper.across - margin
     }
   }
 }
 
 // Strips are only cut halfway between crossings, so no piece can be shorter than one mark.
-pub fn can_cut(ball: Ball, diameter: Diameter, sheet: Paper) -> Bool {
-  claim result == each_mark_fits(ball, diameter, sheet)
-  claim result or sheet == :a5
+pub fn can_cut(ball: Ball, diameter: Diameter, paper: Paper) -> Bool {
+  claim result == each_mark_fits(ball, diameter, paper)
+  claim result or paper == :a5
 
-  sheet.room() >= 2 * max_reach
+  paper.room() >= 2 * max_reach
     or ball.weave.strips.all(
-      strip => marks.unroll(ball, strip, diameter).all(mark => mark.length() <= sheet.room())
+      strip => marks.unroll(ball, strip, diameter).all(mark => mark.length() <= paper.room())
     )
 }
 
@@ -94,26 +94,26 @@ fn cut_strip(
   ball: Ball,
   strip: Size,
   diameter: Diameter,
-  sheet: Paper,
+  paper: Paper,
   cutting: Cutting,
 ) -> List<Piece> {
   require strip < ball.weave.strips.size
-  proved require each_mark_fits(ball, diameter, sheet)
+  proved require each_mark_fits(ball, diameter, paper)
 
   // Glued together in order, the pieces are the whole strip.
   claim result.flat_map(piece => piece.marks).map(mark => mark.pass) == ball.weave.strips[strip]
-  claim make_up(result, marks.unroll(ball, ball.weave.strips[strip], diameter), sheet, cutting)
+  claim make_up(result, marks.unroll(ball, ball.weave.strips[strip], diameter), paper, cutting)
   claim every part, piece in result { piece.strip == strip and piece.part == part }
-  claim every piece in result { cutting != :straight or piece.fits(sheet) }
+  claim every piece in result { cutting != :straight or piece.fits(paper) }
   claim every pass: Pass {
     times_marked(result, pass) == ball.weave.strips[strip].count(other => other == pass)
   }
 
   unrolled = marks.unroll(ball, ball.weave.strips[strip], diameter)
   runs = match cutting {
-    :straight => pieces.split(unrolled, sheet.room())
+    :straight => pieces.split(unrolled, paper.room())
     :curved(strip_width) =>
-      pieces.split_curved(unrolled, Ribbon(ball, unrolled, strip_width), sheet)
+      pieces.split_curved(unrolled, Ribbon(ball, unrolled, strip_width), paper)
   }
 
   var cut = List<Piece>()
@@ -147,18 +147,18 @@ fn cut_strip(
 pub fn cut_ball(
   ball: Ball,
   diameter: Diameter,
-  sheet: Paper,
+  paper: Paper,
   cutting: Cutting = :straight,
 ) -> List<Piece> {
-  require can_cut(ball, diameter, sheet)
+  require can_cut(ball, diameter, paper)
   claim every pass: Pass {
     times_marked(result, pass) == Int(1 <= pass.crossing <= ball.crossing_count())
   }
 
   claim every piece in result { piece.strip < ball.weave.strips.size }
-  claim every piece in result { cutting != :straight or piece.fits(sheet) }
+  claim every piece in result { cutting != :straight or piece.fits(paper) }
   claim every index, strip in ball.weave.strips {
-    make_up(pieces_of(result, index), marks.unroll(ball, strip, diameter), sheet, cutting)
+    make_up(pieces_of(result, index), marks.unroll(ball, strip, diameter), paper, cutting)
   }
 
   var cut = List<Piece>()
@@ -174,12 +174,12 @@ pub fn cut_ball(
       make_up(
         pieces_of(cut, done),
         marks.unroll(ball, ball.weave.strips[done], diameter),
-        sheet,
+        paper,
         cutting,
       )
     }
 
-    own = cut_strip(ball, strip, diameter, sheet, cutting)
+    own = cut_strip(ball, strip, diameter, paper, cutting)
     prove identical(pieces_of(cut + own, strip), own)
     prove every done in 0..strip { identical(pieces_of(cut + own, done), pieces_of(cut, done)) }
     cut.append(own)
@@ -189,20 +189,20 @@ pub fn cut_ball(
 }
 
 // `stocks` has a kind of paper for each strip, and each sheet is of one kind.
-pub fn deal(cut: [Piece], sheet: Paper, strip_width: StripWidth, stocks: [Int]) -> List<Sheet> {
+pub fn deal(cut: [Piece], paper: Paper, strip_width: StripWidth, stocks: [Int]) -> List<Sheet> {
   claim is_permutation(result.flat_map(rows => rows), cut)
-  claim every rows in result { 1 <= rows.size <= sheet.rows(strip_width) }
+  claim every rows in result { 1 <= rows.size <= paper.rows(strip_width) }
   claim every rows in result {
     every piece in rows { stocks.get(piece.strip) == stocks.get(rows[0].strip) }
   }
 
   // A sheet only has rows to spare if it's the last, or the next is of another kind.
   claim every i in 1..result.size {
-    result[i - 1].size == sheet.rows(strip_width)
+    result[i - 1].size == paper.rows(strip_width)
       or stocks.get(result[i - 1][0].strip) != stocks.get(result[i][0].strip)
   }
 
-  row_count = sheet.rows(strip_width)
+  row_count = paper.rows(strip_width)
   var sheets = List<Sheet>(), last = List<Piece>()
   sorted = cut.sorted_by(piece => stocks[piece.strip])
   for at, piece in sorted {

@@ -58,8 +58,8 @@ test "only the plain tetrahedron, from 230 mm, has marks too long for A5" {
 }
 
 // Returns how many marks each curved piece has.
-fn curved_sizes(code: Str, sheet: Paper) -> List<Int> {
-  SizedBall(code).curved_pieces(sheet).map(piece => Int(piece.marks.size))
+fn curved_sizes(code: Str, paper: Paper) -> List<Int> {
+  SizedBall(code).curved_pieces(paper).map(piece => Int(piece.marks.size))
 }
 
 test "a curved strip is cut where it's too large for the paper, or would cross itself" {

@@ -62,7 +62,7 @@ fn fill(marks: [Mark], limit: Int) -> List<List<Mark>> {
 data Plan { from: Size, run_count: Int, squares: Int }
 
 // Returns as few runs as will each lie clear of itself and fit the sheet, as even as they can be.
-pub fn split_curved(marks: [Mark], flat: Ribbon, sheet: Paper) -> List<List<Mark>> {
+pub fn split_curved(marks: [Mark], flat: Ribbon, paper: Paper) -> List<List<Mark>> {
   claim result.flat_map(run => run) == marks
   claim every run in result { not run.is_empty() }
 
@@ -83,7 +83,7 @@ pub fn split_curved(marks: [Mark], flat: Ribbon, sheet: Paper) -> List<List<Mark
     }
 
     plans.sort_by(plan => (plan.run_count, plan.squares))
-    plan = plans.first_where(next => flat.fits(next.from, to, sheet))
+    plan = plans.first_where(next => flat.fits(next.from, to, paper))
     best.push(plan else panic("the paper has room for one mark"))
   }
 

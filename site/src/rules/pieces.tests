@@ -80,7 +80,7 @@ test "no other cuts would make fewer curved pieces, or as few that are more even
     )
   )
 
-  (sheet, across, down) = each(
+  (paper, across, down) = each(
     (Paper.a5, 190_000, 114_000),
     (Paper.a4, 277_000, 176_000),
     (Paper.letter, 259_400, 181_900),
@@ -95,6 +95,6 @@ test "no other cuts would make fewer curved pieces, or as few that are more even
     }
   }
 
-  runs = split_curved(marks, flat, sheet)
+  runs = split_curved(marks, flat, paper)
   expect best_curved_cut(marks, ends) == (runs.size, runs.sum(run => length(run).pow(2)))
 }

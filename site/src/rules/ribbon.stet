@@ -128,11 +128,11 @@ pub fn Ribbon.piece(self, from: Size, to: Size) -> [Rib] { @ribs[@tabs[from]..=@
 
 pub fn Ribbon.is_clear(self, from: Size, to: Size) -> Bool { @clear_from[@cuts[to]] <= @tabs[from] }
 
-pub fn Ribbon.fits(self, from: Size, to: Size, sheet: Paper) -> Bool {
+pub fn Ribbon.fits(self, from: Size, to: Size, paper: Paper) -> Bool {
   // Most pieces that are too large show it in a few of their ribs.
   [1024, 32, 1].all(stride => {
     frame = Frame(@piece(from, to), stride: stride)
-    frame.across <= sheet.room_across() and frame.down <= sheet.room_down()
+    frame.across <= paper.room_across() and frame.down <= paper.room_down()
   })
 }
 
@@ -160,7 +160,7 @@ pub fn Frame.new(ribs: [Rib], stride: Size = 1) -> Frame {
   }
 }
 
-// These give a place on the ribbon as a place in the box.
+// These give a point on the ribbon as a point in the box.
 pub fn Frame.laid(self, point: Point) -> Point { point.rotate(@turn) - @corner }
 
 pub fn Frame.laid_pose(self, pose: Pose) -> Pose {

@@ -46,9 +46,9 @@ test "on every ball, each strip follows a zigzag of the solid's edges until it c
     edges = ball.weave.edges.map(edge => ends[edge])
     expect edges.sorted() == turns.left.keys().filter(((a, b)) => a < b).sorted()
     expect ball.crossing_count() == edges.size <= 500
-    for place, (a, b) in edges {
+    for index, (a, b) in edges {
       midpoint = (solid.corners[a] + solid.corners[b]) / 2.0
-      expect (ball.midpoint(place + 1) - midpoint).length() < 1e-9
+      expect (ball.midpoint(index + 1) - midpoint).length() < 1e-9
     }
 
     // A strip may run either way, and goes over wherever the zigzag is about to turn left.

@@ -66,8 +66,8 @@ fn numbered(strip: [Pass], edges: [Int]) -> Strip {
         }
     }
 
-    place = edges.find(next.crossing) else panic("no edge is left out")
-    passes.push(Pass { ..next, crossing: place + 1 })
+    index = edges.find(next.crossing) else panic("no edge is left out")
+    passes.push(Pass { ..next, crossing: index + 1 })
   }
 
   passes

@@ -56,4 +56,4 @@ fn go_to(next: Place) {
   face_crossing()
 }
 
-pub fn face_crossing() { viewer.face(studio.woven.place(@crossing)) }
+pub fn face_crossing() { viewer.face(studio.woven.location(@crossing)) }

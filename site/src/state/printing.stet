@@ -16,7 +16,7 @@ const pause = 200ms
 // This is the paper that was last pressed, and is only for a link that names none.
 live saved_paper = storage.slot("paper", "a4")
 
-pub var paper_size = Paper.from_name(router.query("paper") else "")
+pub var paper = Paper.from_name(router.query("paper") else "")
   else Paper.from_name(@saved_paper.value)
   else Paper.a4
 
@@ -41,11 +41,11 @@ live stocks = studio.color_choices.map(choice => if @ink == :color { 0 } else { 
 
 live cutting: Cutting = if @strip_shape == :curved { :curved(@strip_width) } else { :straight }
 
-pub live can_cut = pattern.can_cut(studio.woven, @diameter, @paper_size)
+pub live can_cut = pattern.can_cut(studio.woven, @diameter, @paper)
 
 // Curved pieces take a while to work out, so nothing on Design reads these.
 pub live pieces: List<Piece> = if @can_cut {
-  pattern.cut_ball(studio.woven, @diameter, @paper_size, @cutting)
+  pattern.cut_ball(studio.woven, @diameter, @paper, @cutting)
 } else {
   []
 }
@@ -54,13 +54,13 @@ live cutouts = cutout.draw(studio.woven, @pieces, @diameter, @strip_width)
 
 // The shape that isn't chosen has no sheets.
 pub live straight_sheets: List<Sheet> = if @strip_shape == :straight {
-  pattern.deal(@pieces, @paper_size, @strip_width, @stocks)
+  pattern.deal(@pieces, @paper, @strip_width, @stocks)
 } else {
   []
 }
 
 pub live curved_sheets: List<List<Spot>> = if @strip_shape == :curved {
-  layout.arrange(@cutouts, @paper_size, @stocks)
+  layout.arrange(@cutouts, @paper, @stocks)
 } else {
   []
 }
@@ -71,7 +71,7 @@ pub live sheet_count = @straight_sheets.size + @curved_sheets.size
 // without loading the page again.
 task keep_in_address {
   restart on studio.chosen,
-    @paper_size,
+    @paper,
     @ink,
     @strip_shape,
     router.query("ball"),
@@ -80,7 +80,7 @@ task keep_in_address {
     router.query("strips")
 
   ball = link.write(studio.chosen)
-  (size, ink_name) = (@paper_size.name, @ink.name)
+  (size, ink_name) = (@paper.name, @ink.name)
   match @strip_shape {
     :straight => router.replace("?ball={ball}&paper={size}&ink={ink_name}")
     :curved => router.replace("?ball={ball}&paper={size}&ink={ink_name}&strips=curved")
@@ -111,7 +111,7 @@ pub fn catch_up() {
 }
 
 pub fn choose_paper(size: Paper) {
-  @paper_size = size
+  @paper = size
   @saved_paper.set(size.name)
 }
 

@@ -49,8 +49,8 @@ pub fn SizedBall.unrolled(self, strip: Size) -> List<Mark> {
   marks.unroll(@ball, @ball.weave.strips[strip], @diameter)
 }
 
-pub fn SizedBall.curved_pieces(self, sheet: Paper) -> List<Piece> {
-  pattern.cut_ball(@ball, @diameter, sheet, :curved(@strip_width))
+pub fn SizedBall.curved_pieces(self, paper: Paper) -> List<Piece> {
+  pattern.cut_ball(@ball, @diameter, paper, :curved(@strip_width))
 }
 
 // Returns one whole strip, with its marks.
@@ -60,7 +60,7 @@ pub fn ribbon_of(code: Str, strip: Size = 0) -> (Ribbon, List<Mark>) {
   (Ribbon(sized.ball, unrolled, sized.strip_width), unrolled)
 }
 
-pub fn cutouts_of(code: Str, sheet: Paper) -> List<Cutout> {
+pub fn cutouts_of(code: Str, paper: Paper) -> List<Cutout> {
   sized = SizedBall(code)
-  cutout.draw(sized.ball, sized.curved_pieces(sheet), sized.diameter, sized.strip_width)
+  cutout.draw(sized.ball, sized.curved_pieces(paper), sized.diameter, sized.strip_width)
 }

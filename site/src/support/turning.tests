@@ -6,7 +6,7 @@ import ../rules/tracing { Pass }
 // How far a strip turns left between two crossings, in degrees. By Gauss and Bonnet, it's the
 // angles that the strip makes with the direct route, less the area between them.
 pub fn left_turn(ball: Ball, from: Pass, to: Pass) -> F64 {
-  (start, end) = (ball.place(from.crossing), ball.place(to.crossing))
+  (start, end) = (ball.location(from.crossing), ball.location(to.crossing))
   points = ball.curve(from.crossing, to.crossing).points(12)
   var turn = sphere.turn(start, ball.way(from).heading, sphere.heading(start, end))
     + sphere.turn(end, sphere.heading(end, start) * -1.0, ball.way(to).heading)

@@ -117,22 +117,22 @@ test "glued edge to edge, curved pieces have the ball's numbers, lengths, turns 
   marks = glued.flat_map(piece => piece.marks)[..=passes.size]
   expect marks.map(mark => mark.pass) == passes + [passes[0]]
   middle = glued.flat_map(piece => center_line(piece.body))
-  places = marks.map(
+  indexes = marks.map(
     mark => middle.find_where(point => (point - mark.at).length() < 0.02)
       else panic("it's on the center line")
   )
   for i, mark in marks[..passes.size] {
     next = marks[i + 1]
     gap = ball.curve(mark.pass.crossing, next.pass.crossing).length() * F64(diameter) / 2.0
-    expect taped(middle[places[i]..=places[i + 1]]).is_near(gap, 0.02)
+    expect taped(middle[indexes[i]..=indexes[i + 1]]).is_near(gap, 0.02)
     turn = -angle_between(mark.forward, next.forward).to_degrees()
     expect turn.is_near(left_turn(ball, mark.pass, next.pass), 0.2)
-    tangent = middle[places[i] + 1] - middle[places[i] - 1]
+    tangent = middle[indexes[i] + 1] - middle[indexes[i] - 1]
     expect angle_between(mark.forward, tangent).to_degrees().abs() < 2.0
 
     // On the sheet, y runs down. Two of the outline's sides run the way that the other strip does.
     slant = sphere.turn(
-      ball.place(mark.pass.crossing),
+      ball.location(mark.pass.crossing),
       ball.way(mark.pass).heading,
       ball.crossed(mark.pass).heading,
     )

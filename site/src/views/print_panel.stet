@@ -25,7 +25,7 @@ pub view Setup() {
     <h2>"Paper"</h2>
     <div class="segmented" role="group" aria-label="Paper size">
       for size in Paper.all {
-        <button aria-pressed={size == printing.paper_size} on.click={printing.choose_paper(size)}>
+        <button aria-pressed={size == printing.paper} on.click={printing.choose_paper(size)}>
           {size.label}
         </button>
       }
@@ -57,11 +57,11 @@ pub view Setup() {
 }
 
 pub view TooLarge() {
-  live fitting = advice.printable_diameter(studio.woven, printing.paper_size)
+  live fitting = advice.printable_diameter(studio.woven, printing.paper)
 
   <p class="alert warning too-large" role="status">
     <span>
-      "This ball is too large for {printing.paper_size.label}: its crossings are farther apart than a piece can be long. "
+      "This ball is too large for {printing.paper.label}: its crossings are farther apart than a piece can be long. "
       "Choose larger paper on Print, or a smaller ball. "
       if @fitting is some(diameter) {
         <button class="link" on.click={studio.change(Design { ..studio.chosen, diameter })}>

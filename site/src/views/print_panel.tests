@@ -110,7 +110,7 @@ test "the paper and ink are no steps to undo, and outlast an idea, Undo, Redo an
     and setup(tab) == ["A3", "For colored paper", "Straight"]
 }
 
-// Returns each piece's place on its sheet, and its line to cut.
+// Returns where each piece is on its sheet, and its line to cut.
 fn cutting_lines(tab: BrowserTab) -> List<Text?> {
   range_of(tab.count(css(".sheet"))).flat_map(sheet => {
     range_of(tab.count(css(".sheet:nth-child({sheet}) .piece"))).flat_map(row => {

@@ -15,9 +15,9 @@ const tolerance = 0.02
 // The pass's level is read from the shading. `lettering` has the number's box and any words'.
 data PrintedMark { pass: Pass, words: Text?, outline: BoundingBox, lettering: List<BoundingBox> }
 
-// Any outline, with or without a number. Its middle is at `place`, and only `kept` of its `length`
-// is between the ends of its piece.
-data Outline { place: F64, length: F64, kept: F64, is_shaded: Bool }
+// Any outline, with or without a number. Its middle is at `position`, and only `kept` of its
+// `length` is between the ends of its piece.
+data Outline { position: F64, length: F64, kept: F64, is_shaded: Bool }
 
 // `cut` is the line to cut along, and `body` is what's left of that without the tab.
 data PrintedPiece {
@@ -64,7 +64,7 @@ fn read_pieces(tab: BrowserTab) -> List<PrintedPiece> {
   for edit piece in pieces {
     body = piece.body
     piece.outlines = polygons.filter(box => box.overlaps(body)).map(box => Outline {
-      place: middle(box) - body.x,
+      position: middle(box) - body.x,
       length: box.width,
       kept: min(right(box), right(body)) - max(box.x, body.x),
       is_shaded: shaded.has(box),
@@ -74,11 +74,11 @@ fn read_pieces(tab: BrowserTab) -> List<PrintedPiece> {
   pieces
 }
 
-// A strip that has been glued together. `places` says how far along it each mark is.
+// A strip that has been glued together. `positions` says how far along it each mark is.
 data Loop {
   name: Text,
   marks: List<PrintedMark> = [],
-  places: List<F64> = [],
+  positions: List<F64> = [],
   outlines: List<Outline> = [],
   length: F64 = 0.0,
 }
@@ -93,10 +93,12 @@ fn glue(pieces: [PrintedPiece]) -> List<Loop> {
       var glued = Loop { name: "{first}{second}" }, part = 1
       while loose.swap_remove("{glued.name}{part}") is some(piece) {
         glued.marks += piece.marks
-        glued.places += piece.marks.map(mark => glued.length + middle(mark.outline) - piece.body.x)
+        glued.positions += piece.marks.map(
+          mark => glued.length + middle(mark.outline) - piece.body.x
+        )
         glued.outlines += piece.outlines.map(outline => Outline {
           ..outline,
-          place: glued.length + outline.place,
+          position: glued.length + outline.position,
         })
 
         glued.length += piece.body.width
@@ -129,11 +131,11 @@ test "glued together, the printed pieces have the ball's numbers, shading, dista
   loops = glue(read_pieces(print_on(sample.paper, sample.code)))
   expect loops.map(glued => glued.marks.map(mark => mark.pass)) == ball.weave.strips
   for glued in loops {
-    places = glued.places + [glued.length + glued.places[0]]
+    positions = glued.positions + [glued.length + glued.positions[0]]
     for i, mark in glued.marks {
       next = glued.marks[(i + 1) % glued.marks.size]
       gap = ball.curve(mark.pass.crossing, next.pass.crossing).length() * F64(diameter) / 2.0
-      expect (places[i + 1] - places[i]).is_near(gap, tolerance)
+      expect (positions[i + 1] - positions[i]).is_near(gap, tolerance)
 
       (own, other) = (ball.way(mark.pass), ball.crossed(mark.pass))
       words = "{mark.pass.level.name} {loops[other.strip].name}"
@@ -162,7 +164,7 @@ test "glued into a loop, the pieces show the whole outline of each mark, and no 
     var matched = 0
     for i, mark in glued.marks {
       parts = glued.outlines.filter(outline => {
-        apart = (outline.place - glued.places[i]).abs()
+        apart = (outline.position - glued.positions[i]).abs()
         apart < tolerance or apart.is_near(glued.length, tolerance)
       })
 

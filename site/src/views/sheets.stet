@@ -5,7 +5,7 @@ import ../rules/cutout { Cutout }
 import ../rules/design { narrowest }
 import ../rules/imprint { Imprint }
 import ../rules/marks { Mark }
-import ../rules/paper
+import ../rules/paper { row_top }
 import ../rules/patch { Patch }
 import ../rules/pattern { Piece }
 import ../rules/rolling { Point, Pose }
@@ -53,21 +53,17 @@ const narrow_heading = HeadingLayout {
   stock_label: vec2(-9.5, 3.0),
 }
 
-live heading = if printing.paper_size == :a5 { narrow_heading } else { wide_heading }
+live heading = if printing.paper == :a5 { narrow_heading } else { wide_heading }
 
 pub view Sheets() {
-  <section
-    class="sheets paper-{printing.paper_size.name}"
-    aria-label="Sheets to print"
-    tabindex="0"
-  >
+  <section class="sheets paper-{printing.paper.name}" aria-label="Sheets to print" tabindex="0">
     if not printing.can_cut { <TooLarge/> }
     for index, rows in printing.straight_sheets key index {
       <Sheet number={index + 1} first_strip={rows[0].strip}>
         for row, piece in rows key row {
           <g
             class="piece"
-            transform="translate({margin} {in_millimeters(paper.row_top(row, printing.strip_width))})"
+            transform="translate({margin} {in_millimeters(row_top(row, printing.strip_width))})"
           >
             <Strip piece={piece} height={in_millimeters(printing.strip_width)}/>
           </g>
@@ -90,8 +86,7 @@ pub view Sheets() {
 }
 
 view Sheet(number: Int, first_strip: Size, children: view()) {
-  (across, down) =
-    (in_millimeters(printing.paper_size.across), in_millimeters(printing.paper_size.down))
+  (across, down) = (in_millimeters(printing.paper.across), in_millimeters(printing.paper.down))
 
   <svg
     class="sheet"

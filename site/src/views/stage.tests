@@ -133,7 +133,7 @@ test "in the guide, a crossing that's behind a ridge has no number, and can't be
   start = pressed_buttons(tab)
   side = canvas_side(tab)
   ball = ball_of("octahedron-fan-fan")
-  turn = camera.facing(camera.first_turn(), ball.place(1))
+  turn = camera.facing(camera.first_turn(), ball.location(1))
   var model = Model { target: Target(ball.solid), ball, turn, reach: 0.03 }, hidden_count = 0
   for press in 0..84 {
     model.roll(tab, press)
