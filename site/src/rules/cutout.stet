@@ -3,7 +3,7 @@ import ./ball { Ball }
 import ./marks { Diameter }
 import ./paper { StripWidth }
 import ./patch { Patch }
-import ./pattern { Piece }
+import ./pieces { Piece }
 import ./ribbon { Frame, Rib, Ribbon }
 import ./rolling { Point, Pose }
 import ./width { in_millimeters }

@@ -125,8 +125,8 @@ test "every ball's widest curved pieces are whole and follow it, at the smallest
 }
 
 // Each piece has one mark, so these have every cut that any paper could call for.
-fn cut_everywhere(strip: Size, unrolled: [marks.Mark]) -> List<pattern.Piece> {
-  List.filled_by(unrolled.size, part => pattern.Piece {
+fn cut_everywhere(strip: Size, unrolled: [marks.Mark]) -> List<Piece> {
+  List.filled_by(unrolled.size, part => Piece {
     strip,
     part,
     marks: [unrolled[part]],
@@ -149,7 +149,7 @@ test "wherever any ball's strips are cut, all of each mark is printed, and none 
       }
     }
 
-    var cut = List<pattern.Piece>(), uncut = Map<tracing.Pass, F64>()
+    var cut = List<Piece>(), uncut = Map<tracing.Pass, F64>()
     for strip, passes in ball.weave.strips {
       unrolled = marks.unroll(ball, passes, diameter)
       flat = Ribbon(ball, unrolled, strip_width)

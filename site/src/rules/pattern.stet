@@ -2,43 +2,17 @@
 import ./ball { Ball }
 import ./marks { Diameter, Mark, max_reach }
 import ./paper { Paper, StripWidth, margin, tab_length }
-import ./pieces { paper_for }
+import ./pieces { Piece, paper_for }
 import ./ribbon { Ribbon }
+import ./splitting
 import ./tracing { Pass, times_made }
-import ./weave
 import ./width { Micrometers }
-
-// `part` counts the pieces along the strip, from 0. Once the strip is glued into a loop,
-// `previous` and `next` are the marks just beyond the piece's ends.
-pub data Piece { strip: Size, part: Size, marks: List<Mark>, previous: Mark, next: Mark }
 
 // Where a curved strip has to be cut depends on its width.
 pub type Cutting = straight | curved(StripWidth)
 
 // A sheet of straight pieces has one on each row.
 pub type Sheet = List<Piece>
-
-pub fn Piece.name(self) -> Text { "{weave.strip_name(@strip)}{@part + 1}" }
-pub fn Piece.length(self) -> Int { pieces.length(@marks) }
-
-// Returns how far each crossing is from the start of the piece, where its tab ends.
-pub fn Piece.positions(self) -> List<Int> {
-  claim result.size == @marks.size
-  claim every i in 1..result.size {
-    result[i] - result[i - 1] == @marks[i - 1].after + @marks[i].before
-  }
-
-  // The ends keep their shares of the gaps that were cut, so gluing the pieces restores those.
-  claim if not @marks.is_empty() {
-    result[0] == @marks[0].before
-      and paper_for(@marks) - result[result.size - 1] == @marks[result.size - 1].after
-  }
-
-  // No crossing is printed on a cut, or off its piece.
-  claim every position in result { 0 < position < paper_for(@marks) }
-
-  List.filled_by(@marks.size, i => pieces.length(@marks[..i]) + @marks[i].before)
-}
 
 pub fn openings(ball: Ball, diameter: Diameter) -> List<Micrometers> {
   ball.opening_widths().map(opening => marks.on_ball(opening, diameter))
@@ -48,16 +22,8 @@ pub spec fn times_marked(cut: [Piece], pass: Pass) -> Int {
   cut.sum(piece => piece.marks.count(mark => mark.pass == pass))
 }
 
-pub spec fn Piece.fits(self, paper: Paper) -> Bool {
-  margin + tab_length + paper_for(@marks) <= paper.across - margin
-}
-
 pub spec fn pieces_of(cut: [Piece], strip: Int) -> [Piece] {
   cut.filter(piece => piece.strip == strip)
-}
-
-pub spec fn Piece.leads_to(self, other: Piece) -> Bool {
-  other.marks.first() == @next and @marks.last() == other.previous
 }
 
 // Whether these pieces are numbered in order, have exactly these marks, know their neighbors, and
@@ -111,9 +77,9 @@ fn cut_strip(
 
   unrolled = marks.unroll(ball, ball.weave.strips[strip], diameter)
   runs = match cutting {
-    :straight => pieces.split(unrolled, paper.room())
+    :straight => splitting.split_straight(unrolled, paper.room())
     :curved(strip_width) =>
-      pieces.split_curved(unrolled, Ribbon(ball, unrolled, strip_width), paper)
+      splitting.split_curved(unrolled, Ribbon(ball, unrolled, strip_width), paper)
   }
 
   var cut = List<Piece>()

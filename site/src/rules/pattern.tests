@@ -1,9 +1,7 @@
 import ../support/balls { SizedBall, every_recipe }
 import ./ball { Ball }
-import ./marks { Mark }
 import ./paper { Paper }
 import ./seeds { Seed }
-import ./tracing { Pass }
 import ./width
 
 test "a 100 mm sepak ball is cut into twelve halves of a great circle" {
@@ -11,20 +9,6 @@ test "a 100 mm sepak ball is cut into twelve halves of a great circle" {
   expect cut.map(piece => piece.name()).join(" ") == "A1 A2 B1 B2 C1 C2 D1 D2 E1 E2 F1 F2"
   expect cut.all(piece => piece.length() == 157_080)
   expect cut[0].positions() == [15_708, 47_124, 78_540, 109_956, 141_372]
-}
-
-test "uneven crossings are placed by the paper that comes before each" {
-  pass = Pass { crossing: 1, level: :over }
-  uneven = [(3000, 5000), (5000, 11_000), (11_000, 2000)].map(((before, after)) => Mark {
-    pass,
-    crossed: 0,
-    slant: 90,
-    before,
-    after,
-  })
-
-  piece = Piece { strip: 0, part: 0, marks: uneven, previous: uneven[2], next: uneven[0] }
-  expect piece.positions() == [3000, 13_000, 35_000] and piece.length() == 37_000
 }
 
 test "a new sheet starts when one is full, or the kind of paper changes" {

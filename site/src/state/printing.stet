@@ -7,7 +7,8 @@ import ../rules/design { Design }
 import ../rules/layout { Spot }
 import ../rules/link
 import ../rules/paper { Ink, Paper, StripShape }
-import ../rules/pattern { Cutting, Piece, Sheet }
+import ../rules/pattern { Cutting, Sheet }
+import ../rules/pieces { Piece }
 import ./studio
 
 // This is longer than the time between a held key's repeats.

@@ -6,7 +6,8 @@ import ../rules/link
 import ../rules/marks { Diameter, Mark }
 import ../rules/operations { Operation }
 import ../rules/paper { Paper, StripWidth }
-import ../rules/pattern { Piece }
+import ../rules/pattern
+import ../rules/pieces { Piece }
 import ../rules/recipe { Recipe }
 import ../rules/ribbon { Ribbon }
 import ../rules/seeds { Seed }

@@ -5,7 +5,7 @@ import extra/data_table
 import ../rules/advice
 import ../rules/design { Design }
 import ../rules/paper { Ink, Paper, StripShape }
-import ../rules/pattern { Piece }
+import ../rules/pieces { Piece }
 import ../rules/weave { strip_name }
 import ../rules/width
 import ../state/printing

@@ -7,7 +7,7 @@ import ../rules/imprint { Imprint }
 import ../rules/marks { Mark }
 import ../rules/paper { row_top }
 import ../rules/patch { Patch }
-import ../rules/pattern { Piece }
+import ../rules/pieces { Piece }
 import ../rules/rolling { Point, Pose }
 import ../rules/weave { strip_name }
 import ../rules/width { in_millimeters }
