@@ -115,7 +115,7 @@ test "every ball's widest curved pieces are whole and follow it, at the smallest
     ball = Ball(made.solid())
     for (diameter, paper) in [(50, Paper.a4), (300, Paper.letter)] {
       strip_width = design.strip_width(ball, diameter, design.widest)
-      cut = pattern.cut_ball(ball, diameter, paper, :curved(strip_width))
+      cut = pattern.cut_ball(ball, diameter, paper, :curved, strip_width)
       cutouts = draw(ball, cut, diameter, strip_width)
       for drawn in cutouts { expect_whole(drawn, paper) }
 
@@ -192,7 +192,7 @@ test "every ball with long marks prints at every size, on every paper that has r
       strip_width = design.strip_width(ball, diameter, design.widest)
       for paper in Paper.all {
         if paper == :a5 and made == Recipe { seed: :tetrahedron } and diameter >= 230 { continue }
-        cut = pattern.cut_ball(ball, diameter, paper, :curved(strip_width))
+        cut = pattern.cut_ball(ball, diameter, paper, :curved, strip_width)
         for drawn in draw(ball, cut, diameter, strip_width) { expect_whole(drawn, paper) }
       }
     }

@@ -1,9 +1,56 @@
-// Arranges curved pieces on sheets, in rows that read from left to right.
+// Puts the pieces on sheets. Here `stocks` has a kind of paper for each strip, and each sheet is of
+// one kind.
 import ./cutout { Cutout }
-import ./paper { Paper, heading_height, margin, row_gap }
+import ./paper { Paper, StripWidth, heading_height, margin, row_gap }
+import ./pieces { Piece }
 
-// Where the top left of a piece's box goes on its sheet, in micrometers.
+pub type Sheet = straight(List<Piece>) | curved(List<Spot>)
+
+// Where the top left of a curved piece's box goes on its sheet, in micrometers.
 pub data Spot { drawn: Cutout, left: Int, top: Int }
+
+pub fn Sheet.first_strip(self) -> Size {
+  match self {
+    :straight(rows) => rows[0].strip
+    :curved(spots) => spots[0].drawn.piece.strip
+  }
+}
+
+// Gives each straight piece a row of its own.
+pub fn deal(
+  cut: [Piece],
+  paper: Paper,
+  strip_width: StripWidth,
+  stocks: [Int],
+) -> List<List<Piece>> {
+  claim is_permutation(result.flat_map(rows => rows), cut)
+  claim every rows in result { 1 <= rows.size <= paper.rows(strip_width) }
+  claim every rows in result {
+    every piece in rows { stocks.get(piece.strip) == stocks.get(rows[0].strip) }
+  }
+
+  // A sheet only has rows to spare if it's the last, or the next is of another kind.
+  claim every i in 1..result.size {
+    result[i - 1].size == paper.rows(strip_width)
+      or stocks.get(result[i - 1][0].strip) != stocks.get(result[i][0].strip)
+  }
+
+  row_count = paper.rows(strip_width)
+  var sheets = List<List<Piece>>(), last = List<Piece>()
+  sorted = cut.sorted_by(piece => stocks[piece.strip])
+  for at, piece in sorted {
+    invariant identical(sheets.flat_map(rows => rows) + last, sorted[..at])
+
+    is_other_stock = last.any(other => stocks[other.strip] != stocks[piece.strip])
+    if is_other_stock or last.size == row_count { sheets.push(replace(edit last, [])) }
+
+    last.push(piece)
+  }
+
+  if not last.is_empty() { sheets.push(last) }
+  prove identical(sheets.flat_map(rows => rows), sorted)
+  sheets
+}
 
 spec fn Spot.is_in_margins(self, paper: Paper) -> Bool {
   margin <= @left
@@ -37,7 +84,7 @@ spec fn are_one_stock(spots: [Spot], stocks: [Int]) -> Bool {
   }
 }
 
-// `stocks` has a kind of paper for each strip, and each sheet is of one kind.
+// Sets curved pieces side by side, in rows that read from left to right.
 pub fn arrange(cutouts: [Cutout], paper: Paper, stocks: [Int]) -> List<List<Spot>> {
   require cutouts.all(
     drawn => drawn.across <= paper.room_across() and drawn.down <= paper.room_down()

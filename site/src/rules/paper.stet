@@ -14,12 +14,6 @@ pub table Ink | label: Str {
   outline     | "For colored paper"
 }
 
-// Curved pieces are cut to the ball's own curves, so that they needn't bend sideways.
-pub table StripShape | label: Str {
-  straight           | "Straight"
-  curved             | "Curved"
-}
-
 // Few printers can reach the edge of a sheet.
 pub const margin = 10 * millimeter
 

@@ -1,18 +1,12 @@
-// Cuts all of a ball's strips into pieces, and deals those onto sheets of paper.
+// Cuts all of a ball's strips into pieces, of either shape.
 import ./ball { Ball }
 import ./marks { Diameter, Mark, max_reach }
 import ./paper { Paper, StripWidth, margin, tab_length }
-import ./pieces { Piece, paper_for }
+import ./pieces { Piece, Shape, paper_for }
 import ./ribbon { Ribbon }
 import ./splitting
 import ./tracing { Pass, times_made }
 import ./width { Micrometers }
-
-// Where a curved strip has to be cut depends on its width.
-pub type Cutting = straight | curved(StripWidth)
-
-// A sheet of straight pieces has one on each row.
-pub type Sheet = List<Piece>
 
 pub fn openings(ball: Ball, diameter: Diameter) -> List<Micrometers> {
   ball.opening_widths().map(opening => marks.on_ball(opening, diameter))
@@ -28,11 +22,11 @@ pub spec fn pieces_of(cut: [Piece], strip: Int) -> [Piece] {
 
 // Whether these pieces are numbered in order, have exactly these marks, know their neighbors, and
 // if they're straight, weren't split without need.
-pub spec fn make_up(own: [Piece], unrolled: [Mark], paper: Paper, cutting: Cutting) -> Bool {
+pub spec fn make_up(own: [Piece], unrolled: [Mark], paper: Paper, shape: Shape) -> Bool {
   own.flat_map(piece => piece.marks) == unrolled
     and (every part, piece in own { piece.part == part and not piece.marks.is_empty() })
     and (every part, piece in own { piece.leads_to(own[(part + 1) % own.size]) })
-    and (cutting != :straight
+    and (shape != :straight
       or own.size <= 1
       or margin + tab_length + paper_for(unrolled) > paper.across - margin)
 }
@@ -61,25 +55,25 @@ fn cut_strip(
   strip: Size,
   diameter: Diameter,
   paper: Paper,
-  cutting: Cutting,
+  shape: Shape,
+  strip_width: StripWidth,
 ) -> List<Piece> {
   require strip < ball.weave.strips.size
   proved require each_mark_fits(ball, diameter, paper)
 
   // Glued together in order, the pieces are the whole strip.
   claim result.flat_map(piece => piece.marks).map(mark => mark.pass) == ball.weave.strips[strip]
-  claim make_up(result, marks.unroll(ball, ball.weave.strips[strip], diameter), paper, cutting)
+  claim make_up(result, marks.unroll(ball, ball.weave.strips[strip], diameter), paper, shape)
   claim every part, piece in result { piece.strip == strip and piece.part == part }
-  claim every piece in result { cutting != :straight or piece.fits(paper) }
+  claim every piece in result { shape != :straight or piece.fits(paper) }
   claim every pass: Pass {
     times_marked(result, pass) == ball.weave.strips[strip].count(other => other == pass)
   }
 
   unrolled = marks.unroll(ball, ball.weave.strips[strip], diameter)
-  runs = match cutting {
+  runs = match shape {
     :straight => splitting.split_straight(unrolled, paper.room())
-    :curved(strip_width) =>
-      splitting.split_curved(unrolled, Ribbon(ball, unrolled, strip_width), paper)
+    :curved => splitting.split_curved(unrolled, Ribbon(ball, unrolled, strip_width), paper)
   }
 
   var cut = List<Piece>()
@@ -110,11 +104,13 @@ fn cut_strip(
   cut
 }
 
+// Only the cuts of curved strips depend on `strip_width`.
 pub fn cut_ball(
   ball: Ball,
   diameter: Diameter,
   paper: Paper,
-  cutting: Cutting = :straight,
+  shape: Shape,
+  strip_width: StripWidth,
 ) -> List<Piece> {
   require can_cut(ball, diameter, paper)
   claim every pass: Pass {
@@ -122,9 +118,9 @@ pub fn cut_ball(
   }
 
   claim every piece in result { piece.strip < ball.weave.strips.size }
-  claim every piece in result { cutting != :straight or piece.fits(paper) }
+  claim every piece in result { shape != :straight or piece.fits(paper) }
   claim every index, strip in ball.weave.strips {
-    make_up(pieces_of(result, index), marks.unroll(ball, strip, diameter), paper, cutting)
+    make_up(pieces_of(result, index), marks.unroll(ball, strip, diameter), paper, shape)
   }
 
   var cut = List<Piece>()
@@ -141,46 +137,15 @@ pub fn cut_ball(
         pieces_of(cut, done),
         marks.unroll(ball, ball.weave.strips[done], diameter),
         paper,
-        cutting,
+        shape,
       )
     }
 
-    own = cut_strip(ball, strip, diameter, paper, cutting)
+    own = cut_strip(ball, strip, diameter, paper, shape, strip_width)
     prove identical(pieces_of(cut + own, strip), own)
     prove every done in 0..strip { identical(pieces_of(cut + own, done), pieces_of(cut, done)) }
     cut.append(own)
   }
 
   cut
-}
-
-// `stocks` has a kind of paper for each strip, and each sheet is of one kind.
-pub fn deal(cut: [Piece], paper: Paper, strip_width: StripWidth, stocks: [Int]) -> List<Sheet> {
-  claim is_permutation(result.flat_map(rows => rows), cut)
-  claim every rows in result { 1 <= rows.size <= paper.rows(strip_width) }
-  claim every rows in result {
-    every piece in rows { stocks.get(piece.strip) == stocks.get(rows[0].strip) }
-  }
-
-  // A sheet only has rows to spare if it's the last, or the next is of another kind.
-  claim every i in 1..result.size {
-    result[i - 1].size == paper.rows(strip_width)
-      or stocks.get(result[i - 1][0].strip) != stocks.get(result[i][0].strip)
-  }
-
-  row_count = paper.rows(strip_width)
-  var sheets = List<Sheet>(), last = List<Piece>()
-  sorted = cut.sorted_by(piece => stocks[piece.strip])
-  for at, piece in sorted {
-    invariant identical(sheets.flat_map(rows => rows) + last, sorted[..at])
-
-    is_other_stock = last.any(other => stocks[other.strip] != stocks[piece.strip])
-    if is_other_stock or last.size == row_count { sheets.push(replace(edit last, [])) }
-
-    last.push(piece)
-  }
-
-  if not last.is_empty() { sheets.push(last) }
-  prove identical(sheets.flat_map(rows => rows), sorted)
-  sheets
 }

@@ -5,18 +5,10 @@ import ./seeds { Seed }
 import ./width
 
 test "a 100 mm sepak ball is cut into twelve halves of a great circle" {
-  cut = cut_ball(Ball(Seed.dodecahedron.solid()), 100, :a4)
+  cut = SizedBall("dodecahedron.100").cut(:a4, :straight)
   expect cut.map(piece => piece.name()).join(" ") == "A1 A2 B1 B2 C1 C2 D1 D2 E1 E2 F1 F2"
   expect cut.all(piece => piece.length() == 157_080)
   expect cut[0].positions() == [15_708, 47_124, 78_540, 109_956, 141_372]
-}
-
-test "a new sheet starts when one is full, or the kind of paper changes" {
-  cut = cut_ball(Ball(Seed.dodecahedron.solid()), 100, :a4)
-  expect deal(cut, :a4, 16_000, [0; 6]).map(rows => rows.size) == [9, 3]
-  by_stock = deal(cut, :a4, 16_000, [0, 1, 0, 1, 2, 0])
-  names = by_stock.map(rows => rows.map(piece => piece.name()).join(" "))
-  expect names == ["A1 A2 C1 C2 F1 F2", "B1 B2 D1 D2", "E1 E2"]
 }
 
 test "every ball can be cut at the smallest and the largest size, and its strips have a width" {
@@ -24,7 +16,8 @@ test "every ball can be cut at the smallest and the largest size, and its strips
   for made in every_recipe(each(Seed.all)) {
     ball = Ball(made.solid())
     expect width.cap(openings(ball, 50)) > 0
-    expect cut_ball(ball, 50, :letter).size <= cut_ball(ball, 300, :letter).size
+    counts = [50, 300].map(diameter => cut_ball(ball, diameter, :letter, :straight, 3000).size)
+    expect counts[0] <= counts[1]
   }
 }
 
@@ -38,12 +31,12 @@ test "only the plain tetrahedron, from 230 mm, has marks too long for A5" {
 
   rings = Ball(Seed.tetrahedron.solid())
   for diameter in 50..=300 { expect can_cut(rings, diameter, :a5) == (diameter <= 229) }
-  expect cut_ball(rings, 229, :a5).map(piece => piece.length()) == [179_856; 12]
+  expect cut_ball(rings, 229, :a5, :straight, 3000).map(piece => piece.length()) == [179_856; 12]
 }
 
 // Returns how many marks each curved piece has.
 fn curved_sizes(code: Str, paper: Paper) -> List<Int> {
-  SizedBall(code).curved_pieces(paper).map(piece => Int(piece.marks.size))
+  SizedBall(code).cut(paper, :curved).map(piece => Int(piece.marks.size))
 }
 
 test "a curved strip is cut where it's too large for the paper, or would cross itself" {

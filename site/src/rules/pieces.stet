@@ -3,6 +3,14 @@ import ./marks { Mark }
 import ./paper { Paper, margin, tab_length }
 import ./weave
 
+// Curved pieces are cut to the ball's own curves, so that they needn't bend sideways. Both shapes
+// have the same marks, and make the same Piece. They part over where a strip is cut
+// (splitting.stet), and how the pieces go on a sheet (layout.stet) and are drawn there.
+pub table Shape | label: Str {
+  straight      | "Straight"
+  curved        | "Curved"
+}
+
 // `part` counts the pieces along the strip, from 0. Once the strip is glued into a loop,
 // `previous` and `next` are the marks just beyond the piece's ends.
 pub data Piece { strip: Size, part: Size, marks: List<Mark>, previous: Mark, next: Mark }

@@ -4,11 +4,11 @@ import router
 import storage
 import ../rules/cutout
 import ../rules/design { Design }
-import ../rules/layout { Spot }
+import ../rules/layout { Sheet }
 import ../rules/link
-import ../rules/paper { Ink, Paper, StripShape }
-import ../rules/pattern { Cutting, Sheet }
-import ../rules/pieces { Piece }
+import ../rules/paper { Ink, Paper }
+import ../rules/pattern
+import ../rules/pieces { Piece, Shape }
 import ./studio
 
 // This is longer than the time between a held key's repeats.
@@ -23,7 +23,7 @@ pub var paper = Paper.from_name(router.query("paper") else "")
 
 pub var ink = Ink.from_name(router.query("ink") else "") else Ink.color
 
-pub var strip_shape = StripShape.from_name(router.query("strips") else "") else StripShape.straight
+pub var shape = Shape.from_name(router.query("strips") else "") else Shape.straight
 
 // Sheets can take a second to draw, so during a run of changes they stay at an earlier design's
 // size and width. They never stay at another recipe's.
@@ -40,33 +40,23 @@ pub live strip_width = design.strip_width(studio.woven, @diameter, @shown.wanted
 
 live stocks = studio.color_choices.map(choice => if @ink == :color { 0 } else { choice })
 
-live cutting: Cutting = if @strip_shape == :curved { :curved(@strip_width) } else { :straight }
-
 pub live can_cut = pattern.can_cut(studio.woven, @diameter, @paper)
 
 // Curved pieces take a while to work out, so nothing on Design reads these.
 pub live pieces: List<Piece> = if @can_cut {
-  pattern.cut_ball(studio.woven, @diameter, @paper, @cutting)
+  pattern.cut_ball(studio.woven, @diameter, @paper, @shape, @strip_width)
 } else {
   []
 }
 
 live cutouts = cutout.draw(studio.woven, @pieces, @diameter, @strip_width)
 
-// The shape that isn't chosen has no sheets.
-pub live straight_sheets: List<Sheet> = if @strip_shape == :straight {
-  pattern.deal(@pieces, @paper, @strip_width, @stocks)
-} else {
-  []
+pub live sheets: List<Sheet> = match @shape {
+  :straight => layout.deal(@pieces, @paper, @strip_width, @stocks).map(rows => Sheet.straight(rows))
+  :curved => layout.arrange(@cutouts, @paper, @stocks).map(spots => Sheet.curved(spots))
 }
 
-pub live curved_sheets: List<List<Spot>> = if @strip_shape == :curved {
-  layout.arrange(@cutouts, @paper, @stocks)
-} else {
-  []
-}
-
-pub live sheet_count = @straight_sheets.size + @curved_sheets.size
+pub live sheet_count = @sheets.size
 
 // The address holds all that the sheets depend on. Back and Forward can put older choices there
 // without loading the page again.
@@ -74,7 +64,7 @@ task keep_in_address {
   restart on studio.chosen,
     @paper,
     @ink,
-    @strip_shape,
+    @shape,
     router.query("ball"),
     router.query("paper"),
     router.query("ink"),
@@ -82,7 +72,7 @@ task keep_in_address {
 
   ball = link.write(studio.chosen)
   (size, ink_name) = (@paper.name, @ink.name)
-  match @strip_shape {
+  match @shape {
     :straight => router.replace("?ball={ball}&paper={size}&ink={ink_name}")
     :curved => router.replace("?ball={ball}&paper={size}&ink={ink_name}&strips=curved")
   }
@@ -118,4 +108,4 @@ pub fn choose_paper(size: Paper) {
 
 pub fn choose_ink(chosen: Ink) { @ink = chosen }
 
-pub fn choose_strip_shape(chosen: StripShape) { @strip_shape = chosen }
+pub fn choose_shape(chosen: Shape) { @shape = chosen }

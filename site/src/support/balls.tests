@@ -7,7 +7,7 @@ import ../rules/marks { Diameter, Mark }
 import ../rules/operations { Operation }
 import ../rules/paper { Paper, StripWidth }
 import ../rules/pattern
-import ../rules/pieces { Piece }
+import ../rules/pieces { Piece, Shape }
 import ../rules/recipe { Recipe }
 import ../rules/ribbon { Ribbon }
 import ../rules/seeds { Seed }
@@ -50,8 +50,8 @@ pub fn SizedBall.unrolled(self, strip: Size) -> List<Mark> {
   marks.unroll(@ball, @ball.weave.strips[strip], @diameter)
 }
 
-pub fn SizedBall.curved_pieces(self, paper: Paper) -> List<Piece> {
-  pattern.cut_ball(@ball, @diameter, paper, :curved(@strip_width))
+pub fn SizedBall.cut(self, paper: Paper, shape: Shape) -> List<Piece> {
+  pattern.cut_ball(@ball, @diameter, paper, shape, @strip_width)
 }
 
 // Returns one whole strip, with its marks.
@@ -63,5 +63,5 @@ pub fn ribbon_of(code: Str, strip: Size = 0) -> (Ribbon, List<Mark>) {
 
 pub fn cutouts_of(code: Str, paper: Paper) -> List<Cutout> {
   sized = SizedBall(code)
-  cutout.draw(sized.ball, sized.curved_pieces(paper), sized.diameter, sized.strip_width)
+  cutout.draw(sized.ball, sized.cut(paper, :curved), sized.diameter, sized.strip_width)
 }

@@ -76,7 +76,7 @@ view TooNarrow() {
 pub view Ease() {
   live ease = advice.ease(studio.woven)
 
-  if printing.strip_shape == :curved {
+  if printing.shape == :curved {
     <p class="hint ease">
       <strong>"Cut to the curve. "</strong>"The pieces needn't bend sideways."
     </p>
@@ -85,9 +85,7 @@ pub view Ease() {
       <strong>"{@ease.label}. "</strong>{@ease.reason}
       if @ease != :smooth {
         " "
-        <button class="link" on.click={printing.choose_strip_shape(:curved)}>
-          "Use curved strips"
-        </button>
+        <button class="link" on.click={printing.choose_shape(:curved)}>"Use curved strips"</button>
       }
     </p>
   }

@@ -4,8 +4,8 @@ import icons { Icon }
 import extra/data_table
 import ../rules/advice
 import ../rules/design { Design }
-import ../rules/paper { Ink, Paper, StripShape }
-import ../rules/pieces { Piece }
+import ../rules/paper { Ink, Paper }
+import ../rules/pieces { Piece, Shape }
 import ../rules/weave { strip_name }
 import ../rules/width
 import ../state/printing
@@ -38,11 +38,8 @@ pub view Setup() {
       }
     </div>
     <div class="segmented" role="group" aria-label="Shape of the pieces">
-      for shape in StripShape.all {
-        <button
-          aria-pressed={shape == printing.strip_shape}
-          on.click={printing.choose_strip_shape(shape)}
-        >
+      for shape in Shape.all {
+        <button aria-pressed={shape == printing.shape} on.click={printing.choose_shape(shape)}>
           {shape.label}
         </button>
       }

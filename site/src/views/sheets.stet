@@ -58,34 +58,28 @@ live heading = if printing.paper == :a5 { narrow_heading } else { wide_heading }
 pub view Sheets() {
   <section class="sheets paper-{printing.paper.name}" aria-label="Sheets to print" tabindex="0">
     if not printing.can_cut { <TooLarge/> }
-    for index, rows in printing.straight_sheets key index {
-      <Sheet number={index + 1} first_strip={rows[0].strip}>
-        for row, piece in rows key row {
-          <g
-            class="piece"
-            transform="translate({margin} {in_millimeters(row_top(row, printing.strip_width))})"
-          >
-            <Strip piece={piece} height={in_millimeters(printing.strip_width)}/>
-          </g>
+    for index, sheet in printing.sheets key index {
+      <SheetFrame number={index + 1} first_strip={sheet.first_strip()}>
+        match sheet {
+          :straight(rows) => for row, piece in rows key row {
+            <g class="piece" transform={moved(paper.margin, row_top(row, printing.strip_width))}>
+              <Strip piece={piece} height={in_millimeters(printing.strip_width)}/>
+            </g>
+          }
+          :curved(spots) => for i, spot in spots key i {
+            <g class="piece" transform={moved(spot.left, spot.top)}>
+              <CurvedStrip drawn={spot.drawn} height={in_millimeters(printing.strip_width)}/>
+            </g>
+          }
         }
-      </Sheet>
-    }
-    for index, spots in printing.curved_sheets key index {
-      <Sheet number={index + 1} first_strip={spots[0].drawn.piece.strip}>
-        for i, spot in spots key i {
-          <g
-            class="piece"
-            transform="translate({in_millimeters(spot.left)} {in_millimeters(spot.top)})"
-          >
-            <CurvedStrip drawn={spot.drawn} height={in_millimeters(printing.strip_width)}/>
-          </g>
-        }
-      </Sheet>
+      </SheetFrame>
     }
   </section>
 }
 
-view Sheet(number: Int, first_strip: Size, children: view()) {
+fn moved(left: Int, top: Int) -> Text { "translate({in_millimeters(left)} {in_millimeters(top)})" }
+
+view SheetFrame(number: Int, first_strip: Size, children: view()) {
   (across, down) = (in_millimeters(printing.paper.across), in_millimeters(printing.paper.down))
 
   <svg
@@ -113,7 +107,7 @@ view Sheet(number: Int, first_strip: Size, children: view()) {
 }
 
 view Heading(number: Int) {
-  strips = if printing.strip_shape == :curved { "curved strips" } else { "strips" }
+  strips = if printing.shape == :curved { "curved strips" } else { "strips" }
 
   <g class="heading" transform="translate({margin} {margin})">
     <text y={@heading.title} font-size="3.3" font-weight="bold">
