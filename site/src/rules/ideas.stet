@@ -11,4 +11,4 @@ pub table Idea | label: Str | code: Str {
   globe        | "Globe"    | "dodecahedron-fan-trim.240.10000.lagoon.length"
 }
 
-pub fn Idea.design(self) -> Design { link.parse(@code) }
+pub fn Idea.design(self) -> Design { link.parse_design(@code) }

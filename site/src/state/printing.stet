@@ -1,6 +1,5 @@
 // The paper, ink and shape of strips that are chosen, and the sheets that the design makes with
 // them.
-import router
 import storage
 import ../rules/cutout
 import ../rules/design { Design }
@@ -9,6 +8,7 @@ import ../rules/link
 import ../rules/paper { Ink, Paper }
 import ../rules/pattern
 import ../rules/pieces { Piece, Shape }
+import ./address
 import ./studio
 
 // This is longer than the time between a held key's repeats.
@@ -17,13 +17,10 @@ const pause = 200ms
 // This is the paper that was last pressed, and is only for a link that names none.
 live saved_paper = storage.slot("paper", "a4")
 
-pub var paper = Paper.from_name(router.query("paper") else "")
-  else Paper.from_name(@saved_paper.value)
-  else Paper.a4
+pub var paper = address.read().paper else Paper.from_name(@saved_paper.value) else Paper.a4
 
-pub var ink = Ink.from_name(router.query("ink") else "") else Ink.color
-
-pub var shape = Shape.from_name(router.query("strips") else "") else Shape.straight
+pub var ink = address.read().ink
+pub var shape = address.read().shape
 
 // Sheets can take a second to draw, so during a run of changes they stay at an earlier design's
 // size and width. They never stay at another recipe's.
@@ -57,26 +54,6 @@ pub live sheets: List<Sheet> = match @shape {
 }
 
 pub live sheet_count = @sheets.size
-
-// The address holds all that the sheets depend on. Back and Forward can put older choices there
-// without loading the page again.
-task keep_in_address {
-  restart on studio.chosen,
-    @paper,
-    @ink,
-    @shape,
-    router.query("ball"),
-    router.query("paper"),
-    router.query("ink"),
-    router.query("strips")
-
-  ball = link.write(studio.chosen)
-  (size, ink_name) = (@paper.name, @ink.name)
-  match @shape {
-    :straight => router.replace("?ball={ball}&paper={size}&ink={ink_name}")
-    :curved => router.replace("?ball={ball}&paper={size}&ink={ink_name}&strips=curved")
-  }
-}
 
 // Call this after a change that more may follow at once. The first of a run is drawn as usual, and
 // the rest wait for a pause.

@@ -1,6 +1,5 @@
 // The design that's being worked on, and everything that follows from it.
 import colors { Color }
-import router
 import extra/undo
 import widgets/toasts
 import ../rules/ball { Ball }
@@ -11,9 +10,9 @@ import ../rules/pattern
 import ../rules/recipe { Recipe, max_crossings }
 import ../rules/seeds { Seed }
 import ../rules/width
+import ./address
 
-// printing.stet keeps this in the address, along with the choices on Print.
-pub var chosen = link.parse(router.query("ball") else "")
+pub var chosen = address.read().design
 
 var history = undo.History<Design>.new()
 

@@ -35,13 +35,13 @@ pub fn share_of_recipes(share: Int) -> List<Recipe> {
 }
 
 // `code` is a design as a link has it, such as "cube-trim.120.10000".
-pub fn ball_of(code: Str) -> Ball { Ball(link.parse(code).recipe.solid()) }
+pub fn ball_of(code: Str) -> Ball { Ball(link.parse_design(code).recipe.solid()) }
 
 // A ball with its real size, and the width that its strips get once they're capped.
 pub data SizedBall { ball: Ball, diameter: Diameter, strip_width: StripWidth }
 
 pub fn SizedBall.new(code: Str) -> SizedBall {
-  (chosen, ball) = (link.parse(code), ball_of(code))
+  (chosen, ball) = (link.parse_design(code), ball_of(code))
   strip_width = design.strip_width(ball, chosen.diameter, chosen.wanted_width)
   SizedBall { ball, diameter: chosen.diameter, strip_width }
 }
