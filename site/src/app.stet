@@ -6,7 +6,9 @@ import widgets/shortcuts
 import widgets/tabs
 import widgets/toasts
 import widgets/tooltips
+import ./state/jobs { Job }
 import ./state/printing
+import ./state/printout
 import ./state/studio
 import ./views/gallery { Gallery }
 import ./views/guide_panel
@@ -16,12 +18,6 @@ import ./views/recipe_panel
 import ./views/sheets { Sheets }
 import ./views/stage { Stage }
 
-table Job | label: Str {
-  design  | "Design"
-  print   | "Print"
-  weave   | "Weave"
-}
-
 type Shortcut = undo | redo
 
 const commands = [
@@ -29,28 +25,9 @@ const commands = [
   shortcuts.Command { id: Shortcut.redo, label: "Redo", keys: "mod+shift+z" },
 ]
 
-var job = Job.design
-var is_printing = false
 var listener = shortcuts.Listener()
 
-// The browser's own Print command gets the sheets, whichever tab is open.
-task follow_printing {
-  window.on_beforeprint(_ => {
-    printing.catch_up()
-    @is_printing = true
-  })
-
-  window.on_afterprint(_ => @is_printing = false)
-}
-
-fn open_job(next: Job) {
-  printing.catch_up()
-  @job = next
-}
-
 fn press(event: KeyEvent) {
-  // A held Undo or Redo goes through a slider's sizes as fast as the slider did.
-  if event.repeat { printing.pace() }
   shortcut = @listener.press(event, commands) else return
   match shortcut {
     :undo => studio.undo_change()
@@ -76,8 +53,8 @@ view Page() {
         id="job"
         aria-label="What to do"
         items={Job.all}
-        selected={@job}
-        on.select={open_job(value)}
+        selected={jobs.current}
+        on.select={jobs.open(value)}
       >
         view label(item) { {item.label} }
       </tabs.Tabs>
@@ -86,12 +63,13 @@ view Page() {
     </header>
     <main>
       <tabs.Panel id="job" class="workspace">
-        if @job == :print or @is_printing {
+        // The browser's own Print command gets the sheets, whichever tab is open.
+        if jobs.current == :print or jobs.is_printing {
           <Sheets/>
         } else {
-          <Stage is_guiding={@job == :weave}/>
+          <Stage is_guiding={jobs.current == :weave}/>
         }
-        <div class="panel" key={@job}><Controls/></div>
+        <div class="panel" key={jobs.current}><Controls/></div>
       </tabs.Panel>
     </main>
     <toasts.ToastList/>
@@ -100,7 +78,7 @@ view Page() {
 }
 
 view Controls() {
-  match @job {
+  match jobs.current {
     :design => {
       <Gallery/>
       <recipe_panel.Seeds/>
@@ -113,7 +91,7 @@ view Controls() {
       <print_panel.Setup/>
       <look_panel.Ease/>
       <look_panel.Sizes/>
-      if printing.can_cut { <print_panel.CutList/> }
+      if printout.can_cut { <print_panel.CutList/> }
     }
     :weave => {
       <guide_panel.CurrentStrip/>

@@ -84,3 +84,18 @@ test "however soon after a change it's printed or another tab is opened, the she
     expect printed(tab) == expected
   }
 }
+
+test "a slider's first move is drawn at once and the next waits, but presses of Undo don't" {
+  tab = open_sheets("cube.150.10000")
+  for size in ["160", "170"] {
+    tab.type("Ball size", size)
+    expect title(tab).contains("160 mm ball")
+  }
+
+  wait(500ms)
+  expect title(tab).contains("170 mm ball")
+  for (key, size) in [("ctrl+z", 160), ("ctrl+z", 150), ("ctrl+shift+z", 160)] {
+    tab.press(key)
+    expect title(tab).contains("{size} mm ball")
+  }
+}

@@ -1,10 +1,11 @@
 // Takes a person through the weaving, a strip at a time.
 import browser
 import icons { Icon }
-import ../rules/marks { Mark }
+import ../rules/tracing { Pass }
 import ../rules/weave { strip_name }
 import ../state/guide
 import ../state/printing
+import ../state/printout
 import ../state/studio
 import ./print_panel { TooLarge }
 
@@ -61,19 +62,19 @@ pub view CurrentStrip() {
       }
       if guide.strip + 1 == @count { " Then glue every loop shut, and your ball is done." }
     </p>
-    if not printing.can_cut {
+    if not printout.can_cut {
       <TooLarge/>
       <div class="marks">
-        for i, mark in marks.unroll(studio.woven, guide.passes, studio.chosen.diameter) key i {
-          <Crossing mark={mark}/>
+        for i, pass in guide.passes key i {
+          <Crossing pass={pass} crossed={studio.woven.crossed(pass).strip}/>
         }
       </div>
     }
-    for piece in printing.pieces if piece.strip == guide.strip key piece.name() {
+    for piece in printout.pieces if piece.strip == guide.strip key piece.name() {
       <div class="run">
         <strong>{piece.name()}</strong>
         <div class="marks">
-          for i, mark in piece.marks key i { <Crossing mark={mark}/> }
+          for i, mark in piece.marks key i { <Crossing pass={mark.pass} crossed={mark.crossed}/> }
         </div>
       </div>
     }
@@ -96,14 +97,14 @@ pub view CurrentStrip() {
   </section>
 }
 
-view Crossing(mark: Mark) {
+view Crossing(pass: Pass, crossed: Size) {
   <button
     class="plain tile"
-    class.later={mark.crossed > guide.strip}
-    aria-pressed={guide.current.is_at(mark.pass)}
-    on.click={guide.choose_pass(mark.pass)}
+    class.later={crossed > guide.strip}
+    aria-pressed={guide.current.is_at(pass)}
+    on.click={guide.choose_pass(pass)}
   >
-    "{mark.pass.crossing} {mark.pass.level.name} {strip_name(mark.crossed)}"
+    "{pass.crossing} {pass.level.name} {strip_name(crossed)}"
   </button>
 }
 

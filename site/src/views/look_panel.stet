@@ -7,18 +7,13 @@ import ../rules/width
 import ../state/printing
 import ../state/studio
 
-fn slide(next: Design) {
-  studio.slide(next)
-  printing.pace()
-}
-
 fn set_diameter(value: Int) {
-  if Diameter.of(value) is some(diameter) { slide(Design { ..studio.chosen, diameter }) }
+  if Diameter.of(value) is some(diameter) { studio.slide(Design { ..studio.chosen, diameter }) }
 }
 
 fn set_width(value: Int) {
   wanted_width = WantedWidth.of(value) else return
-  slide(Design { ..studio.chosen, wanted_width })
+  studio.slide(Design { ..studio.chosen, wanted_width })
 }
 
 pub view Sizes() {

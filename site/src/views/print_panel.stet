@@ -8,25 +8,18 @@ import ../rules/paper { Ink, Paper }
 import ../rules/pieces { Piece, Shape }
 import ../rules/weave { strip_name }
 import ../rules/width
+import ../state/jobs
 import ../state/printing
+import ../state/printout
 import ../state/studio
-
-// The page isn't redrawn inside a handler, so hearing `beforeprint` would be too late here.
-action print_sheets() {
-  skip if running
-
-  printing.catch_up()
-  await next_draw()
-  Window.print()
-}
 
 pub view Setup() {
   <section>
     <h2>"Paper"</h2>
     <div class="segmented" role="group" aria-label="Paper size">
-      for size in Paper.all {
-        <button aria-pressed={size == printing.paper} on.click={printing.choose_paper(size)}>
-          {size.label}
+      for paper in Paper.all {
+        <button aria-pressed={paper == printing.paper} on.click={printing.choose_paper(paper)}>
+          {paper.label}
         </button>
       }
     </div>
@@ -44,8 +37,8 @@ pub view Setup() {
         </button>
       }
     </div>
-    <button class="primary" disabled={not printing.can_cut} on.click={print_sheets()}>
-      <Icon name={icons.printer}/>"Print {printing.sheet_count.with_noun("sheet", "sheets")}"
+    <button class="primary" disabled={not printout.can_cut} on.click={jobs.print_sheets()}>
+      <Icon name={icons.printer}/>"Print {printout.sheet_count.with_noun("sheet", "sheets")}"
     </button>
     <p class="hint">
       "Print in landscape at 100%, and check the ruler. Light card holds its shape best."
@@ -84,7 +77,7 @@ fn row_for(strip: Size, cut: [Piece]) -> Row {
 
 pub view CutList() {
   live rows =
-    List.filled_by(studio.woven.weave.strips.size, strip => row_for(strip, printing.pieces))
+    List.filled_by(studio.woven.weave.strips.size, strip => row_for(strip, printout.pieces))
   live columns = [
     data_table.column("strip", "Strip", width: 72),
     data_table.column("crossings", "Marks", width: 80),
@@ -94,7 +87,7 @@ pub view CutList() {
   live table = data_table.table(@rows, row => "{row.strip}", @columns, is_paged: false)
 
   <section>
-    <h2>"{printing.pieces.size.with_noun("piece", "pieces")} to cut"</h2>
+    <h2>"{printout.pieces.size.with_noun("piece", "pieces")} to cut"</h2>
     <data_table.Table table={@table} label="Strips" cards={false} style.max-height="30rem">
       view cell(row, field) {
         match field {

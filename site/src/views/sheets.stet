@@ -11,7 +11,9 @@ import ../rules/pieces { Piece }
 import ../rules/rolling { Point, Pose }
 import ../rules/weave { strip_name }
 import ../rules/width { in_millimeters }
+import ../state/lagging
 import ../state/printing
+import ../state/printout
 import ../state/studio
 import ./print_panel { TooLarge }
 
@@ -57,18 +59,18 @@ live heading = if printing.paper == :a5 { narrow_heading } else { wide_heading }
 
 pub view Sheets() {
   <section class="sheets paper-{printing.paper.name}" aria-label="Sheets to print" tabindex="0">
-    if not printing.can_cut { <TooLarge/> }
-    for index, sheet in printing.sheets key index {
+    if not printout.can_cut { <TooLarge/> }
+    for index, sheet in printout.sheets key index {
       <SheetFrame number={index + 1} first_strip={sheet.first_strip()}>
         match sheet {
           :straight(rows) => for row, piece in rows key row {
-            <g class="piece" transform={moved(paper.margin, row_top(row, printing.strip_width))}>
-              <Strip piece={piece} height={in_millimeters(printing.strip_width)}/>
+            <g class="piece" transform={moved(paper.margin, row_top(row, lagging.strip_width))}>
+              <Strip piece={piece} height={in_millimeters(lagging.strip_width)}/>
             </g>
           }
           :curved(spots) => for i, spot in spots key i {
             <g class="piece" transform={moved(spot.left, spot.top)}>
-              <CurvedStrip drawn={spot.drawn} height={in_millimeters(printing.strip_width)}/>
+              <CurvedStrip drawn={spot.drawn} height={in_millimeters(lagging.strip_width)}/>
             </g>
           }
         }
@@ -111,14 +113,14 @@ view Heading(number: Int) {
 
   <g class="heading" transform="translate({margin} {margin})">
     <text y={@heading.title} font-size="3.3" font-weight="bold">
-      "{studio.recipe.title()} · {printing.diameter} mm ball · {width.written(printing.strip_width)} {strips}"
-      " · sheet {number} of {printing.sheet_count}"
+      "{studio.recipe.title()} · {lagging.diameter} mm ball · {width.written(lagging.strip_width)} {strips}"
+      " · sheet {number} of {printout.sheet_count}"
     </text>
     <text y={@heading.instructions} font-size="2.8">
       "Match equal numbers: plain goes over, shaded goes under. "
       "Glue each piece's end onto the next tab of its letter, and the last onto the first."
     </text>
-    if printing.strip_width < narrowest {
+    if lagging.strip_width < narrowest {
       <text class="too-narrow" y={@heading.warning} font-size="3" font-weight="bold">
         "Too narrow to cut and read."
       </text>
