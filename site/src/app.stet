@@ -7,7 +7,6 @@ import widgets/tabs
 import widgets/toasts
 import widgets/tooltips
 import ./state/jobs { Job }
-import ./state/printing
 import ./state/printout
 import ./state/studio
 import ./views/gallery { Gallery }

@@ -1,7 +1,6 @@
 // Checks the strips' route against a walk round the solid that knows nothing of arms or wiring.
 import ../support/balls { every_recipe }
 import ./ball { Ball }
-import ./recipe
 import ./seeds { Seed }
 import ./solid { Solid }
 

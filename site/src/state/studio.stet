@@ -4,7 +4,6 @@ import extra/undo
 import widgets/toasts
 import ../rules/ball { Ball }
 import ../rules/design { Design }
-import ../rules/link
 import ../rules/operations { Operation }
 import ../rules/pattern
 import ../rules/recipe { Recipe, max_crossings }

@@ -2,8 +2,6 @@
 import test_tabs { BrowserTab, css }
 import vectors { vec2 }
 import ../rules/ball
-import ../rules/design
-import ../rules/link
 import ../rules/rolling { Point, direction }
 import ../rules/sphere
 import ../rules/tracing { Pass }

@@ -4,10 +4,9 @@ import icons { Icon }
 import ../rules/tracing { Pass }
 import ../rules/weave { strip_name }
 import ../state/guide
-import ../state/printing
 import ../state/printout
 import ../state/studio
-import ./print_panel { TooLarge }
+import ./too_large { TooLarge }
 
 pub action show_pressed() {
   restart if running

@@ -2,8 +2,6 @@
 import fields
 import icons { Icon }
 import extra/data_table
-import ../rules/advice
-import ../rules/design { Design }
 import ../rules/paper { Ink, Paper }
 import ../rules/pieces { Piece, Shape }
 import ../rules/weave { strip_name }
@@ -44,22 +42,6 @@ pub view Setup() {
       "Print in landscape at 100%, and check the ruler. Light card holds its shape best."
     </p>
   </section>
-}
-
-pub view TooLarge() {
-  live fitting = advice.printable_diameter(studio.woven, printing.paper)
-
-  <p class="alert warning too-large" role="status">
-    <span>
-      "This ball is too large for {printing.paper.label}: its crossings are farther apart than a piece can be long. "
-      "Choose larger paper on Print, or a smaller ball. "
-      if @fitting is some(diameter) {
-        <button class="link" on.click={studio.change(Design { ..studio.chosen, diameter })}>
-          "Shrink the ball to {diameter} mm"
-        </button>
-      }
-    </span>
-  </p>
 }
 
 pub data Row { strip: Size, crossings: Int, length: Int, pieces: Int }

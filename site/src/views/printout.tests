@@ -1,8 +1,6 @@
 // Reads the sheets back as they print, with a ruler, and compares them with the ball.
 import test_tabs { BoundingBox, BrowserTab, css }
 import ../rules/ball
-import ../rules/design
-import ../rules/link
 import ../rules/tracing { Pass }
 import ../support/balls { SizedBall }
 import ../support/page { boxes, open_sheets }
