@@ -66,7 +66,7 @@ view Page() {
         if jobs.current == :print or jobs.is_printing {
           <Sheets/>
         } else {
-          <Stage is_guiding={jobs.current == :weave}/>
+          <Stage is_guiding={jobs.current == :weave} on.pick={guide_panel.press_number(value)}/>
         }
         <div class="panel" key={jobs.current}><Controls/></div>
       </tabs.Panel>

@@ -80,3 +80,8 @@ pub fn of_strip(
 
   shown
 }
+
+// Returns the number whose label covers a point of the picture.
+pub fn number_at(shown: [Label], point: Point, radius: F64) -> Int? {
+  shown.first_where(label => (label.point - point).length() < radius)?.number
+}

@@ -48,11 +48,11 @@ pub fn Scene.new(shown: [Band], appearance: Appearance) -> Scene {
 
 // On the solid, a strip is on the near side wherever the surface under it shows. A band that's
 // wholly out of sight is left out.
-pub fn Scene.on_solid(shown: [Band], appearance: Appearance, solid: Sight) -> Scene {
+pub fn Scene.on_solid(shown: [Band], appearance: Appearance, sight: Sight) -> Scene {
   var scene = Scene {}
   for band in shown {
     (before, edge, after) = band.edges
-    (behind, ahead) = (solid.over_strip(edge, before), solid.over_strip(edge, after))
+    (behind, ahead) = (sight.over_strip(edge, before), sight.over_strip(edge, after))
     if behind is none and ahead is none { continue }
     slices = slices_of(band, appearance)
     if slices.size < 2 { continue }

@@ -8,7 +8,12 @@ import ../state/printout
 import ../state/studio
 import ./too_large { TooLarge }
 
-pub action show_pressed() {
+pub fn press_number(number: Int) {
+  guide.choose_number(number)
+  show_pressed()
+}
+
+action show_pressed() {
   restart if running
 
   await next_draw()

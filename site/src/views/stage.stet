@@ -1,102 +1,23 @@
-// The canvas that shows the ball.
+// The stage that shows the ball, and lets a person turn it and press it.
 import browser
 import icons { Icon }
-import vectors { vec2 }
 import extra/gestures
-import ../picture/bands
-import ../picture/faces
-import ../picture/labels
-import ../picture/numbering { Label }
-import ../picture/paint { Pen }
-import ../picture/scene { Scene }
-import ../picture/sight { Sight }
-import ../picture/surface { Surface }
-import ../rules/marks
 import ../state/guide
 import ../state/studio
 import ../state/viewer
-import ./guide_panel
-
-// The ball's radius, as a share of the canvas's side.
-const radius = 0.45
+import ./ball_canvas { radius }
 
 // How far an arrow key rolls the ball, in radians.
 const key_roll = 0.15
 
 var pixels = 0
 
-live strip_angle = marks.on_sphere(studio.strip_width, studio.chosen.diameter)
-live all_bands = bands.of_ball(studio.woven, @strip_angle)
-live solid_surface = Frozen.of(Surface(studio.woven.solid))
-
-live guide_tints = List.filled_by(studio.tints.size, strip => if strip == guide.strip {
-  studio.tints[strip]
-} else {
-  paint.dimmed(studio.tints[strip])
-})
-
 fn measure(canvas: HTMLCanvasElement) {
   @pixels = (F64(canvas.client_width) * window.device_pixel_ratio).to_int_clamped(1, 2000)
 }
 
-// Returns none once the solid has faded away.
-fn current_sight() -> Sight? {
-  if viewer.appearance.roundness < 1.0 {
-    Sight(@solid_surface, viewer.appearance.turn)
-  } else {
-    none
-  }
-}
-
-fn current_scene(is_guiding: Bool, solid: Sight?) -> Scene {
-  shows_all = not is_guiding or guide.shows_later_strips
-  shown = @all_bands[..@all_bands.partition_point(band => shows_all or band.strip <= guide.strip)]
-  if viewer.appearance.roundness == 0.0 and solid is some(in_sight) {
-    Scene.on_solid(shown, viewer.appearance, in_sight)
-  } else {
-    Scene(shown, viewer.appearance)
-  }
-}
-
-fn draw(canvas: HTMLCanvasElement, is_guiding: Bool) {
-  pen = paint.start(canvas, @pixels, radius) else return
-  solid = current_sight()
-  seen = current_scene(is_guiding, solid)
-  tints = if is_guiding { @guide_tints } else { studio.tints }
-  paint.far_side(pen, seen, tints)
-  if solid is some(in_sight) {
-    pen.global_alpha = 1.0 - viewer.appearance.roundness
-    faces.draw(pen, studio.woven.solid, in_sight, 0.005)
-    pen.global_alpha = 1
-  }
-
-  paint.near_side(pen, seen, tints)
-  if is_guiding { draw_numbers(pen, label_radius(canvas), solid) }
-}
-
-// A label's radius is 15 pixels, unless the crossings are too close together for that.
-fn label_radius(canvas: HTMLCanvasElement) -> F64 {
-  min(15.0 / (radius * F64(canvas.client_width)), 1.4 / F64(studio.woven.crossing_count()).sqrt())
-}
-
-fn current_labels(size: F64, solid: Sight?) -> List<Label> {
-  // A number on the face in front of its crossing would mark a crossing that isn't there.
-  passes = guide.passes.filter(pass => {
-    in_sight = solid else return true
-    pass.crossing == guide.crossing or in_sight.shows_midpoint(studio.woven.edge(pass.crossing))
-  })
-
-  numbering.of_strip(studio.woven, passes, guide.crossing, viewer.appearance, size)
-}
-
-fn draw_numbers(pen: Pen, size: F64, solid: Sight?) {
-  for label in current_labels(size, solid) {
-    labels.draw(pen, label, size, label.number == guide.crossing)
-  }
-}
-
-// While it `is_guiding`, the stage picks out the strip that's being woven, and numbers it.
-pub view Stage(is_guiding: Bool) {
+// While it `is_guiding`, the ball has numbers on it, and `on.pick` hears which one is pressed.
+pub view Stage(is_guiding: Bool, on.pick: Int) {
   var pointers = gestures.Pointers.new()
 
   fn drag(event: PointerEvent) {
@@ -105,13 +26,9 @@ pub view Stage(is_guiding: Bool) {
   }
 
   fn pick(event: PointerEvent) {
-    point = vec2(event.x / event.width - 0.5, event.y / event.height - 0.5) / radius
-    size = label_radius(document.element("canvas#ball"))
-    pressed = current_labels(size, current_sight())
-        .first_where(label => (label.point - point).length() < size)
-      else return
-    guide.choose_number(pressed.number)
-    guide_panel.show_pressed()
+    (across, down) = (event.x / event.width, event.y / event.height)
+    number = ball_canvas.number_at(document.element("canvas#ball"), across, down) else return
+    on.pick(number)
   }
 
   task redraw {
@@ -124,7 +41,7 @@ pub view Stage(is_guiding: Bool) {
       guide.shows_later_strips
 
     await next_draw()
-    draw(document.element("canvas#ball"), is_guiding)
+    ball_canvas.draw(document.element("canvas#ball"), @pixels, is_guiding)
   }
 
   <section class="stage dark" aria-label="The ball">

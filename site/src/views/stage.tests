@@ -8,6 +8,7 @@ import ../rules/sphere { Vector }
 import ../support/balls { ball_of }
 import ../support/page { canvas_side, open_still, pressed_buttons }
 import ../support/rays { Target }
+import ./ball_canvas { radius }
 
 with test_tabs
 
