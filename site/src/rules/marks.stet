@@ -13,6 +13,9 @@ pub const largest = 300
 
 // Half of the distance between two crossings.
 pub type Reach = Int where 1 <= it <= max_reach
+
+// The longest reach of any ball is the plain tetrahedron's at the largest size. That's an eighth of
+// a great circle, or 117.8 mm, which this rounds up.
 pub const max_reach = 120 * millimeter
 
 // One crossing, with the paper from halfway to the last crossing to halfway to the next. Strips are

@@ -44,10 +44,11 @@ pub fn can_cut(ball: Ball, diameter: Diameter, paper: Paper) -> Bool {
   claim result == each_mark_fits(ball, diameter, paper)
   claim result or paper == :a5
 
-  paper.room() >= 2 * max_reach
-    or ball.weave.strips.all(
-      strip => marks.unroll(ball, strip, diameter).all(mark => mark.length() <= paper.room())
-    )
+  // No mark is longer than two reaches, so on every paper but A5 the marks needn't be measured.
+  if paper.room() >= 2 * max_reach { return true }
+  ball.weave.strips.all(
+    strip => marks.unroll(ball, strip, diameter).all(mark => mark.length() <= paper.room())
+  )
 }
 
 fn cut_strip(

@@ -9,11 +9,16 @@ import ../state/studio
 
 const white = colors.rgb(255, 255, 255)
 
+// Below this lightness, in Oklab, a piece's type and dots are white. On a gray, black has a
+// contrast of 3 to 1 from 0.47 up, and white has as far as 0.66. This is toward the top of that
+// range, which suits the numbers that are printed on shading.
+const deep_lightness = 0.62
+
 pub fn tint_of(piece: Piece) -> Color {
   if printing.ink == :color { studio.tints[piece.strip] } else { white }
 }
 
-pub fn is_deep(tint: Color) -> Bool { tint.to_oklab().0 < 0.62 }
+pub fn is_deep(tint: Color) -> Bool { tint.to_oklab().0 < deep_lightness }
 
 pub fn name_size(height: F64) -> F64 { min(3.2, 0.7 * height) }
 
