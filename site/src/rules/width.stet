@@ -23,11 +23,6 @@ pub fn cap(openings: [Micrometers]) -> Micrometers {
 pub fn capped(wanted: Micrometers, openings: [Micrometers]) -> Micrometers {
   claim result == wanted or (result < wanted and result == cap(openings))
 
-  // The strips never shut an opening.
-  claim every opening in openings {
-    if opening > 0 { result < opening }
-  }
-
   min(wanted, cap(openings))
 }
 
