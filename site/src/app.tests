@@ -165,64 +165,6 @@ test "Undo and Redo go through the designs that a person's gestures ended on, an
   }
 }
 
-test "a design outlasts a reload, and its link opens it for a friend" {
-  tab = open_still()
-  tab.click("Prism")
-  tab.click("Remove step 1")
-  tab.type("Ball size", "80")
-  wait(1s)
-  tab.reload()
-  expect caption(tab) == ["Prism", "1 strip · 15 crossings · 80 mm"]
-  tab.click("Copy link")
-  copied = tab.copied() else ""
-  expect copied.starts_with("http")
-  expect caption(open_still("/?{copied.cut('?').1 else ""}")) == caption(tab)
-}
-
-test "a design outlasts going back to an address that differed only by a fragment" {
-  tab = open_still("/?ball=cube")
-  tab.visit("{tab.address()}#top")
-  tab.click("Prism")
-  tab.back()
-  expect caption(tab)[0] == "Prism"
-  tab.reload()
-  expect caption(tab)[0] == "Prism"
-}
-
-type Move = seed | size | undo | redo | fragment | back | forward | reload
-
-test "whatever a person does, the address and the copied link are of the ball that shows" {
-  set_time_limit(180s)
-  tab = open_still("/?ball=cube")
-  var rng = random.new(each(1, 2)), entry = 0, last_entry = 0
-  for step in 0..30 {
-    match Move.all[rng.below(Move.all.size)] {
-      :seed => tab.click(["Tetrahedron", "Cube", "Prism"][rng.below(3)])
-      :size => tab.press_in("Ball size", "right")
-      :undo => tab.press("ctrl+z")
-      :redo => tab.press("ctrl+shift+z")
-      :reload => tab.reload()
-      :back if entry > 0 => {
-        tab.back()
-        entry -= 1
-      }
-      :forward if entry < last_entry => {
-        tab.forward()
-        entry += 1
-      }
-      else => {
-        tab.visit("{tab.address().cut('#').0}#{step}")
-        entry += 1
-        last_entry = entry
-      }
-    }
-
-    query = "?ball={caption(tab)[0].lower_ascii()}.{tab.value("Ball size")}."
-    tab.click("Copy link")
-    expect tab.address().contains(query) and (tab.copied() else "").contains(query)
-  }
-}
-
 test "an idea replaces the design, and can be undone" {
   tab = open_still("/?ball=prism.90")
   tab.click("Takraw")

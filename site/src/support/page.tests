@@ -58,3 +58,9 @@ pub fn numbers_in(tab: BrowserTab, selector: Str, name: Str) -> List<F64> {
   spaced = text.replace(",", " ").replace("(", " ").replace(")", " ")
   spaced.words().list().filter_map(word => word.to_float())
 }
+
+// Opens Print, and returns the paper, the ink and the pieces' shape.
+pub fn print_choices(tab: BrowserTab) -> List<Text> {
+  tab.click("Print")
+  tab.texts(css(".panel .segmented [aria-pressed='true']"))
+}

@@ -289,3 +289,31 @@ test "strip AA comes after Z, and each strip opens at its first crossing" {
   tab.click("Next strip")
   expect pressed(tab) == "AA1: 115 over AB"
 }
+
+// Returns the names and numbers in the guide's list, and then those on the first sheet.
+fn listed_and_printed(tab: BrowserTab) -> (List<Text>, List<Text>) {
+  tab.click("Print")
+  printed = tab.texts(css(".sheet:first-child :is(.name, .crossing)"))
+  tab.click("Weave")
+  (tab.texts(css(".run :is(strong, button)")).map(text => Text(text.cut(' ').0)), printed)
+}
+
+test "the guide lists the printed pieces when they're curved, and keeps its place" {
+  set_time_limit(120s)
+  tab = open_still("/?ball=cube-trim.120.10000")
+  for label in ["Weave", "8 under B"] { tab.click(label) }
+  expect tab.texts(css(".run strong")) == ["A1", "A2", "A3"]
+  for label in ["Print", "Curved"] { tab.click(label) }
+  (listed, printed) = listed_and_printed(tab)
+  expect listed == printed and pressed(tab) == "A1: 8 under B"
+  expect listed.join(" ") == "A1 1 2 3 4 5 6 7 8 9 A2 10 11 12 13 14 15 16 17 18"
+}
+
+test "on A5 the guide lists the printed pieces, and keeps its place" {
+  set_time_limit(120s)
+  tab = open_still("/?ball=cube-trim.120.10000")
+  for label in ["Weave", "8 under B", "Print", "A5"] { tab.click(label) }
+  (listed, printed) = listed_and_printed(tab)
+  expect tab.texts(css(".run strong")) == ["A1", "A2", "A3", "A4"]
+  expect listed + ["B1"] == printed[..23] and pressed(tab) == "A2: 8 under B"
+}
