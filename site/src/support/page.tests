@@ -20,6 +20,15 @@ pub fn open_sheets(code: Str) -> BrowserTab {
   tab
 }
 
+// Opens the sheets as they are while they print.
+pub fn print_on(paper: Str, code: Str, ink: Str = "In color") -> BrowserTab {
+  tab = open_sheets(code)
+  tab.click(ink)
+  tab.click(paper)
+  tab.set_printing(true)
+  tab
+}
+
 pub fn caption(tab: BrowserTab) -> List<Text> { tab.texts(css(".stage hgroup > *")) }
 
 // Returns the side of the ball's canvas, in pixels.
@@ -51,6 +60,16 @@ pub fn boxes(tab: BrowserTab, selector: Str) -> List<BoundingBox> {
     height: box.height / pixels_per_millimeter,
   })
 }
+
+// Writes out the left, top, width and height of each of those boxes.
+pub fn measured(tab: BrowserTab, selector: Str) -> List<Text> {
+  boxes(tab, selector).map(box => {
+    [box.x, box.y, box.width, box.height].map(length => length.to_fixed(1)).join(" ")
+  })
+}
+
+pub fn right(box: BoundingBox) -> F64 { box.x + box.width }
+pub fn bottom(box: BoundingBox) -> F64 { box.y + box.height }
 
 // Returns the numbers in an attribute such as `points` or `transform`.
 pub fn numbers_in(tab: BrowserTab, selector: Str, name: Str) -> List<F64> {

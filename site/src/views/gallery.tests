@@ -1,7 +1,15 @@
 import test_tabs { BrowserTab, css }
-import ../support/page { open_still }
+import ../support/page { caption, open_still }
 
 with test_tabs
+
+test "an idea replaces the design, and can be undone" {
+  tab = open_still("/?ball=prism.90")
+  tab.click("Takraw")
+  expect caption(tab) == ["Dodecahedron", "6 strips · 30 crossings · 130 mm"]
+  tab.click("Undo")
+  expect caption(tab) == ["Prism", "1 strip · 15 crossings · 90 mm"]
+}
 
 fn pressed_ideas(tab: BrowserTab) -> List<Text> { tab.texts(css(".gallery [aria-pressed='true']")) }
 

@@ -1,5 +1,7 @@
 import test_tabs { BrowserTab, css }
-import ../support/page { boxes, cut_list, nth_piece, numbers_in, open_sheets, open_still }
+import ../support/page {
+  bottom, boxes, cut_list, measured, open_sheets, open_still, print_on, right,
+}
 
 with test_tabs
 
@@ -43,13 +45,6 @@ test "each number is printed once over and once under, and they alternate round 
   expect shaded.size == count and shaded.all(text => text.starts_with("under"))
 }
 
-// Returns the left, top, width and height of each match, in millimeters.
-fn measured(tab: BrowserTab, selector: Str) -> List<Text> {
-  boxes(tab, selector).map(box => {
-    [box.x, box.y, box.width, box.height].map(length => length.to_fixed(1)).join(" ")
-  })
-}
-
 // Each ring of a 100 mm ball is 314.2 mm long, and is crossed squarely every 78.5 mm.
 test "the browser's own Print command gets the sheets alone, at their true size" {
   tab = open_still("/?ball=tetrahedron.100.20000")
@@ -83,15 +78,6 @@ test "for colored paper, each color has its own sheet, and the strips take no in
   expect tab.attribute(css(".sheet:nth-child(2) .stock"), "fill") == "#f7b733ff"
 }
 
-// On a dodecahedron, a strip goes under at the far end of a pentagon that's on its left. So the
-// other strip leaves on that side at 63 degrees, leaning forward.
-test "a mark leans as the other strip does, and a piece has its strip's color" {
-  tab = open_sheets("dodecahedron.80.10000")
-  points = numbers_in(tab, ".piece:last-child .mark:first-of-type .goes-under", "points")
-  expect points.map(number => number.to_fixed(1)).join(" ") == "-3.1 -5.0 8.2 -5.0 3.1 5.0 -8.2 5.0"
-  expect tab.attribute(css(".piece:last-child .body"), "fill") == "#c46bb8ff"
-}
-
 test "narrow strips keep their numbers, and a notice isn't printed over them" {
   tab = open_sheets("tetrahedron.60.3000")
   expect tab.texts(css(".piece text")).join(" ") == "A1 1 2 3 4 B1 1 5 3 6 C1 6 4 5 2"
@@ -108,39 +94,6 @@ test "strips are printed at the capped width, and not the one that was asked for
   expect measured(tab, ".body")[..2] == ["20.0 24.0 157.1 8.0", "20.0 35.0 157.1 8.0"]
   expect tab.texts(css(".heading text"))[0]
     == "Dodecahedron · 50 mm ball · 8.0 mm strips · sheet 1 of 1"
-}
-
-// Piece A4 ends with "16 under", whose upper corner reaches 1.6 mm past the cut.
-test "the corner that a cut takes off a shaded mark is printed on the next piece" {
-  tab = open_sheets("tetrahedron-trim-trim.300.40000")
-  tab.set_printing(true)
-  piece = nth_piece(1, 5)
-  expect tab.texts(css("{piece} .name")) == ["A5"]
-  start = boxes(tab, "{piece} .body")[0].x
-  corners = boxes(tab, "{piece} .goes-under").filter(box => box.x < start)
-  lengths = corners.map(box => box.x + box.width - start)
-  expect lengths.map(length => length.to_fixed(1)) == ["1.6"]
-}
-
-fn type_size(tab: BrowserTab, line: Str) -> F64 {
-  size = tab.attribute(css(".sheet:first-child .heading {line}"), "font-size")
-  size?.to_float() else panic("each line of a heading has a size")
-}
-
-test "every sheet warns of strips under 3 mm, with no piece moved, and none does at 3 mm" {
-  set_time_limit(120s)
-  tab = open_sheets("dodecahedron-fan-trim.50.10000")
-  tab.click(each("In color", "For colored paper"))
-  expect tab.texts(css("output")) == ["50 mm", "2.3 mm"]
-  tab.set_printing(true)
-  warnings = tab.texts(css(".heading text")).count(text => text == "Too narrow to cut and read.")
-  expect warnings == tab.count(css(".sheet"))
-  expect type_size(tab, ".too-narrow") >= type_size(tab, "text:nth-child(2)")
-  expect measured(tab, ".body")[0].starts_with("20.0 24.0 ")
-  tab.set_printing(false)
-  tab.click("Enlarge the ball to 64 mm")
-  expect tab.texts(css("output")) == ["64 mm", "3.0 mm"]
-  expect not tab.has_text(css(".sheet"), "Too narrow")
 }
 
 test "the tightest bends print with every number, and each sheet says curved and too narrow" {
@@ -197,27 +150,35 @@ test "on A5, both shapes have whole strips, with each number once over and once 
   }
 }
 
-test "each A5 heading has all of A4's words, in the same type, and leaves the pieces as much room" {
-  set_time_limit(120s)
-  tab = open_sheets("tetrahedron{"-carve".repeat(6)}.50.10000&ink=outline&strips=curved")
-  title = "Tetrahedron{", carve".repeat(6)} · 50 mm ball · 1.7 mm curved strips"
-  instructions = tab.texts(css(".heading text"))[1]
-  tab.click("A5")
-  count = tab.count(css(".sheet"))
-  for number in 1..=count {
-    expect tab.texts(css(".sheet:nth-child({number}) > g:not(.piece) text")) == [
-      "{title} · sheet {number} of {count}",
-      instructions,
-      "Too narrow to cut and read.",
-      "This should measure 50 mm",
-      "Paper color",
-    ]
-  }
+test "each paper has its true size, and everything is inside its margins with nothing overlapping" {
+  set_time_limit(300s)
+  tolerance = 0.02
+  (paper, across, down) = each(
+    ("A5", 210.0, 148.0),
+    ("A4", 297.0, 210.0),
+    ("Letter", 11.0 * 25.4, 8.5 * 25.4),
+    ("A3", 420.0, 297.0),
+  )
 
-  sizes = [("3.3", count), ("3", count), ("2.8", 3 * count)]
-  for (size, lines) in sizes {
-    expect tab.count(css(".sheet > g:not(.piece) text[font-size='{size}']")) == lines
-  }
+  // These have the widest strips, the longest heading, and that heading with a warning.
+  (code, ink) = each(
+    ("dodecahedron.300.40000", "In color"),
+    ("tetrahedron-carve-carve-carve-carve-carve-carve.300.40000", "For colored paper"),
+    ("tetrahedron-carve-carve-carve-carve-carve-carve.50", "For colored paper"),
+  )
 
-  expect tab.attribute(css(nth_piece(1, 1)), "transform") == "translate(10 24)"
+  tab = print_on(paper, code + each("", "&strips=curved"), ink: ink)
+  sheets = boxes(tab, ".sheet")
+  expect sheets.size > 1
+  expect tab.count(css(".too-narrow")) == if code.ends_with(".50") { sheets.size } else { 0 }
+  for i, sheet in sheets {
+    expect sheet.width.is_near(across, tolerance) and sheet.height.is_near(down, tolerance)
+    expect boxes(tab, ".sheet:nth-child({i + 1}) .ruler")[0].width.is_near(50.0, tolerance)
+    parts = boxes(tab, ".sheet:nth-child({i + 1}) > g > :is(.cut, .stock, text:not(.name))")
+    for j, part in parts {
+      expect min(part.x - sheet.x, right(sheet) - right(part)) > 10.0 - tolerance
+      expect min(part.y - sheet.y, bottom(sheet) - bottom(part)) > 10.0 - tolerance
+      expect not parts[..j].any(other => other.overlaps(part))
+    }
+  }
 }

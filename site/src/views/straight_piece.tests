@@ -1,9 +1,8 @@
-// Reads the sheets back as they print, with a ruler, and compares them with the ball.
+// Reads straight sheets back as they print, with a ruler, and compares them with the ball.
 import test_tabs { BoundingBox, BrowserTab, css }
-import ../rules/ball
 import ../rules/tracing { Pass }
 import ../support/balls { SizedBall }
-import ../support/page { boxes, open_sheets }
+import ../support/page { bottom, boxes, nth_piece, numbers_in, open_sheets, print_on, right }
 
 with test_tabs
 
@@ -26,17 +25,7 @@ data PrintedPiece {
   outlines: List<Outline> = [],
 }
 
-fn right(box: BoundingBox) -> F64 { box.x + box.width }
-fn bottom(box: BoundingBox) -> F64 { box.y + box.height }
 fn middle(box: BoundingBox) -> F64 { box.x + box.width / 2.0 }
-
-fn print_on(paper: Str, code: Str, ink: Str = "In color") -> BrowserTab {
-  tab = open_sheets(code)
-  tab.click(ink)
-  tab.click(paper)
-  tab.set_printing(true)
-  tab
-}
 
 fn read_pieces(tab: BrowserTab) -> List<PrintedPiece> {
   (cuts, bodies) = (boxes(tab, ".piece .cut"), boxes(tab, ".body"))
@@ -198,34 +187,23 @@ test "each piece is cut with a 10 mm tab, clear of its marks' center lines and t
   }
 }
 
-test "each paper has its true size, and everything is inside its margins with nothing overlapping" {
-  set_time_limit(300s)
-  (paper, across, down) = each(
-    ("A5", 210.0, 148.0),
-    ("A4", 297.0, 210.0),
-    ("Letter", 11.0 * 25.4, 8.5 * 25.4),
-    ("A3", 420.0, 297.0),
-  )
+// On a dodecahedron, a strip goes under at the far end of a pentagon that's on its left. So the
+// other strip leaves on that side at 63 degrees, leaning forward.
+test "a mark leans as the other strip does, and a piece has its strip's color" {
+  tab = open_sheets("dodecahedron.80.10000")
+  points = numbers_in(tab, ".piece:last-child .mark:first-of-type .goes-under", "points")
+  expect points.map(number => number.to_fixed(1)).join(" ") == "-3.1 -5.0 8.2 -5.0 3.1 5.0 -8.2 5.0"
+  expect tab.attribute(css(".piece:last-child .body"), "fill") == "#c46bb8ff"
+}
 
-  // These have the widest strips, the longest heading, and that heading with a warning.
-  (code, ink) = each(
-    ("dodecahedron.300.40000", "In color"),
-    ("tetrahedron-carve-carve-carve-carve-carve-carve.300.40000", "For colored paper"),
-    ("tetrahedron-carve-carve-carve-carve-carve-carve.50", "For colored paper"),
-  )
-
-  tab = print_on(paper, code + each("", "&strips=curved"), ink: ink)
-  sheets = boxes(tab, ".sheet")
-  expect sheets.size > 1
-  expect tab.count(css(".too-narrow")) == if code.ends_with(".50") { sheets.size } else { 0 }
-  for i, sheet in sheets {
-    expect sheet.width.is_near(across, tolerance) and sheet.height.is_near(down, tolerance)
-    expect boxes(tab, ".sheet:nth-child({i + 1}) .ruler")[0].width.is_near(50.0, tolerance)
-    parts = boxes(tab, ".sheet:nth-child({i + 1}) > g > :is(.cut, .stock, text:not(.name))")
-    for j, part in parts {
-      expect min(part.x - sheet.x, right(sheet) - right(part)) > 10.0 - tolerance
-      expect min(part.y - sheet.y, bottom(sheet) - bottom(part)) > 10.0 - tolerance
-      expect not parts[..j].any(other => other.overlaps(part))
-    }
-  }
+// Piece A4 ends with "16 under", whose upper corner reaches 1.6 mm past the cut.
+test "the corner that a cut takes off a shaded mark is printed on the next piece" {
+  tab = open_sheets("tetrahedron-trim-trim.300.40000")
+  tab.set_printing(true)
+  piece = nth_piece(1, 5)
+  expect tab.texts(css("{piece} .name")) == ["A5"]
+  start = boxes(tab, "{piece} .body")[0].x
+  corners = boxes(tab, "{piece} .goes-under").filter(box => box.x < start)
+  lengths = corners.map(box => box.x + box.width - start)
+  expect lengths.map(length => length.to_fixed(1)) == ["1.6"]
 }

@@ -1,7 +1,6 @@
 // Reads curved sheets back, glues their pieces edge to edge, and compares them with the ball.
 import test_tabs { BrowserTab, css }
 import vectors { vec2 }
-import ../rules/ball
 import ../rules/rolling { Point, direction }
 import ../rules/sphere
 import ../rules/tracing { Pass }
