@@ -7,12 +7,6 @@ import { intersection, readPages } from "./support/pdf.mjs";
 
 const papers = { A5: [210, 148], A4: [297, 210], Letter: [11 * 25.4, 8.5 * 25.4], A3: [420, 297] };
 
-// The first has dark and light strips, which are too narrow for words.
-const designs = [
-  ["dodecahedron-split.300.6000.winter", "In color"],
-  ["cube-split-fan.288.40000", "For colored paper"],
-];
-
 // Runs in the page, and measures in the sheets' own units, which are meant to print as millimeters.
 function measureSheets() {
   return [...document.querySelectorAll(".sheet")].map(sheet => {
@@ -40,39 +34,33 @@ function assertNear(actual, expected, tolerance, what) {
   }
 }
 
-function checkPage(page, sheet, size, name) {
+// Returns the lines to cut, which are the ruler's and then the pieces'.
+function linesOn(page) {
+  return page.paths.filter(path => path.isBlack && !path.isFilled);
+}
+
+function checkSizeAndRuler(page, size, name) {
   // Chromium rounds a page's size to its own grid.
   assertNear([page.across, page.down], size, 0.5, `${name}, size`);
+  const [ruler] = linesOn(page);
+  assertNear([ruler.box[2] - ruler.box[0]], [50], 0.01, `${name}, ruler`);
+}
 
-  const black = page.shapes.filter(shape => shape.isBlack);
-  const lines = black.filter(shape => !shape.isFilled).map(shape => shape.box);
-  assertNear(lines.flat(), sheet.lines.flat(), 0.05, `${name}, lines to cut`);
-  assertNear([lines[0][2] - lines[0][0]], [50], 0.01, `${name}, ruler`);
+function checkInk(page, sheet, name) {
+  const lines = linesOn(page).flatMap(line => line.box);
+  assertNear(lines, sheet.lines.flat(), 0.05, `${name}, lines to cut`);
 
   // A dashed line is filled too, but has far more points.
-  const shaded = black.filter(shape => shape.isFilled && shape.points.length <= 5);
+  const shaded = page.paths.filter(path => path.isBlack && path.isFilled && path.points.length <= 5);
   const unders = sheet.unders.map(({ mark, body }) => intersection(mark, body));
-  assertNear(shaded.flatMap(shape => shape.box), unders.flat(), 0.05, `${name}, shading`);
+  assertNear(shaded.flatMap(path => path.box), unders.flat(), 0.05, `${name}, shading`);
   assert.ok(
-    shaded.length > 0 && shaded.every(shape => 0.15 <= shape.opacity && shape.opacity <= 0.6),
+    shaded.length > 0 && shaded.every(path => 0.15 <= path.opacity && path.opacity <= 0.6),
     `${name}: the shading should be plain to see, and leave the number readable`,
   );
 }
 
-// Returns the outlines of the page's pieces.
-function checkSizeAndRuler(page, size, name) {
-  assertNear([page.across, page.down], size, 0.5, `${name}, size`);
-  const [ruler, ...outlines] = page.shapes.filter(shape => shape.isBlack && !shape.isFilled);
-  assertNear([ruler.box[2] - ruler.box[0]], [50], 0.01, `${name}, ruler`);
-  return outlines;
-}
-
-function checkCurvedPage(page, name) {
-  const outlines = checkSizeAndRuler(page, papers.A4, name);
-  assert.equal(outlines.length, 2, `${name}: it should have a strip's two pieces`);
-  checkCurvedStrip(outlines, name);
-}
-
+// These two measure one of cube-trim's strips, from its pieces' outlines.
 function checkStraightStrip(outlines, name) {
   const boxes = outlines.map(outline => outline.box);
   assertNear(boxes.map(box => box[3] - box[1]), boxes.map(() => 10), 0.01, `${name}, width`);
@@ -96,50 +84,64 @@ function checkCurvedStrip(outlines, name) {
   assertNear([length], [556.7 + outlines.length * 10], 0.1, `${name}, length with the tabs`);
 }
 
+function checkFourStrips(pages, perStrip, checkStrip, name) {
+  const outlines = pages.flatMap(page => linesOn(page).slice(1));
+  assert.equal(outlines.length, 4 * perStrip, `${name}: it should have four strips' pieces`);
+  while (outlines.length > 0) checkStrip(outlines.splice(0, perStrip), name);
+}
+
+// Each has a design's link, its paper, any buttons to press first, and a check of its own.
+const prints = [
+  {
+    code: "cube-trim.120.10000&paper=a4&strips=curved",
+    paper: "A4",
+    check(pages, _, name) {
+      const counts = pages.map(page => linesOn(page).length - 1);
+      assert.deepEqual(counts, [2, 2, 2, 2], `${name}: each page should have a strip's two pieces`);
+      checkFourStrips(pages, 2, checkCurvedStrip, name);
+    },
+  },
+  {
+    code: "cube-trim.120.10000&paper=a5&strips=straight",
+    paper: "A5",
+    check: (pages, _, name) => checkFourStrips(pages, 4, checkStraightStrip, name),
+  },
+  {
+    code: "cube-trim.120.10000&paper=a5&strips=curved",
+    paper: "A5",
+    check: (pages, _, name) => checkFourStrips(pages, 3, checkCurvedStrip, name),
+  },
+
+  // The first of these has dark and light strips, which are too narrow for words.
+  ...[
+    ["dodecahedron-split.300.6000.winter", "In color"],
+    ["cube-split-fan.288.40000", "For colored paper"],
+  ].flatMap(([code, ink]) => Object.keys(papers).map(paper => ({
+    code,
+    paper,
+    buttons: ["Print", paper, ink, "Design"],
+    check(pages, sheets, name) {
+      assert.ok(sheets.length > 1, `${name} should need several sheets`);
+      pages.forEach((page, i) => checkInk(page, sheets[i], `${name}, page ${i + 1}`));
+    },
+  }))),
+];
+
 await withTab(async tab => {
-  // Design comes first, so that its curved pieces have to be worked out as the printing starts.
-  await tab.visit("cube-trim.120.10000&paper=a4&strips=curved");
-  for (const job of ["Design", "Print"]) {
-    await tab.click(job);
-    const pages = readPages(await tab.print());
-    assert.equal(pages.length, 4, `curved from ${job}: each sheet should take one page`);
-    pages.forEach((page, i) => checkCurvedPage(page, `curved from ${job}, page ${i + 1}`));
-  }
+  for (const { code, paper, buttons = [], check } of prints) {
+    await tab.visit(code);
+    for (const label of buttons) await tab.click(label);
 
-  assert.equal((await tab.run(measureSheets)).length, 4);
-
-  for (const [shape, perStrip, checkStrip] of [
-    ["straight", 4, checkStraightStrip],
-    ["curved", 3, checkCurvedStrip],
-  ]) {
-    await tab.visit(`cube-trim.120.10000&paper=a5&strips=${shape}`);
+    // The browser's own Print command works from any tab. Design comes first, so that a link's
+    // pieces have to be worked out as the printing starts.
     const fromDesign = readPages(await tab.print());
     await tab.click("Print");
     const sheets = await tab.run(measureSheets);
     for (const [job, pages] of [["Design", fromDesign], ["Print", readPages(await tab.print())]]) {
-      const name = `${shape} on A5 from ${job}`;
+      const name = `${code} on ${paper} from ${job}`;
       assert.equal(pages.length, sheets.length, `${name}: each sheet should take one page`);
-      const outlines = pages.flatMap(page => checkSizeAndRuler(page, papers.A5, name));
-      assert.equal(outlines.length, 4 * perStrip, `${name}: it should have four strips' pieces`);
-      while (outlines.length > 0) checkStrip(outlines.splice(0, perStrip), name);
-    }
-  }
-
-  for (const [code, ink] of designs) {
-    for (const [paper, size] of Object.entries(papers)) {
-      await tab.visit(code);
-      for (const label of ["Print", paper, ink]) await tab.click(label);
-      const sheets = await tab.run(measureSheets);
-      assert.ok(sheets.length > 1, `${code} should need several sheets`);
-
-      // The browser's own Print command works from any tab.
-      for (const job of ["Print", "Design"]) {
-        await tab.click(job);
-        const pages = readPages(await tab.print());
-        const name = `${code} on ${paper} from ${job}`;
-        assert.equal(pages.length, sheets.length, `${name}: each sheet should take one page`);
-        pages.forEach((page, i) => checkPage(page, sheets[i], size, `${name}, page ${i + 1}`));
-      }
+      pages.forEach((page, i) => checkSizeAndRuler(page, papers[paper], `${name}, page ${i + 1}`));
+      check(pages, sheets, name);
     }
   }
 });
