@@ -9,11 +9,12 @@ import ./studio
 
 pub live can_cut = pattern.can_cut(studio.woven, lagging.diameter, printing.paper)
 
+// A straight strip's cuts don't depend on its width, so that slider needn't make them again.
+live width_for_cuts = if printing.shape == :curved { lagging.strip_width } else { 0 }
+
 // Curved pieces take a while to work out, so nothing on Design reads these.
 pub live pieces: List<Piece> = if @can_cut {
-  pattern.cut_ball(
-    studio.woven, lagging.diameter, printing.paper, printing.shape, lagging.strip_width,
-  )
+  pattern.cut_ball(studio.woven, lagging.diameter, printing.paper, printing.shape, @width_for_cuts)
 } else {
   []
 }
